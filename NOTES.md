@@ -1,0 +1,18 @@
+# Notes
+
+## Open questions
+- **What does "interlock" count?** A cell has no coordinates, so the package can't see whether two copies are really knotted together. It counts the separate copies of a piece that run through the same line, plane or space of cells, which crystallographers call the multiplicity. So a plain stack of sheets has 1 copy, although the stack has endlessly many sheets.
+- **Do edges have a direction?** SPEC.md speaks of pieces and connection, so an edge is taken to work both ways, with its offset negated on the way back.
+- **Does a patch wrap around?** SPEC.md doesn't say, so there are both: `patch` cuts the edges that leave it, and `supercell` wraps them.
+
+## Rules that must always hold
+1. Moving a node into a different cell, with its offsets adjusted, never changes a piece's dimension or number of copies.
+2. Two placed nodes are called connected exactly when some path joins them, and the answer always comes, however far apart they are.
+3. Every path that I'm given follows real edges, and its offsets add up to the displacement that I asked for.
+4. A piece's dimension and copies are those of the endless network. Large offsets never make an answer wrong.
+5. Counts by distance, shortest paths and patches agree with the endless network: nothing is missed, and nothing is counted twice.
+6. A cell or a question that makes no sense is refused with the reason, and never answered.
+
+## Other rules
+- A graph may have no nodes, and its space may have no axes.
+- An edge that's given twice is kept twice. It changes no piece, count or distance, but appears twice among neighbors and in patches.

@@ -1,0 +1,2 @@
+# periodic
+Answers questions about an endlessly repeating network, given one cell of it.

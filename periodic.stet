@@ -1,0 +1,3 @@
+// Answers questions about an endlessly repeating network, given one cell of it.
+
+pub module
