@@ -1,3 +1,92 @@
 // Answers questions about an endlessly repeating network, given one cell of it.
 
 pub module
+
+import ./cell as unit { Exit }
+
+pub type Edge = unit.Edge
+pub type Site = unit.Site
+pub type Step = unit.Step
+
+// Why a graph or a question was refused.
+pub type Problem =
+  | bad_count(Int)
+  | no_such_node(Int)
+  | no_such_edge(Int)
+  | wrong_length(Mismatch)
+  | step_starts_elsewhere(Step)
+  | cell_out_of_range
+
+pub data Mismatch { expected: Int, found: Int }
+
+Problem is Shown {
+  fn text(self) -> Text {
+    match self {
+      :bad_count(count) => "{count} can't be used as a count or a size"
+      :no_such_node(node) => "there's no node {node}"
+      :no_such_edge(edge) => "there's no edge {edge}"
+      :wrong_length(length) => "expected a list of {length.expected}, but it has {length.found}"
+      :step_starts_elsewhere(step) => "the step along edge {step.edge} starts at another node"
+      :cell_out_of_range => "a cell or an offset doesn't fit in an Int"
+    }
+  }
+}
+
+// An endless network. It never changes once it's made.
+pub type Graph {
+  // The number of axes, which is the length of every offset and cell.
+  pub readonly dimension: Size,
+  // The nodes of a cell are numbered from 0.
+  pub readonly node_count: Size,
+  pub readonly edges: List<Edge>,
+  exits: List<List<Exit>>,
+}
+
+pub fn Graph.new(dimension: Int, node_count: Int, take edges: List<Edge>) -> Graph fails Problem {
+  check_count(dimension)
+  check_count(node_count)
+  for edge in edges {
+    check_node(edge.from, node_count)
+    check_node(edge.to, node_count)
+    check_length(edge.offset.size, dimension)
+  }
+
+  exits = unit.exits_by_node(node_count, edges.map(edge => (edge.from, edge.to)))
+  Graph { dimension, node_count, edges, exits }
+}
+
+// Returns the site that a step leads to.
+pub fn Graph.follow(self, site: Site, step: Step) -> Site fails Problem {
+  @check_site(site)
+  if not (0 <= step.edge < @edges.size) { fail :no_such_edge(step.edge) }
+  if step.start(@edges) != site.node { fail :step_starts_elsewhere(step) }
+
+  var cell = List<Int>()
+  for axis, at in site.cell { cell.push(to_coordinate(at + step.shift(@edges, axis))) }
+  Site { node: step.end(@edges), cell }
+}
+
+// Returns the site at the other end of each edge that meets this one.
+pub fn Graph.neighbors(self, site: Site) -> List<Site> fails Problem {
+  @check_site(site)
+  @exits[site.node].map(exit => @follow(site, exit.step))
+}
+
+fn Graph.check_site(self, site: Site) fails Problem {
+  check_node(site.node, @node_count)
+  check_length(site.cell.size, @dimension)
+}
+
+fn check_count(count: Int) fails Problem {
+  if not (0 <= count <= Size.max_items()) { fail :bad_count(count) }
+}
+
+fn check_node(node: Int, node_count: Int) fails Problem {
+  if not (0 <= node < node_count) { fail :no_such_node(node) }
+}
+
+fn check_length(found: Int, expected: Int) fails Problem {
+  if found != expected { fail :wrong_length(Mismatch { expected, found }) }
+}
+
+fn to_coordinate(wide: i128) -> Int fails Problem { Int.of(wide) else fail :cell_out_of_range }

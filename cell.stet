@@ -1,0 +1,44 @@
+// The contents of the one cell that repeats, and the ways out of each of its nodes.
+
+// Joins node `from` in any cell to node `to` in the cell that's `offset` further on. It can be
+// followed in both directions.
+pub data Edge { from: Int, to: Int, offset: List<Int> }
+
+// A placed node, which is one node in one cell.
+pub data Site { node: Int, cell: List<Int> }
+
+// One move along the edge that has this index. A backward step goes from the edge's `to` to its
+// `from`, and subtracts its offset.
+pub data Step { edge: Int, is_backward: Bool = false }
+
+// A step that leaves some node, and the node where it ends.
+pub data Exit { step: Step, to: Int }
+
+pub fn Step.reversed(self) -> Step { Step { edge: @edge, is_backward: not @is_backward } }
+
+// The node where this step starts.
+pub fn Step.start(self, edges: [Edge]) -> Int {
+  if @is_backward { edges[@edge].to } else { edges[@edge].from }
+}
+
+// The node where this step ends.
+pub fn Step.end(self, edges: [Edge]) -> Int {
+  if @is_backward { edges[@edge].from } else { edges[@edge].to }
+}
+
+// How many cells this step moves along an axis. An i128 holds the sum of any list of these.
+pub fn Step.shift(self, edges: [Edge], axis: Int) -> i128 {
+  offset = i128(edges[@edge].offset[axis])
+  if @is_backward { -offset } else { offset }
+}
+
+// Lists each node's exits, given the two ends of each edge.
+pub fn exits_by_node(node_count: Size, ends: [(Int, Int)]) -> List<List<Exit>> {
+  var exits = List.filled(node_count, List<Exit>())
+  for edge, (from, to) in ends {
+    exits[from].push(Exit { step: Step { edge }, to })
+    exits[to].push(Exit { step: Step { edge, is_backward: true }, to: from })
+  }
+
+  exits
+}

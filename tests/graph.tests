@@ -1,0 +1,39 @@
+import periodic { Graph, Mismatch, Problem, Step }
+import ./nets { edge, honeycomb, one_node, site, square }
+
+test "a cell that makes no sense is refused" {
+  expect Graph(-1, 1, []) fails :bad_count(-1)
+  expect Graph(1, -2, []) fails :bad_count(-2)
+  expect Graph(1, Int.max_value(), []) fails :bad_count(_)
+  expect Graph(1, 2, [edge(2, 0, [0])]) fails :no_such_node(2)
+  expect Graph(1, 2, [edge(0, -1, [0])]) fails :no_such_node(-1)
+  expect Graph(2, 1, [edge(0, 0, [1])]) fails :wrong_length(Mismatch { expected: 2, found: 1 })
+}
+
+test "an edge leads both ways" {
+  expect honeycomb().neighbors(site(0, [5, 5]))
+    == [site(1, [5, 5]), site(1, [4, 5]), site(1, [5, 4])]
+  expect honeycomb().neighbors(site(1, [5, 5]))
+    == [site(0, [5, 5]), site(0, [6, 5]), site(0, [5, 6])]
+  expect one_node(1, [[3]]).neighbors(site(0, [0])) == [site(0, [3]), site(0, [-3])]
+}
+
+test "a site or a step that isn't in the graph is refused" {
+  expect square().neighbors(site(1, [0, 0])) fails :no_such_node(1)
+  expect square().neighbors(site(0, [0, 0, 0])) fails :wrong_length(_)
+  expect square().follow(site(0, [0, 0]), Step { edge: each(-1, 2) }) fails :no_such_edge(_)
+  expect honeycomb().follow(site(1, [0, 0]), Step { edge: 0 }) fails :step_starts_elsewhere(_)
+}
+
+test "a step is refused only if it ends outside an Int's range" {
+  graph = one_node(1, [[Int.min_value()]])
+  back = Step { edge: 0, is_backward: true }
+  expect graph.follow(site(0, [-1]), back) == site(0, [Int.max_value()])
+  expect graph.follow(site(0, [0]), back) fails :cell_out_of_range
+}
+
+test "a problem says what's wrong" {
+  expect "{Problem.no_such_node(7)}" == "there's no node 7"
+  expect "{Problem.wrong_length(Mismatch { expected: 3, found: 2 })}"
+    == "expected a list of 3, but it has 2"
+}
