@@ -2,7 +2,13 @@
 
 pub module
 
+part pieces
+
+import big { Integer }
 import ./cell as unit { Exit }
+import ./forest { Forest }
+import ./lattice { Lattice }
+import ./loops
 
 pub type Edge = unit.Edge
 pub type Site = unit.Site
@@ -40,6 +46,11 @@ pub type Graph {
   pub readonly node_count: Size,
   pub readonly edges: List<Edge>,
   exits: List<List<Exit>>,
+  forest: Forest,
+  // For each node, its cell in the copy whose root is in cell 0.
+  homes: List<List<i128>>,
+  // For each piece, the net offsets of all of its loops.
+  lattices: List<Lattice>,
 }
 
 pub fn Graph.new(dimension: Int, node_count: Int, take edges: List<Edge>) -> Graph fails Problem {
@@ -52,7 +63,10 @@ pub fn Graph.new(dimension: Int, node_count: Int, take edges: List<Edge>) -> Gra
   }
 
   exits = unit.exits_by_node(node_count, edges.map(edge => (edge.from, edge.to)))
-  Graph { dimension, node_count, edges, exits }
+  trees = Forest(exits)
+  homes = loops.homes(dimension, edges, trees)
+  lattices = loops.lattices(dimension, edges, trees, homes)
+  Graph { dimension, node_count, edges, exits, forest: trees, homes, lattices }
 }
 
 // Returns the site that a step leads to.

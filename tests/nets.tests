@@ -15,3 +15,39 @@ pub fn square() -> Graph { one_node(2, [[1, 0], [0, 1]]) }
 pub fn honeycomb() -> Graph {
   Graph(2, 2, [edge(0, 1, [0, 0]), edge(0, 1, [-1, 0]), edge(0, 1, [0, -1])])
 }
+
+pub fn cubic() -> Graph { one_node(3, [[1, 0, 0], [0, 1, 0], [0, 0, 1]]) }
+
+pub fn diamond() -> Graph {
+  Graph(3, 2, [[0, 0, 0], [-1, 0, 0], [0, -1, 0], [0, 0, -1]].map(offset => edge(0, 1, offset)))
+}
+
+// Cu2O, which is two diamond networks that never touch. Nodes 0 and 1 are oxygen, at a corner and
+// the center of a cube, and each copper joins the center to one of four alternate corners.
+pub fn cuprite() -> Graph {
+  var edges = List<Edge>()
+  for at, corner in [[0, 0, 0], [1, 1, 0], [1, 0, 1], [0, 1, 1]] {
+    edges.extend([edge(1, 2 + at, [0, 0, 0]), edge(2 + at, 0, corner)])
+  }
+
+  Graph(3, 6, edges)
+}
+
+// These types keep generated networks small and crowded enough for a model to search.
+pub type Few = Int where 0 <= it <= 3
+pub type Near = Int where -2 <= it <= 2
+pub data Spot { node: Few, cell: [Near; 3] }
+pub data Sample { dimension: Few, last_node: Few, edges: List<(Few, Spot)> } where edges.size <= 6
+
+pub fn Sample.site(self, spot: Spot) -> Site {
+  site(spot.node % (@last_node + 1), spot.cell[..@dimension].map(n => Int(n)))
+}
+
+pub fn Sample.graph(self) -> Graph {
+  edges = @edges.map(((from, spot)) => {
+    to = @site(spot)
+    edge(from % (@last_node + 1), to.node, to.cell)
+  })
+
+  Graph(@dimension, @last_node + 1, edges)
+}

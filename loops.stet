@@ -1,0 +1,44 @@
+// Finds the net offsets around a cell's loops. Each edge closes one loop: down its tree from the
+// root, along the edge, and back up. Every other loop's offset is a sum of those.
+import ./cell { Edge }
+import ./forest { Forest }
+import ./lattice { Lattice }
+import ./vector
+
+// For each node, the cell that its tree puts it in when the root is in cell 0.
+pub fn homes(dimension: Size, edges: [Edge], forest: Forest) -> List<List<i128>> {
+  var cells = List.filled(forest.tree_of.size, List.filled(dimension, i128(0)))
+  for node in forest.order {
+    branch = forest.branches[node] else continue
+    cells[node] =
+      List.filled_by(dimension, axis => cells[branch.parent][axis] + branch.step.shift(edges, axis))
+  }
+
+  cells
+}
+
+// The net offset around the loop that this edge closes.
+pub fn offset_around(edge: Edge, cells: [List<i128>]) -> List<i128> {
+  List.filled_by(edge.offset.size, axis => {
+    cells[edge.from][axis] + edge.offset[axis] - cells[edge.to][axis]
+  })
+}
+
+// For each tree, the offsets at which its piece meets its own root again.
+pub fn lattices(
+  dimension: Size,
+  edges: [Edge],
+  forest: Forest,
+  cells: [List<i128>],
+) -> List<Lattice> {
+  var found = List.filled(forest.roots.size, Lattice(dimension))
+  for edge in edges {
+    offset = offset_around(edge, cells)
+
+    // Most loops in a large cell close on themselves, and needn't pay for big arithmetic.
+    if offset.all(n => n == 0) { continue }
+    found[forest.tree_of[edge.from]].add(vector.of(offset))
+  }
+
+  found
+}

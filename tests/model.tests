@@ -1,0 +1,96 @@
+// Slow, plain answers, worked out from a graph's edges alone. Nothing here calls the package.
+import periodic { Graph, Site }
+
+pub fn plus(a: [Int], b: [Int], times: Int = 1) -> List<Int> {
+  List.filled_by(a.size, axis => a[axis] + times * b[axis])
+}
+
+pub fn neighbors(graph: Graph, site: Site) -> List<Site> {
+  var found = List<Site>()
+  for edge in graph.edges {
+    if edge.from == site.node {
+      found.push(Site { node: edge.to, cell: plus(site.cell, edge.offset) })
+    }
+
+    if edge.to == site.node {
+      found.push(Site { node: edge.from, cell: plus(site.cell, edge.offset, -1) })
+    }
+  }
+
+  found
+}
+
+// The distance to every site that's at most `limit` steps away.
+pub fn distances(graph: Graph, start: Site, limit: Int) -> Map<Site, Int> {
+  var found = Map.of_pairs([(start, 0)]), at = 0
+  while at < found.size and found.value_at(at) < limit {
+    distance = found.value_at(at) + 1
+    for next in neighbors(graph, found.key_at(at)) { _ = found.get_or_insert(next, distance) }
+    at += 1
+  }
+
+  found
+}
+
+// The sites near a node of cell 0. They include every node of its piece, and the end of each loop
+// through it that repeats no node.
+fn nearby(graph: Graph, node: Int) -> List<Site> {
+  distances(graph, Site { node, cell: List.filled(graph.dimension, 0) }, graph.node_count).keys()
+}
+
+pub fn nodes_joined_to(graph: Graph, node: Int) -> List<Int> {
+  Set.of(nearby(graph, node).map(site => site.node)).keys().sorted()
+}
+
+// A piece's dimension is the size of the largest determinant of its loops' offsets that isn't 0,
+// and its copies are the gcd of the determinants of that size.
+pub fn dimension_and_copies(graph: Graph, nodes: [Int]) -> (Int, Int) {
+  var offsets = Set<List<Int>>()
+  for node in nodes {
+    for site in nearby(graph, node) {
+      if site.node == node and site.cell > List.filled(graph.dimension, 0) {
+        offsets.add(site.cell)
+      }
+    }
+  }
+
+  for size in reverse 1..=graph.dimension {
+    copies = gcd_of_minors(offsets.keys(), graph.dimension, size)
+    if copies != 0 { return (size, copies) }
+  }
+
+  (0, 1)
+}
+
+fn gcd_of_minors(rows: [List<Int>], width: Int, size: Int) -> Int {
+  var divisor = 0
+  for axes in choices(width, size) {
+    for chosen in choices(rows.size, size) {
+      divisor = divisor.gcd(determinant(chosen.map(row => axes.map(axis => rows[row][axis]))))
+    }
+  }
+
+  divisor
+}
+
+// Every way to choose `size` of the numbers below `count`.
+fn choices(count: Int, size: Int) -> List<List<Int>> {
+  if size == 0 { return [[]] }
+  var found = List<List<Int>>()
+  for last in 0..count {
+    found.append(choices(last, size - 1).map(rest => rest + [last]))
+  }
+
+  found
+}
+
+fn determinant(rows: [List<Int>]) -> Int {
+  if rows.is_empty() { return 1 }
+  var total = 0
+  for at, n in rows[0] {
+    minor = determinant(rows[1..].map(row => row[..at] + row[at + 1..]))
+    total += if at % 2 == 0 { n * minor } else { -n * minor }
+  }
+
+  total
+}
