@@ -2,13 +2,14 @@
 
 pub module
 
-part pieces
+part pieces, connections
 
 import big { Integer }
 import ./cell as unit { Exit }
 import ./forest { Forest }
 import ./lattice { Lattice }
 import ./loops
+import ./vector { Vector }
 
 pub type Edge = unit.Edge
 pub type Site = unit.Site

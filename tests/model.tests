@@ -1,5 +1,5 @@
-// Slow, plain answers, worked out from a graph's edges alone. Nothing here calls the package.
-import periodic { Graph, Site }
+// Slow, plain answers, worked out from a graph's edges alone. They ask the package no questions.
+import periodic { Edge, Graph, Site }
 
 pub fn plus(a: [Int], b: [Int], times: Int = 1) -> List<Int> {
   List.filled_by(a.size, axis => a[axis] + times * b[axis])
@@ -93,4 +93,12 @@ fn determinant(rows: [List<Int>]) -> Int {
   }
 
   total
+}
+
+// Two sites are already connected if a new edge between them would change nothing.
+pub fn is_connected(graph: Graph, from: Site, to: Site) -> Bool {
+  nodes = nodes_joined_to(graph, from.node)
+  shortcut = Edge { from: from.node, to: to.node, offset: plus(to.cell, from.cell, -1) }
+  joined = Graph(graph.dimension, graph.node_count, graph.edges + [shortcut])
+  nodes.has(to.node) and dimension_and_copies(joined, nodes) == dimension_and_copies(graph, nodes)
 }
