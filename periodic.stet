@@ -2,7 +2,7 @@
 
 pub module
 
-part pieces, connections
+part pieces, connections, moves
 
 import big { Integer }
 import ./cell as unit { Exit }

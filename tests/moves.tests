@@ -1,0 +1,37 @@
+import periodic { Graph, Site }
+import ./model
+import ./nets { Sample, Spot, cuprite, edge, honeycomb, site }
+
+test "moving a node adjusts the edges at both of its ends, but not its edges to itself" {
+  graph = Graph(1, 2, [edge(0, 1, [1]), edge(1, 0, [1]), edge(1, 1, [1])])
+  expect graph.with_node_moved(1, [5]).edges == [edge(0, 1, [-4]), edge(1, 0, [6]), edge(1, 1, [1])]
+}
+
+test "cuprite is still two frameworks when an atom is moved far away" {
+  expect cuprite().with_node_moved(each(0..6), [1 << 60, -7, 3]).pieces() == cuprite().pieces()
+}
+
+test "a move that makes no sense is refused" {
+  expect honeycomb().with_node_moved(2, [0, 0]) fails :no_such_node(2)
+  expect honeycomb().with_node_moved(1, [0]) fails :wrong_length(_)
+  expect honeycomb().with_nodes_moved([[0, 0]]) fails :wrong_length(_)
+  expect honeycomb().with_node_moved(1, [Int.min_value(), 0]) fails :cell_out_of_range
+}
+
+fn renamed(before: Site, shifts: [List<Int>]) -> Site {
+  site(before.node, model.plus(before.cell, shifts[before.node], -1))
+}
+
+test "moves keep the pieces and each site's neighbors" (
+  sample: Sample,
+  moves: [[i32; 3]; 4],
+  spot: Spot,
+) {
+  (graph, start) = (sample.graph(), sample.site(spot))
+  shifts = moves[..graph.node_count].map(move => move[..graph.dimension].map(n => Int(n)))
+  moved = graph.with_nodes_moved(shifts)
+  expect moved.pieces() == graph.pieces()
+
+  expected = model.neighbors(graph, start).map(each => renamed(each, shifts))
+  expect moved.neighbors(renamed(start, shifts)) == expected
+}
