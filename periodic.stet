@@ -2,7 +2,7 @@
 
 pub module
 
-part pieces, connections, moves
+part pieces, connections, moves, distances
 
 import big { Integer }
 import ./cell as unit { Exit }
