@@ -16,6 +16,9 @@ pub data Exit { step: Step, to: Int }
 
 pub fn Step.reversed(self) -> Step { Step { edge: @edge, is_backward: not @is_backward } }
 
+// The steps that go back the way that these came.
+pub fn way_back(steps: [Step]) -> List<Step> { steps.reversed().map(step => step.reversed()) }
+
 // The node where this step starts.
 pub fn Step.start(self, edges: [Edge]) -> Int {
   if @is_backward { edges[@edge].to } else { edges[@edge].from }

@@ -2,7 +2,7 @@
 
 pub module
 
-part pieces, connections, moves, distances
+part pieces, connections, moves, distances, paths
 
 import big { Integer }
 import ./cell as unit { Exit }
@@ -23,6 +23,7 @@ pub type Problem =
   | wrong_length(Mismatch)
   | step_starts_elsewhere(Step)
   | cell_out_of_range
+  | too_many_sites(Int)
 
 pub data Mismatch { expected: Int, found: Int }
 
@@ -35,6 +36,7 @@ Problem is Shown {
       :wrong_length(length) => "expected a list of {length.expected}, but it has {length.found}"
       :step_starts_elsewhere(step) => "the step along edge {step.edge} starts at another node"
       :cell_out_of_range => "a cell or an offset doesn't fit in an Int"
+      :too_many_sites(limit) => "the search needs more than max_sites, which is {limit}"
     }
   }
 }

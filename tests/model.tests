@@ -1,5 +1,5 @@
 // Slow, plain answers, worked out from a graph's edges alone. They ask the package no questions.
-import periodic { Edge, Graph, Site }
+import periodic { Edge, Graph, Site, Step }
 
 pub fn plus(a: [Int], b: [Int], times: Int = 1) -> List<Int> {
   List.filled_by(a.size, axis => a[axis] + times * b[axis])
@@ -101,4 +101,22 @@ pub fn is_connected(graph: Graph, from: Site, to: Site) -> Bool {
   shortcut = Edge { from: from.node, to: to.node, offset: plus(to.cell, from.cell, -1) }
   joined = Graph(graph.dimension, graph.node_count, graph.edges + [shortcut])
   nodes.has(to.node) and dimension_and_copies(joined, nodes) == dimension_and_copies(graph, nodes)
+}
+
+// Where some steps lead, or none if one of them doesn't start where the last ended.
+pub fn end_of(graph: Graph, start: Site, steps: [Step]) -> Site? {
+  var site = start
+  for step in steps {
+    edge = try graph.edges.get(step.edge)
+    (from, to, sign) = if step.is_backward {
+      (edge.to, edge.from, -1)
+    } else {
+      (edge.from, edge.to, 1)
+    }
+
+    if from != site.node { return none }
+    site = Site { node: to, cell: plus(site.cell, edge.offset, sign) }
+  }
+
+  site
 }

@@ -1,0 +1,48 @@
+import periodic { Step }
+import ./model
+import ./nets { Sample, Spot, cubic, cuprite, honeycomb, one_node, site }
+
+test "a path names its edges and their directions" {
+  path = honeycomb().shortest_path(site(0, [0, 0]), site(0, [1, 0]))
+  expect path == [Step { edge: 0 }, Step { edge: 1, is_backward: true }]
+}
+
+test "a site's path to itself has no steps" {
+  expect cubic().shortest_path(site(0, [1, 2, 3]), site(0, [1, 2, 3]))?.size == 0
+}
+
+test "there's no search between frameworks that never meet" {
+  expect cuprite().shortest_path(site(0, [0, 0, 0]), site(0, [1, 0, 0]), max_sites: 0) is none
+}
+
+test "a path may have to overshoot" {
+  path = one_node(1, [[20], [21]]).shortest_path(site(0, [0]), site(0, [10]))
+  expect path?.size == 20
+}
+
+test "a path may pass through cells that an Int can't name" {
+  high = Int.max_value()
+  graph = one_node(1, [[high], [high - 1]])
+  expect graph.shortest_path(site(0, [high - 1]), site(0, [high]))?.size == 2
+}
+
+test "a search stops at the caller's limit" {
+  (from, to) = (site(0, [0, 0, 0]), site(0, [5, 5, 5]))
+  expect cubic().shortest_path(from, to, max_sites: 100) fails :too_many_sites(100)
+  expect cubic().shortest_path(from, to, max_sites: 2_000)?.size == 15
+  expect cubic().shortest_path(from, to, max_sites: -1) fails :bad_count(-1)
+}
+
+test "a path arrives, in as few steps as a plain search takes" (
+  sample: Sample,
+  spot: Spot,
+  pick: u16,
+) {
+  (graph, from) = (sample.graph(), sample.site(spot))
+  distances = model.distances(graph, from, 6)
+
+  // The furthest sites come last.
+  to = distances.key_at(distances.size - 1 - pick % distances.size)
+  path = graph.shortest_path(from, to) else panic("a walk got there")
+  expect model.end_of(graph, from, path) == to and path.size == distances[to]
+}
