@@ -6,7 +6,7 @@ pub fn Graph.is_connected(self, from: Site, to: Site) -> Bool fails Problem {
   @check_site(from)
   @check_site(to)
   tree = @forest.tree_of[from.node]
-  tree == @forest.tree_of[to.node] and @lattices[tree].has(@gap(from, to))
+  tree == @forest.tree_of[to.node] and @piece_loops[tree].lattice.has(@gap(from, to))
 }
 
 // Climbing its tree takes each site to its root in some cell. This is the offset between those two

@@ -46,6 +46,24 @@ pub fn Lattice.index(self) -> Integer {
   volume
 }
 
+// Returns how many times to take each generator so that they add up to `target`, or none if that
+// can't be done.
+pub fn combination(generators: [Vector], target: [Integer]) -> List<Integer>? {
+  // Each generator gets an axis of its own, which counts how many of it have gone into a vector.
+  // Subtracting generators from the target then leaves their counts there, negated.
+  no_counts = List.filled(generators.size, Integer.from_int(0))
+  var counted = Lattice(target.size + generators.size)
+  for at, generator in generators {
+    var counts = no_counts
+    counts[at] = Integer.from_int(1)
+    counted.add(generator + counts)
+  }
+
+  rest = counted.remainder(target + no_counts)
+  if not vector.is_zero(rest[..target.size]) { return none }
+  rest[target.size..].map(count => count.neg())
+}
+
 fn reduced(take rest: Vector, rows: [Vector]) -> Vector {
   for row in rows { _ = vector.divide(edit rest, row, leading_axis(row)) }
   rest

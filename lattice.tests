@@ -41,3 +41,9 @@ test "two vectors' index is the gcd of their cross product" (a: [Small; 3], b: [
   expect (lattice.rows.size == 2) == (divisor != 0)
   if divisor != 0 { expect lattice.index().to_int() == divisor }
 }
+
+test "a combination says how many of each generator to take" {
+  generators = [big_vector([1, 1]), big_vector([1, -1])]
+  expect combination(generators, big_vector([4, 10])) == big_vector([7, -3])
+  expect combination(generators, big_vector([4, 9])) is none
+}

@@ -24,20 +24,23 @@ pub fn offset_around(edge: Edge, cells: [List<i128>]) -> List<i128> {
   })
 }
 
-// For each tree, the offsets at which its piece meets its own root again.
-pub fn lattices(
-  dimension: Size,
-  edges: [Edge],
-  forest: Forest,
-  cells: [List<i128>],
-) -> List<Lattice> {
-  var found = List.filled(forest.roots.size, Lattice(dimension))
-  for edge in edges {
+// The loops of one piece.
+pub data Loops {
+  // The offsets at which the piece meets its own root again.
+  lattice: Lattice,
+  // A few edges whose loops are enough to make all of those offsets.
+  generators: List<Int>,
+}
+
+pub fn by_tree(dimension: Size, edges: [Edge], forest: Forest, cells: [List<i128>]) -> List<Loops> {
+  var found = List.filled(forest.roots.size, Loops { lattice: Lattice(dimension), generators: [] })
+  for index, edge in edges {
     offset = offset_around(edge, cells)
 
     // Most loops in a large cell close on themselves, and needn't pay for big arithmetic.
     if offset.all(n => n == 0) { continue }
-    found[forest.tree_of[edge.from]].add(vector.of(offset))
+    edit piece = found[forest.tree_of[edge.from]]
+    if piece.lattice.add(vector.of(offset)) { piece.generators.push(index) }
   }
 
   found

@@ -2,13 +2,13 @@
 
 pub module
 
-part pieces, connections, moves, distances, paths
+part pieces, connections, moves, distances, paths, routes
 
 import big { Integer }
 import ./cell as unit { Exit }
 import ./forest { Forest }
-import ./lattice { Lattice }
-import ./loops
+import ./lattice
+import ./loops { Loops }
 import ./vector { Vector }
 
 pub type Edge = unit.Edge
@@ -52,8 +52,8 @@ pub type Graph {
   forest: Forest,
   // For each node, its cell in the copy whose root is in cell 0.
   homes: List<List<i128>>,
-  // For each piece, the net offsets of all of its loops.
-  lattices: List<Lattice>,
+  // These are in the same order as the forest's trees.
+  piece_loops: List<Loops>,
 }
 
 pub fn Graph.new(dimension: Int, node_count: Int, take edges: List<Edge>) -> Graph fails Problem {
@@ -68,8 +68,8 @@ pub fn Graph.new(dimension: Int, node_count: Int, take edges: List<Edge>) -> Gra
   exits = unit.exits_by_node(node_count, edges.map(edge => (edge.from, edge.to)))
   trees = Forest(exits)
   homes = loops.homes(dimension, edges, trees)
-  lattices = loops.lattices(dimension, edges, trees, homes)
-  Graph { dimension, node_count, edges, exits, forest: trees, homes, lattices }
+  piece_loops = loops.by_tree(dimension, edges, trees, homes)
+  Graph { dimension, node_count, edges, exits, forest: trees, homes, piece_loops }
 }
 
 // Returns the site that a step leads to.

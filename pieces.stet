@@ -30,8 +30,10 @@ table shape_in(dimension: Size) -> Shape {
 
 // Returns all of the pieces, in order of their lowest nodes.
 pub fn Graph.pieces(self) -> List<Piece> {
-  var found =
-    @lattices.map(each => Piece { nodes: [], directions: each.rows, copies: each.index() })
+  var found = @piece_loops.map(each => {
+    Piece { nodes: [], directions: each.lattice.rows, copies: each.lattice.index() }
+  })
+
   for node, tree in @forest.tree_of { found[tree].nodes.push(node) }
   found
 }

@@ -1,5 +1,6 @@
 // Slow, plain answers, worked out from a graph's edges alone. They ask the package no questions.
-import periodic { Edge, Graph, Site, Step }
+import big { Integer }
+import periodic { Edge, Graph, Leg, Site, Step }
 
 pub fn plus(a: [Int], b: [Int], times: Int = 1) -> List<Int> {
   List.filled_by(a.size, axis => a[axis] + times * b[axis])
@@ -119,4 +120,24 @@ pub fn end_of(graph: Graph, start: Site, steps: [Step]) -> Site? {
   }
 
   site
+}
+
+// Whether a route goes from one site to the other. A leg that's repeated has to be a loop.
+pub fn arrives(graph: Graph, from: Site, to: Site, legs: [Leg]) -> Bool {
+  var node = from.node, cell = from.cell.map(n => Integer.from_int(n))
+  for leg in legs {
+    if leg.steps.is_empty() or leg.times.sign() <= 0 { return false }
+    start = node
+    for step in leg.steps {
+      edge = graph.edges[step.edge]
+      if node != if step.is_backward { edge.to } else { edge.from } { return false }
+      node = if step.is_backward { edge.from } else { edge.to }
+      times = if step.is_backward { leg.times.neg() } else { leg.times }
+      for axis, n in edge.offset { cell[axis] = cell[axis].add(times.mul_int(n)) }
+    }
+
+    if node != start and leg.times.to_int() != 1 { return false }
+  }
+
+  node == to.node and cell == to.cell.map(n => Integer.from_int(n))
 }
