@@ -2,7 +2,7 @@
 
 pub module
 
-part pieces, connections, moves, distances, paths, routes
+part pieces, connections, moves, distances, paths, routes, patches
 
 import big { Integer }
 import ./cell as unit { Exit }
@@ -24,6 +24,7 @@ pub type Problem =
   | step_starts_elsewhere(Step)
   | cell_out_of_range
   | too_many_sites(Int)
+  | block_too_large
 
 pub data Mismatch { expected: Int, found: Int }
 
@@ -37,6 +38,7 @@ Problem is Shown {
       :step_starts_elsewhere(step) => "the step along edge {step.edge} starts at another node"
       :cell_out_of_range => "a cell or an offset doesn't fit in an Int"
       :too_many_sites(limit) => "the search needs more than max_sites, which is {limit}"
+      :block_too_large => "the block has more cells, nodes or edges than a list can hold"
     }
   }
 }

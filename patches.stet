@@ -1,0 +1,93 @@
+// Blocks of several cells.
+part of periodic
+
+// Joins two sites of a patch, by their numbers. It's a copy of the graph's edge with this index.
+pub data Link { from: Int, to: Int, edge: Int }
+
+// A finite part of a network. Its sites are numbered from 0, cell by cell with the last axis
+// changing fastest, and by node within a cell.
+pub type Patch { block: Block, pub readonly site_count: Int, pub readonly links: List<Link> }
+
+// The cells from 0 up to, but not including, a size on each axis.
+type Block { sizes: List<Int>, node_count: Int, site_count: Int, edge_count: Int }
+
+// Returns the sites in a block of cells that starts at cell 0, and all of the edges between them.
+// Edges that leave the block are cut.
+pub fn Graph.patch(self, sizes: [Int]) -> Patch fails Problem {
+  block = Block(self, sizes)
+  var links = List<Link>()
+  @each_edge_in(block, (link, offset) => {
+    if offset.all(n => n == 0) { links.push(link) }
+  })
+
+  Patch { block, site_count: block.site_count, links }
+}
+
+// Returns the site that has this number, if any.
+pub fn Patch.site(self, number: Int) -> Site? {
+  if not (0 <= number < @site_count) { return none }
+  Site { node: number % @block.node_count, cell: @block.cell(number / @block.node_count) }
+}
+
+// Returns a site's number, or none if it isn't in the patch.
+pub fn Patch.number_of(self, site: Site) -> Int? {
+  if not (0 <= site.node < @block.node_count) or site.cell.size != @block.sizes.size { return none }
+  var cell_number = 0
+  for axis, size in @block.sizes {
+    if not (0 <= site.cell[axis] < size) { return none }
+    cell_number = cell_number * size + site.cell[axis]
+  }
+
+  cell_number * @block.node_count + site.node
+}
+
+// Visits each edge that starts in the block. One that leaves it is wrapped around to the far side,
+// and comes with the offset, in whole blocks, of where it really ends.
+fn Graph.each_edge_in(self, block: Block, visit: fn(Link, [Int])) {
+  var cell = List<Int>(), offset = List.filled(@dimension, 0)
+  for number in 0..block.edge_count {
+    (from_cell, index) = (number / @edges.size, number % @edges.size)
+    if index == 0 { cell = block.cell(from_cell) }
+
+    edge = @edges[index]
+    var to_cell = 0
+    for axis, size in block.sizes {
+      // Splitting the offset first keeps the sum in an Int's range.
+      reach = cell[axis] + edge.offset[axis].floor_mod(size)
+      offset[axis] = edge.offset[axis].floor_div(size) + reach / size
+      to_cell = to_cell * size + reach % size
+    }
+
+    (from, to) = (from_cell * @node_count + edge.from, to_cell * @node_count + edge.to)
+    visit(Link { from, to, edge: index }, offset)
+  }
+}
+
+fn Block.new(graph: Graph, sizes: [Int]) -> Block fails Problem {
+  check_length(sizes.size, graph.dimension)
+  if sizes.first_where(size => size < 1) is some(size) { fail :bad_count(size) }
+
+  var cell_count = 1
+  for size in sizes { cell_count = list_size(cell_count, size) }
+  Block {
+    sizes,
+    node_count: graph.node_count,
+    site_count: list_size(cell_count, graph.node_count),
+    edge_count: list_size(cell_count, graph.edges.size),
+  }
+}
+
+fn Block.cell(self, number: Int) -> List<Int> {
+  var cell = List.filled(@sizes.size, 0), rest = number
+  for axis, size in reverse @sizes {
+    cell[axis] = rest % size
+    rest /= size
+  }
+
+  cell
+}
+
+fn list_size(groups: Int, per_group: Int) -> Int fails Problem {
+  if i128(groups) * per_group > Size.max_items() { fail :block_too_large }
+  groups * per_group
+}

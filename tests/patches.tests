@@ -1,0 +1,65 @@
+import periodic { Graph, Link }
+import ./model
+import ./nets { Sample, cubic, edge, honeycomb, one_node, site, square }
+
+type Side = Int where 1 <= it <= 3
+
+test "a patch cuts the edges that leave it" {
+  patch = one_node(1, [[1], [-2], [3]]).patch([3])
+  expect patch.links == [
+    Link { from: 0, to: 1, edge: 0 },
+    Link { from: 1, to: 2, edge: 0 },
+    Link { from: 2, to: 0, edge: 1 },
+  ]
+
+  expect cubic().patch([4, 4, 4]).links.size == 3 * 4 * 4 * 3
+}
+
+test "sites are numbered by cell and then by node" {
+  patch = honeycomb().patch([2, 3])
+  expect patch.site_count == 12
+  expect patch.site(3) == site(1, [0, 1]) and patch.site(6) == site(0, [1, 0])
+  expect patch.site(each(-1, 12)) is none
+  expect patch.number_of(each(site(2, [0, 0]), site(0, [0, 3]), site(0, [-1, 0]), site(0, [0])))
+    is none
+}
+
+test "sizes that make no sense are refused" {
+  expect square().patch([2]) fails :wrong_length(_)
+  expect square().patch([2, 0]) fails :bad_count(0)
+  expect square().patch([Int.max_value(), Int.max_value()]) fails :block_too_large
+  expect square().patch([1 << 24, 1 << 24]) fails :block_too_large
+}
+
+test "a patch of a graph with no edges costs nothing" {
+  expect Graph(1, 0, []).patch([1 << 40]).site(0) is none
+  expect Graph(1, 2, []).patch([1 << 40]).site_count == 1 << 41
+}
+
+test "the largest offsets leave any patch" {
+  edges = [edge(0, 0, [Int.max_value()]), edge(0, 0, [Int.min_value()])]
+  expect Graph(1, 1, edges).patch([each(1, 2, 5)]).links.is_empty()
+}
+
+test "a patch has each site's neighbors that are inside it" (sample: Sample, sides: [Side; 3]) {
+  graph = sample.graph()
+  sizes = sides[..graph.dimension].map(side => Int(side))
+  patch = graph.patch(sizes)
+
+  var cell_count = 1
+  for size in sizes { cell_count *= size }
+  expect patch.site_count == cell_count * graph.node_count
+
+  var linked = List.filled(patch.site_count, List<Int>())
+  for link in patch.links {
+    linked[link.from].push(link.to)
+    linked[link.to].push(link.from)
+  }
+
+  for number, found in linked {
+    here = patch.site(number) else panic("the number is in range")
+    expect patch.number_of(here) == number
+    expect found.sorted()
+      == model.neighbors(graph, here).filter_map(each => patch.number_of(each)).sorted()
+  }
+}
