@@ -23,6 +23,15 @@ pub fn Graph.patch(self, sizes: [Int]) -> Patch fails Problem {
   Patch { block, site_count: block.site_count, links }
 }
 
+// Returns the same network, with a whole block of cells as its one cell. Its nodes are numbered as
+// the sites of `patch(sizes)` are. Ignoring its offsets gives a finite graph that wraps around.
+pub fn Graph.supercell(self, sizes: [Int]) -> Graph fails Problem {
+  block = Block(self, sizes)
+  var edges = List<Edge>()
+  @each_edge_in(block, (link, offset) => edges.push(Edge { from: link.from, to: link.to, offset }))
+  Graph(@dimension, block.site_count, edges)
+}
+
 // Returns the site that has this number, if any.
 pub fn Patch.site(self, number: Int) -> Site? {
   if not (0 <= number < @site_count) { return none }

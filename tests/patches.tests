@@ -1,6 +1,6 @@
 import periodic { Graph, Link }
 import ./model
-import ./nets { Sample, cubic, edge, honeycomb, one_node, site, square }
+import ./nets { Sample, cubic, cuprite, edge, honeycomb, one_node, site, square }
 
 type Side = Int where 1 <= it <= 3
 
@@ -61,5 +61,40 @@ test "a patch has each site's neighbors that are inside it" (sample: Sample, sid
     expect patch.number_of(here) == number
     expect found.sorted()
       == model.neighbors(graph, here).filter_map(each => patch.number_of(each)).sorted()
+  }
+}
+
+test "a supercell wraps the edges that leave it" {
+  edges = one_node(1, [[-3]]).supercell([2]).edges
+  expect edges == [edge(0, 1, [-2]), edge(1, 0, [-1])]
+  expect square().supercell([0, 1]) fails :bad_count(0)
+
+  high = Int.max_value()
+  expect one_node(1, [[high]]).supercell([2]).edges
+    == [edge(0, 1, [high / 2]), edge(1, 0, [1 << 62])]
+}
+
+test "an even supercell gives each of cuprite's copies a piece of its own" {
+  expect cuprite().supercell([2, 2, 2]).pieces().map(piece => "{piece.copies}") == ["1", "1"]
+  expect cuprite().supercell([3, 3, 3]).pieces().map(piece => "{piece.copies}") == ["2"]
+}
+
+test "a supercell is the same network" (sample: Sample, sides: [Side; 3]) {
+  graph = sample.graph()
+  sizes = sides[..graph.dimension].map(side => Int(side))
+  (patch, larger) = (graph.patch(sizes), graph.supercell(sizes))
+  expect larger.node_count == patch.site_count
+
+  for node in 0..larger.node_count {
+    found = larger.neighbors(site(node, List.filled(graph.dimension, 0))).map(next => {
+      inside = patch.site(next.node) else panic("the node is in the patch")
+      cell =
+        List.filled_by(graph.dimension, axis => next.cell[axis] * sizes[axis] + inside.cell[axis])
+      (inside.node, cell)
+    })
+
+    here = patch.site(node) else panic("the node is in the patch")
+    expect found.sorted()
+      == model.neighbors(graph, here).map(next => (next.node, next.cell)).sorted()
   }
 }
