@@ -1,0 +1,62 @@
+// Asks each kind of question of a large input, checks the answer and prints how long it took.
+import periodic { Edge, Graph, Site }
+import random
+
+fn timed(name: Str, expected: Str, work: fn() -> Text fails periodic.Problem) {
+  start = Clock.monotonic()
+  answer = work()
+  Console.print("{name}: {answer}, in {(Clock.monotonic() - start).ms()} ms")
+  if answer != expected { panic("{name}: expected {expected}") }
+}
+
+fn diamond() -> Graph {
+  offsets = [[0, 0, 0], [-1, 0, 0], [0, -1, 0], [0, 0, -1]]
+  Graph(3, 2, offsets.map(offset => Edge { from: 0, to: 1, offset }))
+}
+
+// Every loop has a huge offset, which is the worst case for the arithmetic.
+fn tangle(dimension: Int, node_count: Int, edge_count: Int) -> Graph {
+  var rng = random.new(1), edges = List<Edge>()
+  for _ in 0..edge_count {
+    offset = List.filled_by(dimension, _ => rng.below(1 << 62))
+    edges.push(Edge { from: rng.below(node_count), to: rng.below(node_count), offset })
+  }
+
+  Graph(dimension, node_count, edges)
+}
+
+fn summary(graph: Graph) -> Text {
+  pieces = graph.pieces()
+  "{pieces.size} of dimension {pieces[0].dimension()}"
+}
+
+fn main() {
+  small = diamond()
+  origin = Site { node: 0, cell: [0, 0, 0] }
+  far = Site { node: 1, cell: [1 << 60, -(1 << 50), 7] }
+  timed("diamond, 1,024,000 nodes", "1 of dimension 3", () => summary(small.supercell([
+    80, 80, 80,
+  ])))
+  timed("1,000,000 lone nodes", "1000000 of dimension 0", () => summary(Graph(3, 1_000_000, [])))
+  timed("1,000,000 tangled edges", "1 of dimension 3", () => summary(tangle(3, 100_000, 1_000_000)))
+  timed("30 tangled axes", "1 of dimension 30", () => summary(tangle(30, 1, 60)))
+  timed("patch", "3970000 links", () => "{small.patch([100, 100, 100]).links.size} links")
+
+  // Diamond has 2 + floor(5 n^2 / 2) sites at distance n.
+  timed("200 shells", "6717101 sites", () => "{small.counts_by_distance(0, 200).sum()} sites")
+  timed("shortest path", "200 steps", () => {
+    "{small.shortest_path(origin, Site { node: 0, cell: [50, 50, 0] })?.size else -1} steps"
+  })
+
+  timed("1,000,000 connections", "1000000 connected", () => {
+    var count = 0
+    for _ in 0..1_000_000 { count += Int(small.is_connected(origin, far)) }
+    "{count} connected"
+  })
+
+  timed("10,000 routes", "10000 found", () => {
+    var count = 0
+    for _ in 0..10_000 { count += Int(small.route(origin, far) is not none) }
+    "{count} found"
+  })
+}
