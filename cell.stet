@@ -1,4 +1,5 @@
 // The contents of the one cell that repeats, and the ways out of each of its nodes.
+import ./walks
 
 // Joins node `from` in any cell to node `to` in the cell that's `offset` further on. It can be
 // followed in both directions.
@@ -17,7 +18,11 @@ pub data Exit { step: Step, to: Int }
 pub fn Step.reversed(self) -> Step { Step { edge: @edge, is_backward: not @is_backward } }
 
 // The steps that go back the way that these came.
-pub fn way_back(steps: [Step]) -> List<Step> { steps.reversed().map(step => step.reversed()) }
+pub fn way_back(steps: [Step]) -> List<Step> {
+  claim result == walks.undone(steps)
+
+  steps.reversed().map(step => step.reversed())
+}
 
 // The node where this step starts.
 pub fn Step.start(self, edges: [Edge]) -> Int {
@@ -31,17 +36,45 @@ pub fn Step.end(self, edges: [Edge]) -> Int {
 
 // How many cells this step moves along an axis. An i128 holds the sum of any list of these.
 pub fn Step.shift(self, edges: [Edge], axis: Int) -> i128 {
+  claim result == walks.step_offset(edges, self, axis)
+
   offset = i128(edges[@edge].offset[axis])
   if @is_backward { -offset } else { offset }
 }
 
+// Each exit is a real step from its node.
+pub spec fn are_real(exits: [List<Exit>], edges: [Edge]) -> Bool {
+  every node, list in exits {
+    every exit in list { walks.is_step(edges, node, exit.step, exit.to) }
+  }
+}
+
 // Lists each node's exits, given the two ends of each edge.
 pub fn exits_by_node(node_count: Size, ends: [(Int, Int)]) -> List<List<Exit>> {
+  claim result.size == node_count
+  claim every node, list in result {
+    every exit in list { leaves(ends, node, exit) }
+  }
+
   var exits = List.filled(node_count, List<Exit>())
   for edge, (from, to) in ends {
+    invariant exits.size == node_count
+    invariant every node, list in exits {
+      every exit in list { leaves(ends, node, exit) }
+    }
+
     exits[from].push(Exit { step: Step { edge }, to })
     exits[to].push(Exit { step: Step { edge, is_backward: true }, to: from })
   }
 
   exits
+}
+
+pub spec fn leaves(ends: [(Int, Int)], node: Int, exit: Exit) -> Bool {
+  (from, to) = ends.get(exit.step.edge) else return false
+  if exit.step.is_backward {
+    node == to and exit.to == from
+  } else {
+    node == from and exit.to == to
+  }
 }

@@ -10,6 +10,7 @@ import ./forest { Forest }
 import ./lattice
 import ./loops { Loops }
 import ./vector { Vector }
+import ./walks
 
 pub type Edge = unit.Edge
 pub type Site = unit.Site
@@ -57,6 +58,7 @@ pub type Graph {
   // These are in the same order as the forest's trees.
   piece_loops: List<Loops>,
 }
+  claim unit.are_real(@exits, @edges)
 
 pub fn Graph.new(dimension: Int, node_count: Int, take edges: List<Edge>) -> Graph fails Problem {
   check_count(dimension)

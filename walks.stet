@@ -1,0 +1,86 @@
+// What it means for steps to form a path. Claims use these words, and the code never does.
+import ./cell { Edge, Site, Step }
+
+pub spec fn edge_of(edges: [Edge], step: Step) -> Edge {
+  edges.get(step.edge) else Edge { from: -1, to: -1, offset: [] }
+}
+
+pub spec fn tail(edges: [Edge], step: Step) -> Int {
+  if step.is_backward { edge_of(edges, step).to } else { edge_of(edges, step).from }
+}
+
+pub spec fn head(edges: [Edge], step: Step) -> Int {
+  if step.is_backward { edge_of(edges, step).from } else { edge_of(edges, step).to }
+}
+
+pub spec fn step_offset(edges: [Edge], step: Step, axis: Int) -> Int {
+  offset = edge_of(edges, step).offset.get(axis) else 0
+  if step.is_backward { -offset } else { offset }
+}
+
+pub spec fn net_offset(edges: [Edge], steps: [Step], axis: Int) -> Int {
+  steps.sum(step => step_offset(edges, step, axis))
+}
+
+// The step is along a real edge, from one of these nodes to the other.
+pub spec fn is_step(edges: [Edge], from: Int, step: Step, to: Int) -> Bool {
+  0 <= step.edge < edges.size and tail(edges, step) == from and head(edges, step) == to
+}
+
+// The steps are along real edges, and each starts at the node where the one before it ended.
+pub spec fn is_walk(edges: [Edge], from: Int, steps: [Step], to: Int) -> Bool {
+  last = steps.last() else return from == to
+  middle = tail(edges, last)
+  is_walk(edges, from, steps[..steps.size - 1], middle) and is_step(edges, middle, last, to)
+}
+
+// The steps go from one site's node to the other's, and their offsets add up to the displacement.
+pub spec fn is_path(edges: [Edge], from: Site, steps: [Step], to: Site) -> Bool {
+  is_walk(edges, from.node, steps, to.node)
+    and from.cell.size == to.cell.size
+    and every axis in 0..from.cell.size {
+      net_offset(edges, steps, axis) == to.cell[axis] - from.cell[axis]
+    }
+}
+
+pub spec fn undone(steps: [Step]) -> [Step] {
+  steps.reversed().map(step => Step { edge: step.edge, is_backward: not step.is_backward })
+}
+
+pub proof fn walks_join(
+  edges: [Edge],
+  from: Int,
+  first: [Step],
+  middle: Int,
+  second: [Step],
+  to: Int,
+) {
+  require is_walk(edges, from, first, middle), is_walk(edges, middle, second, to)
+  claim is_walk(edges, from, first + second, to)
+  claim every axis: Int {
+    net_offset(edges, first + second, axis)
+      == net_offset(edges, first, axis) + net_offset(edges, second, axis)
+  }
+
+  if second.last() is some(last) {
+    walks_join(edges, from, first, middle, second[..second.size - 1], tail(edges, last))
+    prove (first + second)[..first.size + second.size - 1] == first + second[..second.size - 1]
+  }
+}
+
+pub proof fn walk_reverses(edges: [Edge], from: Int, steps: [Step], to: Int) {
+  require is_walk(edges, from, steps, to)
+  claim is_walk(edges, to, undone(steps), from)
+  claim every axis: Int {
+    net_offset(edges, undone(steps), axis) == -net_offset(edges, steps, axis)
+  }
+
+  if steps.last() is some(last) {
+    earlier = steps[..steps.size - 1]
+    back = Step { edge: last.edge, is_backward: not last.is_backward }
+    walk_reverses(edges, from, earlier, tail(edges, last))
+    walks_join(edges, to, [back], tail(edges, last), undone(earlier), from)
+    prove undone(steps) == [back] + undone(earlier)
+    prove steps == earlier + [last]
+  }
+}
