@@ -1,7 +1,8 @@
 // A lattice is all the sums of whole multiples of some vectors. Reducing those can give far larger
 // numbers than went in, so the arithmetic uses integers of any size.
 import big { Integer }
-import ./vector { Vector, leading_axis }
+import ./span { Vectors, is_congruent, is_echelon, lead, same_span, spans }
+import ./vector { Vector, leading_axis, values }
 
 pub type Lattice {
   pub readonly dimension: Size,
@@ -10,21 +11,57 @@ pub type Lattice {
   // a pivot are remainders of it.
   pub readonly rows: List<Vector>,
 }
+  claim is_echelon(matrix(@rows), @dimension)
+
+pub spec fn matrix(rows: [Vector]) -> [List<Int>] {
+  opaque
+
+  claim result.size == rows.size
+  claim every at in 0..rows.size { result[at] == values(rows[at]) }
+
+  rows.map(row => values(row))
+}
 
 // The lattice that has only the zero vector.
 pub fn Lattice.new(dimension: Size) -> Lattice { Lattice { dimension, rows: [] } }
 
 // Subtracts rows until no more fit. Two vectors have the same remainder exactly when their
 // difference is in the lattice.
-pub fn Lattice.remainder(self, take rest: Vector) -> Vector { reduced(rest, @rows) }
+pub fn Lattice.remainder(self, take rest: Vector) -> Vector {
+  proved require rest.size == @dimension
+  claim result.size == @dimension
+  claim (lead(values(result)) == @dimension) == spans(matrix(@rows), values(old rest))
+  claim is_congruent(values(result), values(old rest), matrix(@rows))
 
-pub fn Lattice.has(self, take candidate: Vector) -> Bool { vector.is_zero(@remainder(candidate)) }
+  left = reduced(rest, @rows)
+  proof {
+    own = Vectors { all: matrix(@rows) }
+    span.spans_itself(own.all)
+    prove spans(own.all, values(left)) == spans(own.all, values(old rest))
+    if spans(own.all, values(left)) { span.spanned_remainder_is_zero(own.all, values(left)) }
+    if lead(values(left)) == @dimension { span.spans_zero(own.all, values(left)) }
+  }
+
+  left
+}
+
+pub fn Lattice.has(self, take candidate: Vector) -> Bool {
+  proved require candidate.size == @dimension
+  claim result == spans(matrix(@rows), values(old candidate))
+
+  vector.is_zero(@remainder(candidate))
+}
 
 // Grows the lattice to hold this vector. Returns false if it already did.
 pub fn Lattice.add(edit self, take added: Vector) -> ignorable Bool {
   require added.size == @dimension
+  claim @dimension == old @dimension
+  claim if not result { @rows == old @rows }
+
+  claim same_span(matrix(@rows), matrix(old @rows) + [values(old added)])
 
   rest = @remainder(added)
+  proof span.zero_is_everywhere(values(rest))
   if vector.is_zero(rest) { return false }
   insert(edit @rows, rest)
 
@@ -65,20 +102,74 @@ pub fn combination(generators: [Vector], target: [Integer]) -> List<Integer>? {
 }
 
 fn reduced(take rest: Vector, rows: [Vector]) -> Vector {
-  for row in rows { _ = vector.divide(edit rest, row, leading_axis(row)) }
+  proved require is_echelon(matrix(rows), rest.size)
+  claim result.size == old rest.size
+  claim every row in matrix(rows) { span.is_remainder(values(result), row) }
+  claim every axis in 0..result.size {
+    if rows.is_empty() or axis < lead(values(rows[0])) {
+      values(result)[axis] == values(old rest)[axis]
+    }
+  }
+
+  claim is_congruent(values(result), values(old rest), matrix(rows))
+
+  for done, row in rows {
+    invariant rest.size == old rest.size
+    invariant every at in 0..done { span.is_remainder(values(rest), matrix(rows)[at]) }
+    invariant every axis in 0..rest.size {
+      if rows.is_empty() or axis < lead(values(rows[0])) {
+        values(rest)[axis] == values(old rest)[axis]
+      }
+    }
+
+    invariant is_congruent(values(rest), values(old rest), matrix(rows))
+
+    prove matrix(rows)[done] == values(row)
+    _ = vector.divide(edit rest, row, leading_axis(row))
+  }
+
   rest
 }
 
 // Works a vector into the rows, and keeps their pivots in order.
 fn insert(edit rows: List<Vector>, take rest: Vector) {
-  for edit row in rows { eliminate(edit row, edit rest) }
+  proved require is_echelon(matrix(rows), rest.size)
+  claim is_echelon(matrix(rows), old rest.size)
+  claim same_span(matrix(rows), matrix(old rows) + [values(old rest)])
+
+  for at in 0..rows.size {
+    invariant rows.size == old rows.size and rest.size == old rest.size
+    invariant is_echelon(matrix(rows), rest.size)
+    invariant every i in 0..at { lead(matrix(rows)[i]) < lead(values(rest)) }
+    invariant same_span(matrix(rows) + [values(rest)], matrix(old rows) + [values(old rest)])
+
+    spec before = matrix(rows)
+    prove before[at] == values(rows[at])
+    eliminate(edit rows[at], edit rest)
+    prove matrix(rows) == before.with_item_at(at, values(rows[at]))
+  }
+
+  proof span.zero_is_everywhere(values(rest))
   if not vector.is_zero(rest) { rows.push(rest) }
 }
 
 // Runs Euclid's algorithm on the first axis that either vector uses, until only `row` uses it.
 fn eliminate(edit row: Vector, edit rest: Vector) {
+  proved require row.size == rest.size, lead(values(row)) < row.size
+  claim row.size == old row.size and rest.size == old row.size
+  claim lead(values(row)) == min(lead(values(old row)), lead(values(old rest)))
+  claim lead(values(row)) < lead(values(rest))
+  claim same_span([values(row), values(rest)], [values(old row), values(old rest)])
+
   axis = min(leading_axis(row), leading_axis(rest))
   while not rest[axis].is_zero() {
+    invariant row.size == old row.size and rest.size == old row.size
+    invariant every i in 0..axis { values(row)[i] == 0 and values(rest)[i] == 0 }
+    invariant values(row)[axis] != 0 or values(rest)[axis] != 0
+    invariant same_span([values(row), values(rest)], [values(old row), values(old rest)])
+
+    decreases values(rest)[axis].abs()
+
     _ = vector.divide(edit row, rest, axis)
     swap(edit row, edit rest)
   }
@@ -86,9 +177,22 @@ fn eliminate(edit row: Vector, edit rest: Vector) {
 
 // Makes each pivot positive, and each number above one a remainder of it.
 fn normalize(edit rows: List<Vector>) {
+  spec size = if old rows.is_empty() { 0 } else { old rows[0].size }
+
+  proved require is_echelon(matrix(rows), size)
+  claim rows.size == old rows.size, is_echelon(matrix(rows), size)
+  claim same_span(matrix(rows), matrix(old rows))
+
   for at in reverse 0..rows.size {
+    invariant rows.size == old rows.size, is_echelon(matrix(rows), size)
+    invariant same_span(matrix(rows), matrix(old rows))
+
+    spec before = matrix(rows)
+    prove before[at] == values(rows[at]) and matrix(rows[at + 1..]) == before[at + 1..]
     var row = rows[at]
     if row[leading_axis(row)].negative { vector.negate(edit row) }
     rows[at] = reduced(row, rows[at + 1..])
+    prove lead(values(rows[at])) == lead(before[at])
+    prove matrix(rows) == before.with_item_at(at, values(rows[at]))
   }
 }

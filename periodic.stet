@@ -59,6 +59,7 @@ pub type Graph {
   piece_loops: List<Loops>,
 }
   claim unit.are_real(@exits, @edges)
+  claim every piece in @piece_loops { piece.lattice.dimension == @dimension }
 
 pub fn Graph.new(dimension: Int, node_count: Int, take edges: List<Edge>) -> Graph fails Problem {
   check_count(dimension)

@@ -1,27 +1,78 @@
 // Vectors of whole numbers of any size.
 import big { Integer }
+import ./span { is_congruent, lead, plus, same_span }
 
 pub type Vector = List<Integer>
 
-pub fn of(numbers: [i128]) -> Vector { numbers.map(n => Integer.from_i128(n)) }
+pub spec fn values(vector: [Integer]) -> [Int] {
+  opaque
+
+  claim result.size == vector.size
+  claim every axis in 0..vector.size { result[axis] == vector[axis].value() }
+
+  vector.map(n => n.value())
+}
+
+pub fn of(numbers: [i128]) -> Vector {
+  claim result.size == numbers.size
+  claim every axis, n in numbers { values(result)[axis] == n }
+
+  numbers.map(n => Integer.from_i128(n))
+}
 
 // The first axis where the vector isn't 0, or its size if there's none.
 pub fn leading_axis(vector: [Integer]) -> Size {
+  claim result == lead(values(vector))
+
   vector.find_where(n => not n.is_zero()) else vector.size
 }
 
-pub fn is_zero(vector: [Integer]) -> Bool { vector.all(n => n.is_zero()) }
+pub fn is_zero(vector: [Integer]) -> Bool {
+  claim result == (lead(values(vector)) == vector.size)
+
+  vector.all(n => n.is_zero())
+}
 
 pub fn negate(edit vector: Vector) {
+  claim vector.size == old vector.size, lead(values(vector)) == lead(values(old vector))
+  claim same_span([values(vector)], [values(old vector)])
+
+  spec before = values(vector)
   for edit n in vector { n = n.neg() }
+  prove vector.size == before.size and every axis, n in before { values(vector)[axis] == -n }
+  prove values(vector) == plus(before, -2, before)
+    and before == plus(values(vector), -2, values(vector))
+  proof span.multiple_is_ignored(before, -2, before, values(vector))
+  proof span.multiple_is_ignored(values(vector), -2, values(vector), before)
 }
 
 // Subtracts the multiple of `row` that leaves only a remainder on this axis, and returns how many
 // times that was. The remainder has the sign of `row[axis]`, which mustn't be 0.
 pub fn divide(edit vector: Vector, row: [Integer], axis: Size) -> Integer {
+  proved require vector.size == row.size
+  claim vector.size == old vector.size
+  claim axis < row.size and values(vector)[axis].abs() < values(row)[axis].abs()
+  claim every at, n in values(row) {
+    if n == 0 { values(vector)[at] == values(old vector)[at] }
+  }
+
+  claim is_congruent(values(vector), values(old vector), [values(row)])
+
+  spec before = values(vector)
   division = vector[axis].div_rem_floor(row[axis]) else panic("a row isn't 0 on its own axis")
   times = division.quotient
   if times.is_zero() { return times }
-  for at in 0..vector.size { vector[at] = vector[at].sub(times.mul(row[at])) }
+  for at in 0..vector.size {
+    invariant vector.size == before.size
+    invariant every i in 0..at {
+      vector[i].value() == before[i] - times.value() * row[i].value()
+    }
+
+    invariant every i in at..vector.size { vector[i].value() == before[i] }
+
+    vector[at] = vector[at].sub(times.mul(row[at]))
+  }
+
+  proof span.multiple_is_ignored(before, -times.value(), values(row), values(vector))
   times
 }

@@ -1,0 +1,255 @@
+// What it means for a vector to be a sum of whole multiples of others. Claims use these words, and
+// the code never does.
+
+// These let a claim range over numbers and lists of any size.
+pub spec data Whole { value: Int }
+pub spec data Counts { all: List<Int> }
+pub spec data Vectors { all: List<List<Int>> }
+
+pub spec fn at(vector: [Int], axis: Int) -> Int { vector.get(axis) else 0 }
+
+pub spec fn plus(a: [Int], times: Int, b: [Int]) -> [Int] {
+  opaque
+
+  claim result.size == a.size
+  claim every axis in 0..a.size { result[axis] == a[axis] + times * at(b, axis) }
+
+  range_list(0, a.size).map(axis => a[axis] + times * at(b, axis))
+}
+
+// Adding each generator to the vector, as many times as its count says, leaves 0.
+pub spec fn cancels(generators: [List<Int>], counts: [Int], vector: [Int]) -> Bool {
+  if generators.size == 0 {
+    return every n in vector { n == 0 }
+  }
+
+  counts.size > 0 and cancels(generators[1..], counts[1..], plus(vector, counts[0], generators[0]))
+}
+
+// The vector is a sum of whole multiples of the generators.
+pub spec fn spans(generators: [List<Int>], vector: [Int]) -> Bool {
+  opaque
+  any counts: Counts { cancels(generators, counts.all, vector) }
+}
+
+pub spec fn spans_all(generators: [List<Int>], vectors: [List<Int>]) -> Bool {
+  every vector in vectors { spans(generators, vector) }
+}
+
+// Any lattice that has one of these lists has the other. Saying it this way lets a proof change one
+// vector at a time.
+pub spec fn same_span(a: [List<Int>], b: [List<Int>]) -> Bool {
+  every others: Vectors { spans_all(others.all, a) == spans_all(others.all, b) }
+}
+
+// No lattice that has the rows has just one of the two vectors.
+pub spec fn is_congruent(a: [Int], b: [Int], rows: [List<Int>]) -> Bool {
+  every others: Vectors {
+    if spans_all(others.all, rows) { spans(others.all, a) == spans(others.all, b) }
+  }
+}
+
+proof fn spans_with(generators: [List<Int>], counts: Counts, vector: [Int]) {
+  require cancels(generators, counts.all, vector)
+  claim spans(generators, vector)
+}
+
+pub proof fn spans_by(generators: [List<Int>], vector: [Int], times: Whole) {
+  require generators.size > 0, spans(generators[1..], plus(vector, times.value, generators[0]))
+  claim spans(generators, vector)
+
+  unfold spans(generators[1..], plus(vector, times.value, generators[0]))
+  prove every counts: Counts {
+    if cancels(generators[1..], counts.all, plus(vector, times.value, generators[0])) {
+      spans(generators, vector)
+    }
+  } by {
+    prove ([times.value] + counts.all)[1..] == counts.all
+    spans_with(generators, Counts { all: [times.value] + counts.all }, vector)
+  }
+}
+
+// Takes a spanned vector apart, one generator at a time.
+pub proof fn peel(generators: [List<Int>], vector: [Int]) {
+  require spans(generators, vector)
+  claim if generators.size == 0 {
+    every n in vector { n == 0 }
+  } else {
+    any times: Whole {
+      spans(generators[1..], plus(vector, times.value, generators[0]))
+    }
+  }
+
+  unfold spans(generators, vector)
+  if generators.size > 0 {
+    prove every counts: Counts {
+      if cancels(generators, counts.all, vector) {
+        any times: Whole {
+          spans(generators[1..], plus(vector, times.value, generators[0]))
+        }
+      }
+    } by {
+      times = Whole { value: counts.all[0] }
+      spans_with(
+        generators[1..],
+        Counts { all: counts.all[1..] },
+        plus(vector, times.value, generators[0]),
+      )
+    }
+  }
+}
+
+pub proof fn spans_zero(generators: [List<Int>], vector: [Int]) {
+  require every n in vector { n == 0 }
+  claim spans(generators, vector)
+
+  if generators.size > 0 {
+    spans_zero(generators[1..], plus(vector, 0, generators[0]))
+    spans_by(generators, vector, Whole { value: 0 })
+  } else {
+    spans_with(generators, Counts { all: [] }, vector)
+  }
+}
+
+pub proof fn spans_sum(generators: [List<Int>], a: [Int], times: Int, b: [Int]) {
+  require a.size == b.size, spans(generators, a), spans(generators, b)
+  claim spans(generators, plus(a, times, b))
+  decreases generators.size
+
+  peel(generators, a)
+  peel(generators, b)
+  if generators.size == 0 {
+    spans_zero(generators, plus(a, times, b))
+  } else {
+    first = generators[0]
+    rest = generators[1..]
+    prove every j: Whole, k: Whole {
+      if spans(rest, plus(a, j.value, first)) and spans(rest, plus(b, k.value, first)) {
+        spans(generators, plus(a, times, b))
+      }
+    } by {
+      spans_sum(rest, plus(a, j.value, first), times, plus(b, k.value, first))
+      prove plus(plus(a, j.value, first), times, plus(b, k.value, first))
+        == plus(plus(a, times, b), j.value + times * k.value, first)
+      spans_by(generators, plus(a, times, b), Whole { value: j.value + times * k.value })
+    }
+  }
+}
+
+pub proof fn spans_itself(generators: [List<Int>]) {
+  claim spans_all(generators, generators)
+
+  if generators.size > 0 {
+    first = generators[0]
+    spans_itself(generators[1..])
+    spans_zero(generators[1..], plus(first, -1, first))
+    spans_by(generators, first, Whole { value: -1 })
+    prove every vector in generators[1..] { spans(generators, vector) } by {
+      prove plus(vector, 0, first) == vector
+      spans_by(generators, vector, Whole { value: 0 })
+    }
+  }
+}
+
+// Adding a multiple of a spanned vector can't move another into the span, or out of it.
+pub proof fn multiple_is_ignored(before: [Int], times: Int, row: [Int], after: [Int]) {
+  require before.size == row.size, after == plus(before, times, row)
+  claim every others: Vectors {
+    if spans(others.all, row) { spans(others.all, after) == spans(others.all, before) }
+  } by {
+    prove plus(after, -times, row) == before
+    if spans(others.all, before) { spans_sum(others.all, before, times, row) }
+    if spans(others.all, after) { spans_sum(others.all, after, -times, row) }
+  }
+}
+
+pub proof fn spans_through(outer: [List<Int>], inner: [List<Int>], vector: [Int]) {
+  require every each in inner { each.size == vector.size }
+  require spans_all(outer, inner), spans(inner, vector)
+  claim spans(outer, vector)
+  decreases inner.size
+
+  peel(inner, vector)
+  if inner.size == 0 {
+    spans_zero(outer, vector)
+  } else {
+    prove every times: Whole {
+      if spans(inner[1..], plus(vector, times.value, inner[0])) { spans(outer, vector) }
+    } by {
+      rest = plus(vector, times.value, inner[0])
+      spans_through(outer, inner[1..], rest)
+      spans_sum(outer, rest, -times.value, inner[0])
+      prove plus(rest, -times.value, inner[0]) == vector
+    }
+  }
+}
+
+// A sum can't use an axis that none of its generators does.
+pub proof fn unused_axis(generators: [List<Int>], vector: [Int], axis: Int) {
+  require 0 <= axis < vector.size, every each in generators { at(each, axis) == 0 }
+  require spans(generators, vector)
+  claim vector[axis] == 0
+  decreases generators.size
+
+  peel(generators, vector)
+  if generators.size > 0 {
+    prove every times: Whole {
+      if spans(generators[1..], plus(vector, times.value, generators[0])) { vector[axis] == 0 }
+    } by {
+      unused_axis(generators[1..], plus(vector, times.value, generators[0]), axis)
+    }
+  }
+}
+
+// The first axis where the vector isn't 0, or its size if there's none.
+pub spec fn lead(vector: [Int]) -> Int {
+  opaque
+
+  claim 0 <= result <= vector.size
+  claim every axis in 0..result { vector[axis] == 0 }
+  claim result == vector.size or vector[result] != 0
+
+  vector.find_where(n => n != 0) else vector.size
+}
+
+pub proof fn zero_is_everywhere(vector: [Int]) {
+  claim every others: Vectors {
+    if lead(vector) == vector.size { spans(others.all, vector) }
+  } by {
+    spans_zero(others.all, vector)
+  }
+}
+
+// No row is all zeros, and each has more leading zeros than the ones above it.
+pub spec fn is_echelon(rows: [List<Int>], size: Int) -> Bool {
+  (every row in rows { row.size == size and lead(row) < size }) and every j in 0..rows.size {
+    every i in 0..j { lead(rows[i]) < lead(rows[j]) }
+  }
+}
+
+// On the row's leading axis, the vector is closer to 0 than the row is.
+pub spec fn is_remainder(vector: [Int], row: [Int]) -> Bool {
+  at(vector, lead(row)).abs() < at(row, lead(row)).abs()
+}
+
+// This is why division decides membership: the only remainder in a lattice is 0.
+pub proof fn spanned_remainder_is_zero(rows: [List<Int>], vector: [Int]) {
+  require is_echelon(rows, vector.size), every row in rows { is_remainder(vector, row) }
+  require spans(rows, vector)
+  claim every n in vector { n == 0 }
+  decreases rows.size
+
+  peel(rows, vector)
+  if rows.size > 0 {
+    prove every times: Whole {
+      if spans(rows[1..], plus(vector, times.value, rows[0])) { spans(rows[1..], vector) }
+    } by {
+      unused_axis(rows[1..], plus(vector, times.value, rows[0]), lead(rows[0]))
+      prove is_remainder(vector, rows[0])
+      prove times.value == 0
+      prove plus(vector, times.value, rows[0]) == vector
+    }
+
+    spanned_remainder_is_zero(rows[1..], vector)
+  }
+}
