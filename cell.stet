@@ -52,6 +52,7 @@ pub spec fn are_real(exits: [List<Exit>], edges: [Edge]) -> Bool {
 // Lists each node's exits, given the two ends of each edge.
 pub fn exits_by_node(node_count: Size, ends: [(Int, Int)]) -> List<List<Exit>> {
   claim result.size == node_count
+  claim every edge, (from, to) in ends { lists_both_ways(result, edge, from, to) }
   claim every node, list in result {
     every exit in list { leaves(ends, node, exit) }
   }
@@ -59,6 +60,7 @@ pub fn exits_by_node(node_count: Size, ends: [(Int, Int)]) -> List<List<Exit>> {
   var exits = List.filled(node_count, List<Exit>())
   for edge, (from, to) in ends {
     invariant exits.size == node_count
+    invariant every done in 0..edge { lists_both_ways(exits, done, ends[done].0, ends[done].1) }
     invariant every node, list in exits {
       every exit in list { leaves(ends, node, exit) }
     }
@@ -77,4 +79,11 @@ pub spec fn leaves(ends: [(Int, Int)], node: Int, exit: Exit) -> Bool {
   } else {
     node == from and exit.to == to
   }
+}
+
+pub spec fn lists_both_ways(exits: [List<Exit>], edge: Int, from: Int, to: Int) -> Bool {
+  0 <= from < exits.size
+    and 0 <= to < exits.size
+    and (any exit in exits[from] { exit.step.edge == edge and exit.to == to })
+    and (any exit in exits[to] { exit.step.edge == edge and exit.to == from })
 }

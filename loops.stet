@@ -4,11 +4,40 @@ import ./cell { Edge }
 import ./forest { Forest }
 import ./lattice { Lattice }
 import ./vector
+import ./walks
+
+// Each root is in cell 0, and each other node is where its branch leads.
+pub spec fn is_home(cells: [List<i128>], node: Int, edges: [Edge], forest: Forest) -> Bool {
+  require 0 <= node < cells.size, cells.size == forest.tree_of.size
+
+  every axis, at in cells[node] {
+    match forest.branches[node] {
+      none => at == 0
+      some(branch) =>
+        at == (cells[branch.parent].get(axis) else 0) + walks.step_offset(edges, branch.step, axis)
+    }
+  }
+}
+
+pub spec fn are_homes(cells: [List<i128>], dimension: Int, edges: [Edge], forest: Forest) -> Bool {
+  cells.size == forest.tree_of.size and every node, cell in cells {
+    cell.size == dimension and is_home(cells, node, edges, forest)
+  }
+}
 
 // For each node, the cell that its tree puts it in when the root is in cell 0.
 pub fn homes(dimension: Size, edges: [Edge], forest: Forest) -> List<List<i128>> {
+  claim are_homes(result, dimension, edges, forest)
+
   var cells = List.filled(forest.tree_of.size, List.filled(dimension, i128(0)))
-  for node in forest.order {
+  for done, node in forest.order {
+    invariant cells.size == forest.tree_of.size and every cell in cells { cell.size == dimension }
+    invariant every each in 0..cells.size {
+      if forest.rank[each] < done or forest.branches[each] is none {
+        is_home(cells, each, edges, forest)
+      }
+    }
+
     branch = forest.branches[node] else continue
     cells[node] =
       List.filled_by(dimension, axis => cells[branch.parent][axis] + branch.step.shift(edges, axis))

@@ -58,7 +58,10 @@ pub type Graph {
   // These are in the same order as the forest's trees.
   piece_loops: List<Loops>,
 }
+  claim every edge in @edges { edge.offset.size == @dimension }
   claim unit.are_real(@exits, @edges)
+  claim @forest.tree_of.size == @node_count and @forest.is_for(@edges)
+  claim loops.are_homes(@homes, @dimension, @edges, @forest)
   claim every piece in @piece_loops { piece.lattice.dimension == @dimension }
 
 pub fn Graph.new(dimension: Int, node_count: Int, take edges: List<Edge>) -> Graph fails Problem {
