@@ -23,7 +23,11 @@ pub spec fn matrix(rows: [Vector]) -> [List<Int>] {
 }
 
 // The lattice that has only the zero vector.
-pub fn Lattice.new(dimension: Size) -> Lattice { Lattice { dimension, rows: [] } }
+pub fn Lattice.new(dimension: Size) -> Lattice {
+  claim result.dimension == dimension and result.rows.is_empty()
+
+  Lattice { dimension, rows: [] }
+}
 
 // Subtracts rows until no more fit. Two vectors have the same remainder exactly when their
 // difference is in the lattice.

@@ -3,6 +3,7 @@
 import ./cell { Edge }
 import ./forest { Forest }
 import ./lattice { Lattice }
+import ./span
 import ./vector
 import ./walks
 
@@ -46,30 +47,90 @@ pub fn homes(dimension: Size, edges: [Edge], forest: Forest) -> List<List<i128>>
   cells
 }
 
-// The net offset around the loop that this edge closes.
-pub fn offset_around(edge: Edge, cells: [List<i128>]) -> List<i128> {
-  List.filled_by(edge.offset.size, axis => {
-    cells[edge.from][axis] + edge.offset[axis] - cells[edge.to][axis]
-  })
+// The loop that an edge closes.
+pub data Loop { tree: Int, offset: List<i128> }
+
+pub spec fn are_closed_by(
+  loops: [Loop],
+  edges: [Edge],
+  forest: Forest,
+  cells: [List<i128>],
+) -> Bool {
+  loops.size == edges.size and every index, edge in edges {
+    0 <= edge.from < cells.size
+      and 0 <= edge.to < cells.size
+      and forest.tree_of.get(edge.from) == loops[index].tree
+      and loops[index].offset.size == edge.offset.size
+      and every axis, n in edge.offset {
+        loops[index].offset[axis]
+          == span.at(cells[edge.from], axis) + n - span.at(cells[edge.to], axis)
+      }
+  }
 }
 
-// The loops of one piece.
-pub data Loops {
+pub fn closed_by(edges: [Edge], forest: Forest, cells: [List<i128>]) -> List<Loop> {
+  proved require cells.size == forest.tree_of.size, forest.is_for(edges)
+  claim are_closed_by(result, edges, forest, cells)
+
+  var found = List<Loop>()
+  for done, edge in edges {
+    invariant are_closed_by(found, edges[..done], forest, cells)
+
+    offset = List.filled_by(edge.offset.size, axis => {
+      cells[edge.from][axis] + edge.offset[axis] - cells[edge.to][axis]
+    })
+
+    found.push(Loop { tree: forest.tree_of[edge.from], offset })
+  }
+
+  found
+}
+
+// What one piece's loops add up to.
+pub data Repeats {
   // The offsets at which the piece meets its own root again.
   lattice: Lattice,
   // A few edges whose loops are enough to make all of those offsets.
   generators: List<Int>,
 }
 
-pub fn by_tree(dimension: Size, edges: [Edge], forest: Forest, cells: [List<i128>]) -> List<Loops> {
-  var found = List.filled(forest.roots.size, Loops { lattice: Lattice(dimension), generators: [] })
-  for index, edge in edges {
-    offset = offset_around(edge, cells)
+pub spec fn offsets_in(loops: [Loop], tree: Int) -> [List<Int>] {
+  claim every each in loops {
+    if each.tree == tree { result.has(each.offset) }
+  }
+
+  claim every offset in result {
+    any each in loops { each.tree == tree and each.offset == offset }
+  }
+
+  last = loops.last() else return []
+  earlier = offsets_in(loops[..loops.size - 1], tree)
+  if last.tree == tree { earlier + [last.offset] } else { earlier }
+}
+
+// Each lattice is just what its tree's loops span.
+pub spec fn summarize(repeats: [Repeats], dimension: Int, loops: [Loop]) -> Bool {
+  every tree, each in repeats {
+    each.lattice.dimension == dimension
+      and span.same_span(lattice.matrix(each.lattice.rows), offsets_in(loops, tree))
+      and every edge in each.generators { 0 <= edge < loops.size and loops[edge].tree == tree }
+  }
+}
+
+pub fn by_tree(dimension: Size, tree_count: Size, loops: [Loop]) -> List<Repeats> {
+  claim result.size == tree_count, summarize(result, dimension, loops)
+
+  var found = List.filled(tree_count, Repeats { lattice: Lattice(dimension), generators: [] })
+  for edge, each in loops {
+    invariant found.size == tree_count, summarize(found, dimension, loops[..edge])
+
+    prove loops[..edge + 1][..edge] == loops[..edge]
+    proof span.zero_is_everywhere(each.offset)
 
     // Most loops in a large cell close on themselves, and needn't pay for big arithmetic.
-    if offset.all(n => n == 0) { continue }
-    edit piece = found[forest.tree_of[edge.from]]
-    if piece.lattice.add(vector.of(offset)) { piece.generators.push(index) }
+    if each.offset.all(n => n == 0) { continue }
+    edit repeats = found[each.tree]
+    if repeats.lattice.add(vector.of(each.offset)) { repeats.generators.push(edge) }
   }
 
   found

@@ -3,14 +3,17 @@
 pub module
 
 part pieces, connections, moves, distances, paths, routes, patches
+part proofs/connections
 
 import big { Integer }
 import ./cell as unit { Exit }
 import ./forest { Forest }
 import ./lattice
-import ./loops { Loops }
+import ./loops { Loop, Repeats }
+import ./proofs/reach
+import ./span
 import ./vector { Vector }
-import ./walks
+import ./walks { Walk }
 
 pub type Edge = unit.Edge
 pub type Site = unit.Site
@@ -55,14 +58,17 @@ pub type Graph {
   forest: Forest,
   // For each node, its cell in the copy whose root is in cell 0.
   homes: List<List<i128>>,
-  // These are in the same order as the forest's trees.
-  piece_loops: List<Loops>,
+  // For each edge, the loop that it closes.
+  loops: List<Loop>,
+  // For each tree, what its loops add up to.
+  repeats: List<Repeats>,
 }
   claim every edge in @edges { edge.offset.size == @dimension }
   claim unit.are_real(@exits, @edges)
   claim @forest.tree_of.size == @node_count and @forest.is_for(@edges)
   claim loops.are_homes(@homes, @dimension, @edges, @forest)
-  claim every piece in @piece_loops { piece.lattice.dimension == @dimension }
+  claim loops.are_closed_by(@loops, @edges, @forest, @homes)
+  claim @repeats.size == @forest.roots.size and loops.summarize(@repeats, @dimension, @loops)
 
 pub fn Graph.new(dimension: Int, node_count: Int, take edges: List<Edge>) -> Graph fails Problem {
   check_count(dimension)
@@ -76,8 +82,9 @@ pub fn Graph.new(dimension: Int, node_count: Int, take edges: List<Edge>) -> Gra
   exits = unit.exits_by_node(node_count, edges.map(edge => (edge.from, edge.to)))
   trees = Forest(exits)
   homes = loops.homes(dimension, edges, trees)
-  piece_loops = loops.by_tree(dimension, edges, trees, homes)
-  Graph { dimension, node_count, edges, exits, forest: trees, homes, piece_loops }
+  closed = loops.closed_by(edges, trees, homes)
+  repeats = loops.by_tree(dimension, trees.roots.size, closed)
+  Graph { dimension, node_count, edges, exits, forest: trees, homes, loops: closed, repeats }
 }
 
 // Returns the site that a step leads to.
@@ -95,6 +102,10 @@ pub fn Graph.follow(self, site: Site, step: Step) -> Site fails Problem {
 pub fn Graph.neighbors(self, site: Site) -> List<Site> fails Problem {
   @check_site(site)
   @exits[site.node].map(exit => @follow(site, exit.step))
+}
+
+spec fn Graph.has_site(self, site: Site) -> Bool {
+  0 <= site.node < @node_count and site.cell.size == @dimension
 }
 
 fn Graph.check_site(self, site: Site) fails Problem {

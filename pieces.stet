@@ -30,7 +30,7 @@ table shape_in(dimension: Size) -> Shape {
 
 // Returns all of the pieces, in order of their lowest nodes.
 pub fn Graph.pieces(self) -> List<Piece> {
-  var found = @piece_loops.map(each => {
+  var found = @repeats.map(each => {
     Piece { nodes: [], directions: each.lattice.rows, copies: each.lattice.index() }
   })
 

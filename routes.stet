@@ -9,8 +9,8 @@ pub data Leg { steps: List<Step>, times: Integer }
 pub fn Graph.route(self, from: Site, to: Site) -> List<Leg>? fails Problem {
   if not @is_connected(from, to) { return none }
 
-  generators = @piece_loops[@forest.tree_of[from.node]].generators
-  offsets = generators.map(edge => vector.of(loops.offset_around(@edges[edge], @homes)))
+  generators = @repeats[@forest.tree_of[from.node]].generators
+  offsets = generators.map(edge => vector.of(@loops[edge].offset))
   counts = lattice.combination(offsets, @gap(from, to)) else panic("loops make up a connected gap")
 
   // The route climbs to the root, goes round each loop from there, and comes down again.

@@ -15,7 +15,7 @@ pub spec fn values(vector: [Integer]) -> [Int] {
 
 pub fn of(numbers: [i128]) -> Vector {
   claim result.size == numbers.size
-  claim every axis, n in numbers { values(result)[axis] == n }
+  claim values(result) == numbers
 
   numbers.map(n => Integer.from_i128(n))
 }

@@ -84,3 +84,11 @@ pub proof fn walk_reverses(edges: [Edge], from: Int, steps: [Step], to: Int) {
     prove steps == earlier + [last]
   }
 }
+
+// A walk of any length, even one that no list could hold.
+pub spec data Walk { steps: List<Step> }
+
+// Some path joins the two sites.
+pub spec fn has_path(edges: [Edge], from: Site, to: Site) -> Bool {
+  any walk: Walk { is_path(edges, from, walk.steps, to) }
+}

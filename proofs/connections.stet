@@ -1,0 +1,183 @@
+// Why a piece's lattice decides which sites are connected.
+part of periodic
+
+spec fn Graph.root_of(self, node: Int) -> Int {
+  require 0 <= node < @node_count
+
+  @forest.roots[@forest.tree_of[node]]
+}
+
+spec fn Graph.basis_at(self, node: Int) -> [List<Int>] {
+  require 0 <= node < @node_count
+
+  lattice.matrix(@repeats[@forest.tree_of[node]].lattice.rows)
+}
+
+// The offset of the loop that comes down from the root, takes these steps and goes back up.
+spec fn Graph.closed_offset(self, from: Int, steps: [Step], to: Int) -> [Int] {
+  opaque
+
+  require 0 <= from < @node_count, 0 <= to < @node_count
+  claim result.size == @dimension
+  claim every axis in 0..@dimension {
+    result[axis] == @homes[from][axis] + walks.net_offset(@edges, steps, axis) - @homes[to][axis]
+  }
+
+  range_list(0, @dimension)
+    .map(axis => @homes[from][axis] + walks.net_offset(@edges, steps, axis) - @homes[to][axis])
+}
+
+proof fn edge_is_in_lattice(graph: Graph, index: Int) {
+  require 0 <= index < graph.edges.size
+  claim span.spans(graph.basis_at(graph.edges[index].from), graph.loops[index].offset)
+
+  node = graph.edges[index].from
+  span.spans_itself(graph.basis_at(node))
+  own = span.Vectors { all: graph.basis_at(node) }
+  prove span.spans_all(own.all, loops.offsets_in(graph.loops, graph.forest.tree_of[node]))
+  prove loops.offsets_in(graph.loops, graph.forest.tree_of[node]).has(graph.loops[index].offset)
+}
+
+// No walk leaves its piece, or the lattice.
+proof fn walk_is_in_lattice(graph: Graph, from: Int, steps: [Step], to: Int) {
+  require 0 <= from < graph.node_count, walks.is_walk(graph.edges, from, steps, to)
+  claim 0 <= to < graph.node_count and graph.forest.tree_of[from] == graph.forest.tree_of[to]
+  claim span.spans(graph.basis_at(from), graph.closed_offset(from, steps, to))
+  decreases steps.size
+
+  if steps.last() is some(last) {
+    earlier = steps[..steps.size - 1]
+    middle = walks.tail(graph.edges, last)
+    walk_is_in_lattice(graph, from, earlier, middle)
+    edge_is_in_lattice(graph, last.edge)
+
+    before = graph.closed_offset(from, earlier, middle)
+    sign = if last.is_backward { -1 } else { 1 }
+    span.spans_sum(graph.basis_at(from), before, sign, graph.loops[last.edge].offset)
+    prove steps == earlier + [last]
+    prove graph.closed_offset(from, steps, to)
+      == span.plus(before, sign, graph.loops[last.edge].offset)
+  } else {
+    span.spans_zero(graph.basis_at(from), graph.closed_offset(from, steps, to))
+  }
+}
+
+proof fn root_reaches_home(graph: Graph, node: Int) {
+  require 0 <= node < graph.node_count
+  claim reach.reaches(graph.edges, graph.root_of(node), node, graph.homes[node])
+  decreases graph.forest.rank[node]
+
+  prove loops.is_home(graph.homes, node, graph.edges, graph.forest)
+
+  if graph.forest.branches[node] is some(branch) {
+    offset = span.plus(graph.homes[node], -1, graph.homes[branch.parent])
+    root_reaches_home(graph, branch.parent)
+    reach.by_walk(graph.edges, branch.parent, Walk { steps: [branch.step] }, node, offset)
+    reach.by_joining(
+      graph.edges,
+      graph.root_of(node),
+      branch.parent,
+      node,
+      graph.homes[branch.parent],
+      offset,
+    )
+    prove span.plus(graph.homes[branch.parent], 1, offset) == graph.homes[node]
+  } else {
+    reach.by_walk(graph.edges, node, Walk { steps: [] }, node, graph.homes[node])
+  }
+}
+
+proof fn edge_closes_a_loop(graph: Graph, index: Int) {
+  require 0 <= index < graph.edges.size
+  claim reach.reaches(
+    graph.edges,
+    graph.root_of(graph.edges[index].from),
+    graph.root_of(graph.edges[index].from),
+    graph.loops[index].offset,
+  )
+
+  edge = graph.edges[index]
+  root = graph.root_of(edge.from)
+  across = span.plus(graph.homes[edge.from], 1, edge.offset)
+  up = reach.negated(graph.homes[edge.to])
+  root_reaches_home(graph, edge.from)
+  root_reaches_home(graph, edge.to)
+  reach.by_walk(
+    graph.edges,
+    edge.from,
+    Walk { steps: [Step { edge: index }] },
+    edge.to,
+    edge.offset,
+  )
+  reach.by_joining(graph.edges, root, edge.from, edge.to, graph.homes[edge.from], edge.offset)
+  reach.by_reversing(graph.edges, root, edge.to, graph.homes[edge.to])
+  reach.by_joining(graph.edges, root, edge.to, root, across, up)
+  prove span.plus(across, 1, up) == graph.loops[index].offset
+}
+
+// Each offset in the lattice is that of some loop through the root.
+proof fn lattice_has_only_loops(graph: Graph, node: Int, offset: [Int]) {
+  require 0 <= node < graph.node_count, offset.size == graph.dimension
+  require span.spans(graph.basis_at(node), offset)
+  claim reach.reaches(graph.edges, graph.root_of(node), graph.root_of(node), offset)
+
+  root = graph.root_of(node)
+  laps = span.Vectors { all: loops.offsets_in(graph.loops, graph.forest.tree_of[node]) }
+  span.spans_itself(laps.all)
+  span.spans_through(laps.all, graph.basis_at(node), offset)
+  prove every index, each in graph.loops {
+    if each.tree == graph.forest.tree_of[node] {
+      reach.reaches(graph.edges, root, root, each.offset)
+    }
+  } by {
+    edge_closes_a_loop(graph, index)
+  }
+
+  reach.by_combining(graph.edges, root, laps.all, offset)
+}
+
+spec fn Graph.is_gap(self, from: Site, to: Site, gap: [Int]) -> Bool {
+  @has_site(from) and @has_site(to) and gap.size == @dimension and every axis, n in gap {
+    n == (to.cell[axis] - @homes[to.node][axis]) - (from.cell[axis] - @homes[from.node][axis])
+  }
+}
+
+proof fn gap_decides(graph: Graph, from: Site, to: Site, gap: [Int]) {
+  require graph.is_gap(from, to, gap)
+  claim walks.has_path(graph.edges, from, to)
+    == (graph.forest.tree_of[from.node] == graph.forest.tree_of[to.node]
+      and span.spans(graph.basis_at(from.node), gap))
+
+  is_in_lattice = graph.forest.tree_of[from.node] == graph.forest.tree_of[to.node]
+    and span.spans(graph.basis_at(from.node), gap)
+  prove every walk: Walk {
+    if walks.is_path(graph.edges, from, walk.steps, to) { is_in_lattice }
+  } by {
+    walk_is_in_lattice(graph, from.node, walk.steps, to.node)
+    prove graph.closed_offset(from.node, walk.steps, to.node) == gap
+  }
+
+  if is_in_lattice {
+    root = graph.root_of(from.node)
+    up = reach.negated(graph.homes[from.node])
+    root_reaches_home(graph, from.node)
+    root_reaches_home(graph, to.node)
+    lattice_has_only_loops(graph, from.node, gap)
+    reach.by_reversing(graph.edges, root, from.node, graph.homes[from.node])
+    reach.by_joining(graph.edges, from.node, root, root, up, gap)
+    reach.by_joining(
+      graph.edges,
+      from.node,
+      root,
+      to.node,
+      span.plus(up, 1, gap),
+      graph.homes[to.node],
+    )
+    unfold reach.reaches(
+      graph.edges,
+      from.node,
+      to.node,
+      span.plus(span.plus(up, 1, gap), 1, graph.homes[to.node]),
+    )
+  }
+}
