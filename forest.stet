@@ -111,7 +111,9 @@ pub fn Forest.new(exits: [List<Exit>]) -> Forest {
       invariant every node in 0..=root { tree_of[node] != unreached }
       invariant every at in 0..next { stay_behind(exits[order[at]], tree_of[order[at]], tree_of) }
       invariant every at in next..order.size { tree_of[order[at]] == tree }
+      decreases tree_of.count(each => each == unreached) + order.size - next
 
+      spec most_nodes = tree_of.count(each => each == unreached) + order.size
       parent = order[next]
       for done, exit in exits[parent] {
         invariant tree_of.size == exits.size and next < order.size and order[next] == parent
@@ -120,6 +122,7 @@ pub fn Forest.new(exits: [List<Exit>]) -> Forest {
         invariant every at in 0..next { stay_behind(exits[order[at]], tree_of[order[at]], tree_of) }
         invariant every at in next..order.size { tree_of[order[at]] == tree }
         invariant stay_behind(exits[parent][..done], tree, tree_of)
+        invariant tree_of.count(each => each == unreached) + order.size == most_nodes
 
         if tree_of[exit.to] != unreached { continue }
         tree_of[exit.to] = tree

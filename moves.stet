@@ -4,6 +4,8 @@ part of periodic
 // Returns the same network, in which cell 0 holds the copy of this node that was in cell `shift`.
 // So what was the node's cell c is now c - shift, and its edges' offsets are adjusted to suit.
 pub fn Graph.with_node_moved(self, node: Int, shift: [Int]) -> Graph fails Problem {
+  claim if succeeds { result.pieces() == @pieces() }
+
   check_node(node, @node_count)
   var shifts = List.filled(@node_count, List.filled(@dimension, 0))
   shifts[node] = shift
@@ -12,15 +14,57 @@ pub fn Graph.with_node_moved(self, node: Int, shift: [Int]) -> Graph fails Probl
 
 // Moves all of the nodes at once, given a shift for each. It takes as long as moving one.
 pub fn Graph.with_nodes_moved(self, shifts: [List<Int>]) -> Graph fails Problem {
+  claim if succeeds {
+    result.is_moved(self, shifts) and result.pieces() == @pieces()
+  }
+
   check_length(shifts.size, @node_count)
   for shift in shifts { check_length(shift.size, @dimension) }
 
   var edges = List<Edge>()
-  for edge in @edges { edges.push(moved_edge(edge, shifts)) }
-  Graph(@dimension, @node_count, edges)
+  for done, edge in @edges {
+    invariant edges.size == done
+      and every at in 0..done { is_moved_edge(edges[at], @edges[at], shifts) }
+
+    edges.push(moved_edge(edge, shifts))
+  }
+
+  moved = Graph(@dimension, @node_count, edges)
+  proof moving_keeps_pieces(self, moved, shifts)
+  moved
+}
+
+// This holds whoever adjusted the offsets.
+pub proof fn moving_keeps_pieces(before: Graph, after: Graph, shifts: [List<Int>]) {
+  require after.is_moved(before, shifts)
+  claim after.pieces() == before.pieces()
+
+  loops_stay(before, after, shifts)
+}
+
+pub spec fn Graph.is_moved(self, before: Graph, shifts: [List<Int>]) -> Bool {
+  @dimension == before.dimension
+    and @node_count == before.node_count
+    and @edges.size == before.edges.size
+    and shifts.size == @node_count
+    and (every shift in shifts { shift.size == @dimension })
+    and every at, edge in @edges { is_moved_edge(edge, before.edges[at], shifts) }
+}
+
+spec fn is_moved_edge(after: Edge, before: Edge, shifts: [List<Int>]) -> Bool {
+  start = shifts.get(before.from) else []
+  end = shifts.get(before.to) else []
+  after.from == before.from
+    and after.to == before.to
+    and after.offset.size == before.offset.size
+    and every axis, n in before.offset {
+      after.offset[axis] == n + span.at(start, axis) - span.at(end, axis)
+    }
 }
 
 fn moved_edge(edge: Edge, shifts: [List<Int>]) -> Edge fails Problem {
+  claim if succeeds { is_moved_edge(result, edge, shifts) }
+
   var offset = List<Int>()
   for axis, n in edge.offset {
     offset.push(to_coordinate(i128(n) + shifts[edge.from][axis] - shifts[edge.to][axis]))

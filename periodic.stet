@@ -3,7 +3,7 @@
 pub module
 
 part pieces, connections, moves, distances, paths, routes, patches
-part proofs/connections
+part proofs/connections, proofs/moves
 
 import big { Integer }
 import ./cell as unit { Exit }
@@ -69,8 +69,25 @@ pub type Graph {
   claim loops.are_homes(@homes, @dimension, @edges, @forest)
   claim loops.are_closed_by(@loops, @edges, @forest, @homes)
   claim @repeats.size == @forest.roots.size and loops.summarize(@repeats, @dimension, @loops)
+  // The forest depends only on the edges' ends, and the lattices only on the loops.
+  claim @exits == unit.exits_by_node(@node_count, ends_of(@edges))
+  claim identical(@forest, Forest(@exits))
+  claim identical(@repeats, loops.by_tree(@dimension, @forest.roots.size, @loops))
 
 pub fn Graph.new(dimension: Int, node_count: Int, take edges: List<Edge>) -> Graph fails Problem {
+  claim succeeds
+    == (0 <= dimension <= Size.max_items()
+      and 0 <= node_count <= Size.max_items()
+      and every edge in old edges {
+        0 <= edge.from < node_count and 0 <= edge.to < node_count and edge.offset.size == dimension
+      })
+
+  claim if succeeds {
+    result.dimension == dimension and result.node_count == node_count and result.edges == old edges
+  }
+
+  claim terminates
+
   check_count(dimension)
   check_count(node_count)
   for edge in edges {
@@ -79,7 +96,7 @@ pub fn Graph.new(dimension: Int, node_count: Int, take edges: List<Edge>) -> Gra
     check_length(edge.offset.size, dimension)
   }
 
-  exits = unit.exits_by_node(node_count, edges.map(edge => (edge.from, edge.to)))
+  exits = unit.exits_by_node(node_count, ends_of(edges))
   trees = Forest(exits)
   homes = loops.homes(dimension, edges, trees)
   closed = loops.closed_by(edges, trees, homes)
@@ -112,6 +129,8 @@ fn Graph.check_site(self, site: Site) fails Problem {
   check_node(site.node, @node_count)
   check_length(site.cell.size, @dimension)
 }
+
+fn ends_of(edges: [Edge]) -> List<(Int, Int)> { edges.map(edge => (edge.from, edge.to)) }
 
 fn check_count(count: Int) fails Problem {
   if not (0 <= count <= Size.max_items()) { fail :bad_count(count) }

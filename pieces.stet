@@ -29,12 +29,14 @@ table shape_in(dimension: Size) -> Shape {
 }
 
 // Returns all of the pieces, in order of their lowest nodes.
-pub fn Graph.pieces(self) -> List<Piece> {
-  var found = @repeats.map(each => {
+pub fn Graph.pieces(self) -> List<Piece> { describe(@forest.tree_of, @repeats) }
+
+fn describe(tree_of: [Int], repeats: [Repeats]) -> List<Piece> {
+  var found = repeats.map(each => {
     Piece { nodes: [], directions: each.lattice.rows, copies: each.lattice.index() }
   })
 
-  for node, tree in @forest.tree_of { found[tree].nodes.push(node) }
+  for node, tree in tree_of { found[tree].nodes.push(node) }
   found
 }
 
