@@ -137,14 +137,3 @@ pub fn Forest.new(exits: [List<Exit>]) -> Forest {
 
   Forest { roots, tree_of, branches, order, rank: proof_only(rank) }
 }
-
-// The steps from a node's root down to that node.
-pub fn Forest.steps_to(self, node: Int) -> List<Step> {
-  var steps = List<Step>(), at = node
-  while @branches[at] is some(branch) {
-    steps.push(branch.step)
-    at = branch.parent
-  }
-
-  steps.reversed()
-}

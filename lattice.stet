@@ -1,7 +1,8 @@
 // A lattice is all the sums of whole multiples of some vectors. Reducing those can give far larger
 // numbers than went in, so the arithmetic uses integers of any size.
 import big { Integer }
-import ./span { Vectors, is_congruent, is_echelon, lead, same_span, spans }
+import ./proofs/tally
+import ./span { plus, Vectors, is_congruent, is_echelon, lead, same_span, spans }
 import ./vector { Vector, leading_axis, values }
 
 pub type Lattice {
@@ -36,6 +37,7 @@ pub fn Lattice.remainder(self, take rest: Vector) -> Vector {
   claim result.size == @dimension
   claim (lead(values(result)) == @dimension) == spans(matrix(@rows), values(old rest))
   claim is_congruent(values(result), values(old rest), matrix(@rows))
+  claim spans(matrix(@rows), plus(values(old rest), -1, values(result)))
 
   left = reduced(rest, @rows)
   proof {
@@ -90,19 +92,48 @@ pub fn Lattice.index(self) -> Integer {
 // Returns how many times to take each generator so that they add up to `target`, or none if that
 // can't be done.
 pub fn combination(generators: [Vector], target: [Integer]) -> List<Integer>? {
+  proved require every generator in generators { generator.size == target.size }
+  claim if result is some(counts) {
+    counts.size == generators.size and every axis, n in values(target) {
+      tally.total(matrix(generators), values(counts), axis, generators.size) == n
+    }
+  }
+
+  spec var added = Vectors { all: [] }
+
   // Each generator gets an axis of its own, which counts how many of it have gone into a vector.
   // Subtracting generators from the target then leaves their counts there, negated.
   no_counts = List.filled(generators.size, Integer.from_int(0))
   var counted = Lattice(target.size + generators.size)
   for at, generator in generators {
+    invariant counted.dimension == target.size + generators.size
+    invariant same_span(matrix(counted.rows), added.all)
+    invariant every row in added.all { tally.is_true(matrix(generators), target.size, row) }
+
     var counts = no_counts
     counts[at] = Integer.from_int(1)
+    prove values(generator + counts) == matrix(generators)[at] + values(counts)
+    proof tally.generator_is_true(matrix(generators), at, values(counts))
+    spec added = Vectors { all: added.all + [values(generator + counts)] }
     counted.add(generator + counts)
   }
 
+  spec start = values(target + no_counts)
   rest = counted.remainder(target + no_counts)
   if not vector.is_zero(rest[..target.size]) { return none }
-  rest[target.size..].map(count => count.neg())
+  found = rest[target.size..].map(count => count.neg())
+  proof {
+    taken = plus(start, -1, values(rest))
+    span.spans_itself(added.all)
+    span.spans_through(added.all, matrix(counted.rows), taken)
+    tally.sum_is_true(matrix(generators), target.size, added.all, taken)
+    prove taken[target.size..] == values(found)
+    prove every axis, n in values(target) {
+      values(rest[..target.size])[axis] == 0 and taken[axis] == n
+    }
+  }
+
+  found
 }
 
 fn reduced(take rest: Vector, rows: [Vector]) -> Vector {
@@ -116,7 +147,10 @@ fn reduced(take rest: Vector, rows: [Vector]) -> Vector {
   }
 
   claim is_congruent(values(result), values(old rest), matrix(rows))
+  claim spans(matrix(rows), plus(values(old rest), -1, values(result)))
 
+  proof span.spans_itself(matrix(rows))
+  proof span.spans_zero(matrix(rows), plus(values(rest), -1, values(rest)))
   for done, row in rows {
     invariant rest.size == old rest.size
     invariant every at in 0..done { span.is_remainder(values(rest), matrix(rows)[at]) }
@@ -127,9 +161,13 @@ fn reduced(take rest: Vector, rows: [Vector]) -> Vector {
     }
 
     invariant is_congruent(values(rest), values(old rest), matrix(rows))
+    invariant spans(matrix(rows), plus(values(old rest), -1, values(rest)))
 
     prove matrix(rows)[done] == values(row)
-    _ = vector.divide(edit rest, row, leading_axis(row))
+    spec taken = plus(values(old rest), -1, values(rest))
+    _times = vector.divide(edit rest, row, leading_axis(row))
+    proof span.spans_sum(matrix(rows), taken, _times.value(), values(row))
+    prove plus(taken, _times.value(), values(row)) == plus(values(old rest), -1, values(rest))
   }
 
   rest

@@ -18,6 +18,11 @@ pub fn Graph.shortest_path(
   to: Site,
   max_sites: Int = Int.max_value(),
 ) -> List<Step>? fails Problem {
+  claim if @has_site(from) and @has_site(to) and max_sites >= 0 {
+    succeeds or fails :too_many_sites(_)
+  }
+
+  claim if succeeds { (result is not none) == walks.has_path(@edges, from, to) }
   claim if succeeds and result is some(steps) { walks.is_path(@edges, from, steps, to) }
 
   if max_sites < 0 { fail :bad_count(max_sites) }

@@ -3,7 +3,7 @@
 pub module
 
 part pieces, connections, moves, distances, paths, routes, patches
-part proofs/connections, proofs/moves
+part proofs/connections, proofs/moves, proofs/routes
 
 import big { Integer }
 import ./cell as unit { Exit }
@@ -11,6 +11,7 @@ import ./forest { Forest }
 import ./lattice
 import ./loops { Loop, Repeats }
 import ./proofs/reach
+import ./proofs/tally
 import ./span
 import ./vector { Vector }
 import ./walks { Walk }

@@ -52,9 +52,7 @@ pub fn divide(edit vector: Vector, row: [Integer], axis: Size) -> Integer {
   proved require vector.size == row.size
   claim vector.size == old vector.size
   claim axis < row.size and values(vector)[axis].abs() < values(row)[axis].abs()
-  claim every at, n in values(row) {
-    if n == 0 { values(vector)[at] == values(old vector)[at] }
-  }
+  claim values(vector) == plus(values(old vector), -result.value(), values(row))
 
   claim is_congruent(values(vector), values(old vector), [values(row)])
 

@@ -1,0 +1,82 @@
+// Why `lattice.combination` works. Each of its vectors has some axes and then a count for each
+// generator, and adding such vectors keeps the counts true.
+import ../span { Whole, at, plus, spans }
+
+// The total on one axis of the first `n` generators, each taken as often as its count says.
+pub spec fn total(generators: [List<Int>], counts: [Int], axis: Int, n: Int) -> Int {
+  if n <= 0 or n > generators.size { return 0 }
+  total(generators, counts, axis, n - 1) + at(counts, n - 1) * at(generators[n - 1], axis)
+}
+
+pub spec fn is_true(generators: [List<Int>], size: Int, vector: [Int]) -> Bool {
+  size >= 0 and vector.size == size + generators.size and every axis in 0..size {
+    vector[axis] == total(generators, vector[size..], axis, generators.size)
+  }
+}
+
+proof fn totals_add(generators: [List<Int>], a: [Int], times: Int, b: [Int], axis: Int, n: Int) {
+  require a.size == b.size, n <= a.size
+  claim total(generators, plus(a, times, b), axis, n)
+    == total(generators, a, axis, n) + times * total(generators, b, axis, n)
+  decreases max(n, 0)
+
+  if n > 0 { totals_add(generators, a, times, b, axis, n - 1) }
+}
+
+proof fn total_of_one(generators: [List<Int>], counts: [Int], one: Int, axis: Int, n: Int) {
+  require n <= generators.size, counts.size == generators.size
+  require every index, count in counts {
+    count == if index == one { 1 } else { 0 }
+  }
+
+  claim total(generators, counts, axis, n)
+    == if 0 <= one < n { at(generators[one], axis) } else { 0 }
+  decreases max(n, 0)
+
+  if n > 0 { total_of_one(generators, counts, one, axis, n - 1) }
+}
+
+pub proof fn generator_is_true(generators: [List<Int>], one: Int, counts: [Int]) {
+  require 0 <= one < generators.size, counts.size == generators.size
+  require every index, count in counts {
+    count == if index == one { 1 } else { 0 }
+  }
+
+  claim is_true(generators, generators[one].size, generators[one] + counts)
+
+  prove (generators[one] + counts)[generators[one].size..] == counts
+  prove every axis, n in generators[one] {
+    total(generators, counts, axis, generators.size) == n
+  } by {
+    total_of_one(generators, counts, one, axis, generators.size)
+  }
+}
+
+pub proof fn sum_is_true(generators: [List<Int>], size: Int, rows: [List<Int>], vector: [Int]) {
+  require size >= 0, vector.size == size + generators.size, spans(rows, vector)
+  require every row in rows { is_true(generators, size, row) }
+  claim is_true(generators, size, vector)
+  decreases rows.size
+
+  span.peel(rows, vector)
+  if rows.size == 0 {
+    prove every axis in 0..size {
+      total(generators, vector[size..], axis, generators.size) == 0
+    } by {
+      total_of_one(generators, vector[size..], -1, axis, generators.size)
+    }
+  } else {
+    prove every times: Whole {
+      if spans(rows[1..], plus(vector, times.value, rows[0])) { is_true(generators, size, vector) }
+    } by {
+      rest = plus(vector, times.value, rows[0])
+      sum_is_true(generators, size, rows[1..], rest)
+      prove rest[size..] == plus(vector[size..], times.value, rows[0][size..])
+      prove every axis in 0..size {
+        vector[axis] == total(generators, vector[size..], axis, generators.size)
+      } by {
+        totals_add(generators, vector[size..], times.value, rows[0][size..], axis, generators.size)
+      }
+    }
+  }
+}
