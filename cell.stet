@@ -59,12 +59,6 @@ pub fn exits_by_node(node_count: Size, ends: [(Int, Int)]) -> List<List<Exit>> {
 
   var exits = List.filled(node_count, List<Exit>())
   for edge, (from, to) in ends {
-    invariant exits.size == node_count
-    invariant every done in 0..edge { lists_both_ways(exits, done, ends[done].0, ends[done].1) }
-    invariant every node, list in exits {
-      every exit in list { leaves(ends, node, exit) }
-    }
-
     exits[from].push(Exit { step: Step { edge }, to })
     exits[to].push(Exit { step: Step { edge, is_backward: true }, to: from })
   }

@@ -95,7 +95,6 @@ pub fn Forest.new(exits: [List<Exit>]) -> Forest {
   for root in 0..exits.size {
     invariant tree_of.size == exits.size and next == order.size
     invariant is_growing(roots, tree_of, branches, order, rank), are_exits(branches, exits)
-    invariant every node in 0..root { tree_of[node] != unreached }
     invariant every node in order { stay_behind(exits[node], tree_of[node], tree_of) }
 
     if tree_of[root] != unreached { continue }
@@ -106,10 +105,6 @@ pub fn Forest.new(exits: [List<Exit>]) -> Forest {
     order.push(root)
 
     while next < order.size {
-      invariant tree_of.size == exits.size and 0 <= next <= order.size
-      invariant is_growing(roots, tree_of, branches, order, rank), are_exits(branches, exits)
-      invariant every node in 0..=root { tree_of[node] != unreached }
-      invariant every at in 0..next { stay_behind(exits[order[at]], tree_of[order[at]], tree_of) }
       invariant every at in next..order.size { tree_of[order[at]] == tree }
       decreases tree_of.count(each => each == unreached) + order.size - next
 
@@ -118,7 +113,6 @@ pub fn Forest.new(exits: [List<Exit>]) -> Forest {
       for done, exit in exits[parent] {
         invariant tree_of.size == exits.size and next < order.size and order[next] == parent
         invariant is_growing(roots, tree_of, branches, order, rank), are_exits(branches, exits)
-        invariant every node in 0..=root { tree_of[node] != unreached }
         invariant every at in 0..next { stay_behind(exits[order[at]], tree_of[order[at]], tree_of) }
         invariant every at in next..order.size { tree_of[order[at]] == tree }
         invariant stay_behind(exits[parent][..done], tree, tree_of)

@@ -43,7 +43,6 @@ pub fn Lattice.remainder(self, take rest: Vector) -> Vector {
   proof {
     own = Vectors { all: matrix(@rows) }
     span.spans_itself(own.all)
-    prove spans(own.all, values(left)) == spans(own.all, values(old rest))
     if spans(own.all, values(left)) { span.spanned_remainder_is_zero(own.all, values(left)) }
     if lead(values(left)) == @dimension { span.spans_zero(own.all, values(left)) }
   }
@@ -106,9 +105,7 @@ pub fn combination(generators: [Vector], target: [Integer]) -> List<Integer>? {
   no_counts = List.filled(generators.size, Integer.from_int(0))
   var counted = Lattice(target.size + generators.size)
   for at, generator in generators {
-    invariant counted.dimension == target.size + generators.size
     invariant same_span(matrix(counted.rows), added.all)
-    invariant every row in added.all { tally.is_true(matrix(generators), target.size, row) }
 
     var counts = no_counts
     counts[at] = Integer.from_int(1)
@@ -128,9 +125,6 @@ pub fn combination(generators: [Vector], target: [Integer]) -> List<Integer>? {
     span.spans_through(added.all, matrix(counted.rows), taken)
     tally.sum_is_true(matrix(generators), target.size, added.all, taken)
     prove taken[target.size..] == values(found)
-    prove every axis, n in values(target) {
-      values(rest[..target.size])[axis] == 0 and taken[axis] == n
-    }
   }
 
   found
@@ -152,16 +146,12 @@ fn reduced(take rest: Vector, rows: [Vector]) -> Vector {
   proof span.spans_itself(matrix(rows))
   proof span.spans_zero(matrix(rows), plus(values(rest), -1, values(rest)))
   for done, row in rows {
-    invariant rest.size == old rest.size
     invariant every at in 0..done { span.is_remainder(values(rest), matrix(rows)[at]) }
     invariant every axis in 0..rest.size {
       if rows.is_empty() or axis < lead(values(rows[0])) {
         values(rest)[axis] == values(old rest)[axis]
       }
     }
-
-    invariant is_congruent(values(rest), values(old rest), matrix(rows))
-    invariant spans(matrix(rows), plus(values(old rest), -1, values(rest)))
 
     prove matrix(rows)[done] == values(row)
     spec taken = plus(values(old rest), -1, values(rest))
@@ -186,7 +176,6 @@ fn insert(edit rows: List<Vector>, take rest: Vector) {
     invariant same_span(matrix(rows) + [values(rest)], matrix(old rows) + [values(old rest)])
 
     spec before = matrix(rows)
-    prove before[at] == values(rows[at])
     eliminate(edit rows[at], edit rest)
     prove matrix(rows) == before.with_item_at(at, values(rows[at]))
   }
@@ -205,9 +194,10 @@ fn eliminate(edit row: Vector, edit rest: Vector) {
 
   axis = min(leading_axis(row), leading_axis(rest))
   while not rest[axis].is_zero() {
-    invariant row.size == old row.size and rest.size == old row.size
     invariant every i in 0..axis { values(row)[i] == 0 and values(rest)[i] == 0 }
     invariant values(row)[axis] != 0 or values(rest)[axis] != 0
+
+    // Each step can be undone, so the pair always makes the same lattice.
     invariant same_span([values(row), values(rest)], [values(old row), values(old rest)])
 
     decreases values(rest)[axis].abs()

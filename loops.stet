@@ -32,7 +32,6 @@ pub fn homes(dimension: Size, edges: [Edge], forest: Forest) -> List<List<i128>>
 
   var cells = List.filled(forest.tree_of.size, List.filled(dimension, i128(0)))
   for done, node in forest.order {
-    invariant cells.size == forest.tree_of.size and every cell in cells { cell.size == dimension }
     invariant every each in 0..cells.size {
       if forest.rank[each] < done or forest.branches[each] is none {
         is_home(cells, each, edges, forest)
@@ -73,9 +72,7 @@ pub fn closed_by(edges: [Edge], forest: Forest, cells: [List<i128>]) -> List<Loo
   claim are_closed_by(result, edges, forest, cells)
 
   var found = List<Loop>()
-  for done, edge in edges {
-    invariant are_closed_by(found, edges[..done], forest, cells)
-
+  for edge in edges {
     offset = List.filled_by(edge.offset.size, axis => {
       cells[edge.from][axis] + edge.offset[axis] - cells[edge.to][axis]
     })
@@ -124,7 +121,6 @@ pub fn by_tree(dimension: Size, tree_count: Size, loops: [Loop]) -> List<Repeats
   for edge, each in loops {
     invariant found.size == tree_count, summarize(found, dimension, loops[..edge])
 
-    prove loops[..edge + 1][..edge] == loops[..edge]
     proof span.zero_is_everywhere(each.offset)
 
     // Most loops in a large cell close on themselves, and needn't pay for big arithmetic.

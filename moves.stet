@@ -22,12 +22,7 @@ pub fn Graph.with_nodes_moved(self, shifts: [List<Int>]) -> Graph fails Problem 
   for shift in shifts { check_length(shift.size, @dimension) }
 
   var edges = List<Edge>()
-  for done, edge in @edges {
-    invariant edges.size == done
-      and every at in 0..done { is_moved_edge(edges[at], @edges[at], shifts) }
-
-    edges.push(moved_edge(edge, shifts))
-  }
+  for edge in @edges { edges.push(moved_edge(edge, shifts)) }
 
   moved = Graph(@dimension, @node_count, edges)
   proof moving_keeps_pieces(self, moved, shifts)

@@ -104,12 +104,10 @@ fn Graph.steps_up(self, node: Int) -> List<Step> {
       walks.net_offset(@edges, steps, axis) == @homes[at][axis] - home
     }
 
-    prove loops.is_home(@homes, at, @edges, @forest)
     steps.push(branch.step.reversed())
     at = branch.parent
   }
 
-  prove loops.is_home(@homes, at, @edges, @forest)
   steps
 }
 

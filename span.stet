@@ -79,24 +79,6 @@ pub proof fn peel(generators: [List<Int>], vector: [Int]) {
       spans(generators[1..], plus(vector, times.value, generators[0]))
     }
   }
-
-  unfold spans(generators, vector)
-  if generators.size > 0 {
-    prove every counts: Counts {
-      if cancels(generators, counts.all, vector) {
-        any times: Whole {
-          spans(generators[1..], plus(vector, times.value, generators[0]))
-        }
-      }
-    } by {
-      times = Whole { value: counts.all[0] }
-      spans_with(
-        generators[1..],
-        Counts { all: counts.all[1..] },
-        plus(vector, times.value, generators[0]),
-      )
-    }
-  }
 }
 
 pub proof fn spans_zero(generators: [List<Int>], vector: [Int]) {
@@ -106,8 +88,6 @@ pub proof fn spans_zero(generators: [List<Int>], vector: [Int]) {
   if generators.size > 0 {
     spans_zero(generators[1..], plus(vector, 0, generators[0]))
     spans_by(generators, vector, Whole { value: 0 })
-  } else {
-    spans_with(generators, Counts { all: [] }, vector)
   }
 }
 
@@ -116,11 +96,7 @@ pub proof fn spans_sum(generators: [List<Int>], a: [Int], times: Int, b: [Int]) 
   claim spans(generators, plus(a, times, b))
   decreases generators.size
 
-  peel(generators, a)
-  peel(generators, b)
-  if generators.size == 0 {
-    spans_zero(generators, plus(a, times, b))
-  } else {
+  if generators.size > 0 {
     first = generators[0]
     rest = generators[1..]
     prove every j: Whole, k: Whole {
@@ -129,8 +105,6 @@ pub proof fn spans_sum(generators: [List<Int>], a: [Int], times: Int, b: [Int]) 
       }
     } by {
       spans_sum(rest, plus(a, j.value, first), times, plus(b, k.value, first))
-      prove plus(plus(a, j.value, first), times, plus(b, k.value, first))
-        == plus(plus(a, times, b), j.value + times * k.value, first)
       spans_by(generators, plus(a, times, b), Whole { value: j.value + times * k.value })
     }
   }
@@ -145,7 +119,6 @@ pub proof fn spans_itself(generators: [List<Int>]) {
     spans_zero(generators[1..], plus(first, -1, first))
     spans_by(generators, first, Whole { value: -1 })
     prove every vector in generators[1..] { spans(generators, vector) } by {
-      prove plus(vector, 0, first) == vector
       spans_by(generators, vector, Whole { value: 0 })
     }
   }
@@ -159,7 +132,6 @@ pub proof fn multiple_is_ignored(before: [Int], times: Int, row: [Int], after: [
   } by {
     prove plus(after, -times, row) == before
     if spans(others.all, before) { spans_sum(others.all, before, times, row) }
-    if spans(others.all, after) { spans_sum(others.all, after, -times, row) }
   }
 }
 
@@ -169,7 +141,6 @@ pub proof fn spans_through(outer: [List<Int>], inner: [List<Int>], vector: [Int]
   claim spans(outer, vector)
   decreases inner.size
 
-  peel(inner, vector)
   if inner.size == 0 {
     spans_zero(outer, vector)
   } else {
@@ -191,7 +162,6 @@ pub proof fn unused_axis(generators: [List<Int>], vector: [Int], axis: Int) {
   claim vector[axis] == 0
   decreases generators.size
 
-  peel(generators, vector)
   if generators.size > 0 {
     prove every times: Whole {
       if spans(generators[1..], plus(vector, times.value, generators[0])) { vector[axis] == 0 }
@@ -245,9 +215,7 @@ pub proof fn spanned_remainder_is_zero(rows: [List<Int>], vector: [Int]) {
       if spans(rows[1..], plus(vector, times.value, rows[0])) { spans(rows[1..], vector) }
     } by {
       unused_axis(rows[1..], plus(vector, times.value, rows[0]), lead(rows[0]))
-      prove is_remainder(vector, rows[0])
       prove times.value == 0
-      prove plus(vector, times.value, rows[0]) == vector
     }
 
     spanned_remainder_is_zero(rows[1..], vector)

@@ -39,11 +39,9 @@ pub fn negate(edit vector: Vector) {
 
   spec before = values(vector)
   for edit n in vector { n = n.neg() }
-  prove vector.size == before.size and every axis, n in before { values(vector)[axis] == -n }
   prove values(vector) == plus(before, -2, before)
     and before == plus(values(vector), -2, values(vector))
   proof span.multiple_is_ignored(before, -2, before, values(vector))
-  proof span.multiple_is_ignored(values(vector), -2, values(vector), before)
 }
 
 // Subtracts the multiple of `row` that leaves only a remainder on this axis, and returns how many
@@ -65,8 +63,6 @@ pub fn divide(edit vector: Vector, row: [Integer], axis: Size) -> Integer {
     invariant every i in 0..at {
       vector[i].value() == before[i] - times.value() * row[i].value()
     }
-
-    invariant every i in at..vector.size { vector[i].value() == before[i] }
 
     vector[at] = vector[at].sub(times.mul(row[at]))
   }

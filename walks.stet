@@ -64,7 +64,6 @@ pub proof fn walks_join(
 
   if second.last() is some(last) {
     walks_join(edges, from, first, middle, second[..second.size - 1], tail(edges, last))
-    prove (first + second)[..first.size + second.size - 1] == first + second[..second.size - 1]
   }
 }
 
@@ -81,7 +80,6 @@ pub proof fn walk_reverses(edges: [Edge], from: Int, steps: [Step], to: Int) {
     walk_reverses(edges, from, earlier, tail(edges, last))
     walks_join(edges, to, [back], tail(edges, last), undone(earlier), from)
     prove undone(steps) == [back] + undone(earlier)
-    prove steps == earlier + [last]
   }
 }
 

@@ -33,9 +33,6 @@ proof fn edge_is_in_lattice(graph: Graph, index: Int) {
 
   node = graph.edges[index].from
   span.spans_itself(graph.basis_at(node))
-  own = span.Vectors { all: graph.basis_at(node) }
-  prove span.spans_all(own.all, loops.offsets_in(graph.loops, graph.forest.tree_of[node]))
-  prove loops.offsets_in(graph.loops, graph.forest.tree_of[node]).has(graph.loops[index].offset)
 }
 
 // No walk leaves its piece, or the lattice.
@@ -100,6 +97,8 @@ proof fn edge_closes_a_loop(graph: Graph, index: Int) {
   root = graph.root_of(edge.from)
   across = span.plus(graph.homes[edge.from], 1, edge.offset)
   up = reach.negated(graph.homes[edge.to])
+
+  // The loop goes down to one end of the edge, along it, and up from the other end.
   root_reaches_home(graph, edge.from)
   root_reaches_home(graph, edge.to)
   reach.by_walk(
@@ -154,12 +153,13 @@ proof fn gap_decides(graph: Graph, from: Site, to: Site, gap: [Int]) {
     if walks.is_path(graph.edges, from, walk.steps, to) { is_in_lattice }
   } by {
     walk_is_in_lattice(graph, from.node, walk.steps, to.node)
-    prove graph.closed_offset(from.node, walk.steps, to.node) == gap
   }
 
   if is_in_lattice {
     root = graph.root_of(from.node)
     up = reach.negated(graph.homes[from.node])
+
+    // The path goes up to the root, round loops that make up the gap, and down again.
     root_reaches_home(graph, from.node)
     root_reaches_home(graph, to.node)
     lattice_has_only_loops(graph, from.node, gap)

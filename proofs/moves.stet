@@ -13,9 +13,6 @@ proof fn home_moves(before: Graph, after: Graph, shifts: [List<Int>], node: Int)
 
   decreases before.forest.rank[node]
 
-  prove loops.is_home(before.homes, node, before.edges, before.forest)
-  prove loops.is_home(after.homes, node, after.edges, after.forest)
-
   if before.forest.branches[node] is some(branch) {
     home_moves(before, after, shifts, branch.parent)
   }
@@ -25,11 +22,10 @@ proof fn loops_stay(before: Graph, after: Graph, shifts: [List<Int>]) {
   require after.is_moved(before, shifts)
   claim identical(after.forest, before.forest) and after.loops == before.loops
 
+  // The edges have the same ends, and those are all that the forest is made from.
   prove ends_of(after.edges) == ends_of(before.edges)
-  prove identical(after.forest, before.forest)
   prove every index, edge in before.edges { after.loops[index] == before.loops[index] } by {
     home_moves(before, after, shifts, edge.from)
     home_moves(before, after, shifts, edge.to)
-    prove after.loops[index].offset == before.loops[index].offset
   }
 }

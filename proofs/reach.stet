@@ -23,8 +23,6 @@ pub proof fn by_joining(edges: [Edge], from: Int, middle: Int, to: Int, a: [Int]
   require a.size == b.size, reaches(edges, from, middle, a), reaches(edges, middle, to, b)
   claim reaches(edges, from, to, plus(a, 1, b))
 
-  unfold reaches(edges, from, middle, a)
-  unfold reaches(edges, middle, to, b)
   prove every first: Walk, second: Walk {
     if is_walk(edges, from, first.steps, middle)
         and adds_up_to(edges, first.steps, a)
@@ -44,7 +42,6 @@ pub proof fn by_reversing(edges: [Edge], from: Int, to: Int, offset: [Int]) {
   require reaches(edges, from, to, offset)
   claim reaches(edges, to, from, negated(offset))
 
-  unfold reaches(edges, from, to, offset)
   prove every walk: Walk {
     if is_walk(edges, from, walk.steps, to) and adds_up_to(edges, walk.steps, offset) {
       reaches(edges, to, from, negated(offset))
@@ -60,17 +57,13 @@ proof fn by_repeating(edges: [Edge], node: Int, start: [Int], times: Int, lap: [
   claim reaches(edges, node, node, plus(start, times, lap))
   decreases times.abs()
 
-  if times == 0 {
-    prove plus(start, times, lap) == start
-  } else if times > 0 {
+  if times > 0 {
     by_repeating(edges, node, start, times - 1, lap)
     by_joining(edges, node, node, node, plus(start, times - 1, lap), lap)
-    prove plus(plus(start, times - 1, lap), 1, lap) == plus(start, times, lap)
-  } else {
+  } else if times < 0 {
     by_repeating(edges, node, start, times + 1, lap)
     by_reversing(edges, node, node, lap)
     by_joining(edges, node, node, node, plus(start, times + 1, lap), negated(lap))
-    prove plus(plus(start, times + 1, lap), 1, negated(lap)) == plus(start, times, lap)
   }
 }
 
@@ -82,9 +75,7 @@ pub proof fn by_combining(edges: [Edge], node: Int, laps: [List<Int>], offset: [
   decreases laps.size
 
   span.peel(laps, offset)
-  if laps.size == 0 {
-    by_walk(edges, node, Walk { steps: [] }, node, offset)
-  } else {
+  if laps.size > 0 {
     prove every times: Whole {
       if spans(laps[1..], plus(offset, times.value, laps[0])) { reaches(edges, node, node, offset) }
     } by {

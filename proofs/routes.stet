@@ -9,16 +9,6 @@ spec fn has_leg_added(after: [Leg], before: [Leg], steps: [Step], count: Integer
     and last.steps == if count.value() < 0 { walks.undone(steps) } else { steps }
 }
 
-proof fn walk_starts(edges: [Edge], from: Int, steps: [Step], to: Int) {
-  require steps.size > 0, walks.is_walk(edges, from, steps, to)
-  claim walks.tail(edges, steps[0]) == from
-  decreases steps.size
-
-  if steps.size > 1 {
-    walk_starts(edges, from, steps[..steps.size - 1], walks.tail(edges, steps[steps.size - 1]))
-  }
-}
-
 proof fn leg_joins(
   edges: [Edge],
   from: Int,
@@ -37,9 +27,5 @@ proof fn leg_joins(
       == route_offset(edges, before, axis) + count.value() * walks.net_offset(edges, steps, axis)
   }
 
-  if steps.size > 0 and count.value() != 0 {
-    walks.walk_reverses(edges, middle, steps, to)
-    walk_starts(edges, middle, after[before.size].steps, to)
-    prove after[..before.size] == before
-  }
+  if steps.size > 0 and count.value() != 0 { walks.walk_reverses(edges, middle, steps, to) }
 }

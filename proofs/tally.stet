@@ -23,19 +23,6 @@ proof fn totals_add(generators: [List<Int>], a: [Int], times: Int, b: [Int], axi
   if n > 0 { totals_add(generators, a, times, b, axis, n - 1) }
 }
 
-proof fn total_of_one(generators: [List<Int>], counts: [Int], one: Int, axis: Int, n: Int) {
-  require n <= generators.size, counts.size == generators.size
-  require every index, count in counts {
-    count == if index == one { 1 } else { 0 }
-  }
-
-  claim total(generators, counts, axis, n)
-    == if 0 <= one < n { at(generators[one], axis) } else { 0 }
-  decreases max(n, 0)
-
-  if n > 0 { total_of_one(generators, counts, one, axis, n - 1) }
-}
-
 pub proof fn generator_is_true(generators: [List<Int>], one: Int, counts: [Int]) {
   require 0 <= one < generators.size, counts.size == generators.size
   require every index, count in counts {
@@ -43,13 +30,6 @@ pub proof fn generator_is_true(generators: [List<Int>], one: Int, counts: [Int])
   }
 
   claim is_true(generators, generators[one].size, generators[one] + counts)
-
-  prove (generators[one] + counts)[generators[one].size..] == counts
-  prove every axis, n in generators[one] {
-    total(generators, counts, axis, generators.size) == n
-  } by {
-    total_of_one(generators, counts, one, axis, generators.size)
-  }
 }
 
 pub proof fn sum_is_true(generators: [List<Int>], size: Int, rows: [List<Int>], vector: [Int]) {
@@ -58,14 +38,7 @@ pub proof fn sum_is_true(generators: [List<Int>], size: Int, rows: [List<Int>], 
   claim is_true(generators, size, vector)
   decreases rows.size
 
-  span.peel(rows, vector)
-  if rows.size == 0 {
-    prove every axis in 0..size {
-      total(generators, vector[size..], axis, generators.size) == 0
-    } by {
-      total_of_one(generators, vector[size..], -1, axis, generators.size)
-    }
-  } else {
+  if rows.size > 0 {
     prove every times: Whole {
       if spans(rows[1..], plus(vector, times.value, rows[0])) { is_true(generators, size, vector) }
     } by {
