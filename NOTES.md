@@ -16,3 +16,6 @@
 ## Other rules
 - A graph may have no nodes, and its space may have no axes.
 - An edge that's given twice is kept twice. It changes no piece, count or distance, but appears twice among neighbors and in patches.
+- A graph's counts, and a block's cells, sites and edges, can't be more than the 2^48 that a list holds. A block is at least one cell long on each axis.
+- A step or a move is refused if the cell or the offset that it would return doesn't fit in an Int. A search may pass through such cells.
+- A route may double back, even from a site to itself. When several paths are shortest, any one of them may be returned.

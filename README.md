@@ -44,7 +44,22 @@ A piece's shape is `:clump`, `:chain`, `:sheet` or `:framework`, as it extends i
 
 Offsets and cells can be any Int. `copies`, `directions` and a leg's `times` can outgrow an Int, so they're `big.Integer`s, which print as numbers and have `to_int()`. Bad input fails with a `Problem` that says what's wrong.
 
-Making a graph takes about a second for a million nodes. After that, `is_connected` and `route` don't search, and take microseconds at any distance. `counts_by_distance` and `shortest_path` do search, at a few million sites a second, and in a framework their work grows with the cube of the distance. Pass `max_sites` to `shortest_path` if the sites might be far apart.
+Making a graph takes about a second for a million nodes. After that, `is_connected` and `route` don't search, and take microseconds at any distance. `counts_by_distance` and `shortest_path` do search, at one to three million sites a second, and in a framework their work grows with the cube of the distance. Pass `max_sites` to `shortest_path` if the sites might be far apart.
 
-## What's proved and tested
-Everything is tested against known networks, and against slow, plain models on generated ones.
+## What's proved
+These hold for every graph, with any offsets and any number of axes, of each call that returns.
+- `is_connected` is true exactly when some path joins the two sites. It refuses only a site that isn't in the graph, and neither it nor making a graph can run forever.
+- `shortest_path` and `route` return none exactly when no path joins the sites. A path that they return follows real edges from one node to the other, and its offsets add up to the displacement between the cells.
+- Moving nodes to other cells leaves `pieces()` exactly as it was, so no piece's dimension or copies change. That holds if you adjust the offsets yourself, too.
+- A graph is made exactly when its counts are in range, its edges name real nodes and each offset has a number for each axis. It keeps the edges that it was given.
+
+walks.stet says what those claims mean by a path.
+
+## What's only tested
+- That the pieces' nodes, directions, dimensions, shapes and copies are the right ones. The tests use known crystals, and compare generated graphs with the determinants of their loops.
+- That a shortest path is shortest, and that `shortest_path` and `route` finish.
+- Neighbors, counts by distance, patches and supercells, which are compared with a plain search.
+- That a sensible move is accepted, and that `with_node_moved` moves the node that you name.
+- That nothing panics. Overflow is checked as the code runs, so it can't give a wrong answer.
+
+test/large.stet checks and times cells of a million nodes.
