@@ -1,6 +1,6 @@
 import periodic { Graph }
 import ./model
-import ./nets { Sample, Spot, cuprite, edge, one_node, site, square }
+import ./nets { NarrowSample, Sample, Spot, cuprite, edge, one_node, site, square }
 
 test "cuprite's two networks alternate from cell to cell, however far" {
   origin = site(0, [0, 0, 0])
@@ -38,7 +38,7 @@ test "wherever a walk can get to is connected" (sample: Sample, spot: Spot) {
   for end, _ in model.distances(graph, start, 4) { expect graph.is_connected(start, end) }
 }
 
-test "connection agrees with the model" (sample: Sample, a: Spot, b: Spot) {
+test "connection agrees with the model" (sample: NarrowSample, a: Spot, b: Spot) {
   (graph, from, to) = (sample.graph(), sample.site(a), sample.site(b))
   expect graph.is_connected(from, to) == model.is_connected(graph, from, to)
 }

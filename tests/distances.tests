@@ -1,12 +1,19 @@
 import periodic { Graph }
 import ./model
-import ./nets { Sample, Spot, cubic, diamond, edge, honeycomb, one_node, square }
+import ./nets { Sample, Spot, cubic, diamond, edge, grid, honeycomb, one_node, square }
 
 test "known networks have their published coordination sequences" {
   expect square().counts_by_distance(0, 4) == [1, 4, 8, 12, 16]
   expect honeycomb().counts_by_distance(1, 4) == [1, 3, 6, 9, 12]
   expect cubic().counts_by_distance(0, 5) == [1, 6, 18, 38, 66, 102]
   expect diamond().counts_by_distance(0, 10) == [1, 4, 12, 24, 42, 64, 92, 124, 162, 204, 252]
+}
+
+test "every axis adds to the counts" {
+  expect grid(4).counts_by_distance(0, 5) == [1, 8, 32, 88, 192, 360]
+
+  axes = each(1, 5, 70)
+  expect grid(axes).counts_by_distance(0, 2) == [1, 2 * axes, 2 * axes * axes]
 }
 
 test "a clump's counts end in zeros" {

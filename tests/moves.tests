@@ -24,7 +24,7 @@ fn renamed(before: Site, shifts: [List<Int>]) -> Site {
 
 test "moves keep the pieces and each site's neighbors" (
   sample: Sample,
-  moves: [[i32; 3]; 4],
+  moves: [[i32; 6]; 4],
   spot: Spot,
 ) {
   (graph, start) = (sample.graph(), sample.site(spot))

@@ -18,6 +18,11 @@ pub fn honeycomb() -> Graph {
 
 pub fn cubic() -> Graph { one_node(3, [[1, 0, 0], [0, 1, 0], [0, 0, 1]]) }
 
+// The cubic network's like, on any number of axes.
+pub fn grid(dimension: Int) -> Graph {
+  one_node(dimension, List.filled_by(dimension, i => List.filled_by(dimension, j => Int(i == j))))
+}
+
 pub fn diamond() -> Graph {
   Graph(3, 2, [[0, 0, 0], [-1, 0, 0], [0, -1, 0], [0, 0, -1]].map(offset => edge(0, 1, offset)))
 }
@@ -35,9 +40,13 @@ pub fn cuprite() -> Graph {
 
 // These types keep generated networks small and crowded enough for a model to search.
 pub type Few = Int where 0 <= it <= 3
+pub type Axes = Int where 0 <= it <= 6
 pub type Near = Int where -2 <= it <= 2
-pub data Spot { node: Few, cell: [Near; 3] }
-pub data Sample { dimension: Few, last_node: Few, edges: List<(Few, Spot)> } where edges.size <= 6
+pub data Spot { node: Few, cell: [Near; 6] }
+pub data Sample { dimension: Axes, last_node: Few, edges: List<(Few, Spot)> } where edges.size <= 6
+
+// The model's determinants are too slow on more axes than this. planted.tests goes further.
+pub type NarrowSample = Sample where it.dimension <= 3
 
 pub fn Sample.site(self, spot: Spot) -> Site {
   site(spot.node % (@last_node + 1), spot.cell[..@dimension].map(n => Int(n)))

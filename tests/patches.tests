@@ -41,7 +41,7 @@ test "the largest offsets leave any patch" {
   expect Graph(1, 1, edges).patch([each(1, 2, 5)]).links.is_empty()
 }
 
-test "a patch has each site's neighbors that are inside it" (sample: Sample, sides: [Side; 3]) {
+test "a patch has each site's neighbors that are inside it" (sample: Sample, sides: [Side; 6]) {
   graph = sample.graph()
   sizes = sides[..graph.dimension].map(side => Int(side))
   patch = graph.patch(sizes)
@@ -79,7 +79,7 @@ test "an even supercell gives each of cuprite's copies a piece of its own" {
   expect cuprite().supercell([3, 3, 3]).pieces().map(piece => "{piece.copies}") == ["2"]
 }
 
-test "a supercell is the same network" (sample: Sample, sides: [Side; 3]) {
+test "a supercell is the same network" (sample: Sample, sides: [Side; 6]) {
   graph = sample.graph()
   sizes = sides[..graph.dimension].map(side => Int(side))
   (patch, larger) = (graph.patch(sizes), graph.supercell(sizes))

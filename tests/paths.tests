@@ -1,6 +1,6 @@
 import periodic { Step }
 import ./model
-import ./nets { Sample, Spot, cubic, cuprite, honeycomb, one_node, site }
+import ./nets { Sample, Spot, cubic, cuprite, grid, honeycomb, one_node, site }
 
 test "a path names its edges and their directions" {
   path = honeycomb().shortest_path(site(0, [0, 0]), site(0, [1, 0]))
@@ -13,6 +13,12 @@ test "a site's path to itself has no steps" {
 
 test "there's no search between frameworks that never meet" {
   expect cuprite().shortest_path(site(0, [0, 0, 0]), site(0, [1, 0, 0]), max_sites: 0) is none
+}
+
+test "a path may run along the last of many axes" {
+  origin = List.filled(70, 0)
+  path = grid(70).shortest_path(site(0, origin), site(0, origin[1..] + [3]))
+  expect path == List.filled(3, Step { edge: 69 })
 }
 
 test "a path may have to overshoot" {

@@ -1,7 +1,7 @@
 import big { Integer }
 import periodic { Graph }
 import ./model
-import ./nets { Sample, cubic, cuprite, diamond, edge, honeycomb, one_node }
+import ./nets { NarrowSample, cubic, cuprite, diamond, edge, honeycomb, one_node }
 
 fn summary(graph: Graph) -> Text {
   graph.pieces().map(piece => "{piece.copies} {piece.shape().name}").join(", ")
@@ -55,7 +55,7 @@ test "the largest offsets give exact answers" {
     == "18446744073709551616 chain"
 }
 
-test "pieces agree with the determinants of their loops" (sample: Sample) {
+test "pieces agree with the determinants of their loops" (sample: NarrowSample) {
   graph = sample.graph()
   pieces = graph.pieces()
   expect pieces.sum(piece => piece.nodes.size) == graph.node_count

@@ -1,0 +1,113 @@
+// Large cells on many axes, built around an answer that's known beforehand. No model could search
+// them.
+import big { Integer }
+import periodic { Edge, Graph, Site }
+import random
+import ./model { plus }
+import ./nets { edge, site }
+
+// A network of one piece, and the secret of how it was made.
+data Planted {
+  graph: Graph,
+  // Each cell is a sum of whole multiples of these, in just one way.
+  basis: List<List<Int>>,
+  // The piece repeats at these multiples of the first few vectors of the basis, and nowhere else.
+  periods: List<Int>,
+  // The cell of each node in one copy of the piece.
+  homes: List<List<Int>>,
+}
+
+// Adds the vectors to each other, which doesn't change what they add up to.
+fn scrambled(take vectors: List<List<Int>>, edit rng: random.Rng) -> List<List<Int>> {
+  for _ in 0..3 * vectors.size {
+    (i, j) = (rng.below(vectors.size), rng.below(vectors.size))
+    if i != j { vectors[i] = plus(vectors[i], vectors[j], rng.below(3) - 1) }
+  }
+
+  rng.shuffle(edit vectors)
+  vectors
+}
+
+fn plant(dimension: Int, node_count: Int, edit rng: random.Rng) -> Planted {
+  zero = List.filled(dimension, 0)
+  units = List.filled_by(dimension, i => List.filled_by(dimension, j => Int(i == j)))
+  basis = scrambled(units, edit rng)
+  periods = List.filled_by(rng.below(dimension + 1), _ => 1 + rng.below(4))
+  homes = List.filled_by(node_count, _ => List.filled_by(dimension, _ => rng.below(19) - 9))
+
+  // A tree joins the nodes, and each edge after those closes a loop. Only a few loops lead
+  // anywhere.
+  var ends = List.filled_by(node_count - 1, at => (at + 1, rng.below(at + 1), zero))
+  laps = scrambled(List.filled_by(periods.size, at => plus(zero, basis[at], periods[at])), edit rng)
+  for lap in laps + List.filled(node_count / 2, zero) {
+    ends.push((rng.below(node_count), rng.below(node_count), lap))
+  }
+
+  rng.shuffle(edit ends)
+  edges = ends.map(((from, to, lap)) => edge(from, to, plus(plus(lap, homes[to]), homes[from], -1)))
+  Planted { graph: Graph(dimension, node_count, edges), basis, periods, homes }
+}
+
+fn any_planted(edit rng: random.Rng) -> Planted {
+  plant(1 + rng.below(9), [1, 7, 300][rng.below(3)], edit rng)
+}
+
+// A site in the copy that `homes` describes, up to `reach` periods away in each direction.
+fn Planted.any_site(self, reach: Int, edit rng: random.Rng) -> Site {
+  node = rng.below(@homes.size)
+  var cell = @homes[node]
+  for at, period in @periods {
+    cell = plus(cell, @basis[at], period * (rng.below(2 * reach + 1) - reach))
+  }
+
+  site(node, cell)
+}
+
+test "a piece has the dimension and copies that were planted" (seed: u64) {
+  var rng = random.new(seed), copies = 1
+  planted = any_planted(edit rng)
+  for period in planted.periods { copies *= period }
+
+  [piece] = planted.graph.pieces() else panic("a tree joins all of the nodes")
+  expect piece.nodes == List.filled_by(planted.homes.size, node => node)
+  expect piece.dimension() == planted.periods.size and piece.copies.to_int() == copies
+}
+
+test "directions are the same whichever edges make them" (seed: u64) {
+  var rng = random.new(seed)
+  Planted { graph, basis, periods, .. } = any_planted(edit rng)
+  zero = List.filled(graph.dimension, 0)
+  laps = List.filled_by(periods.size, at => plus(zero, basis[at], periods[at]))
+  expect graph.pieces()[0].directions == nets.one_node(graph.dimension, laps).pieces()[0].directions
+}
+
+test "a route joins far sites of one copy, and none leaves it" (seed: u64) {
+  var rng = random.new(seed)
+  planted = any_planted(edit rng)
+  graph = planted.graph
+  (from, to) = (planted.any_site(1_000_000, edit rng), planted.any_site(1_000_000, edit rng))
+  expect graph.is_connected(from, to)
+  expect graph.route(from, to) is some(legs) and model.arrives(graph, from, to, legs)
+
+  for at, direction in planted.basis {
+    beside = site(to.node, plus(to.cell, direction))
+    is_same_copy = planted.periods.get(at) == 1
+    expect graph.is_connected(from, beside) == is_same_copy
+    expect (graph.route(from, beside) is not none) == is_same_copy
+  }
+}
+
+test "searches of a large cell agree with a plain one" (seed: u64) {
+  var rng = random.new(seed)
+  planted = plant(1 + rng.below(9), 200, edit rng)
+  (graph, from) = (planted.graph, planted.any_site(1_000_000, edit rng))
+  distances = model.distances(graph, from, 5)
+  expect graph.counts_by_distance(from.node, 5)
+    == List.filled_by(6, wanted => distances.count((_, distance) => distance == wanted))
+
+  for _ in 0..5 {
+    to = distances.key_at(rng.below(distances.size))
+    path = graph.shortest_path(from, to) else panic("a walk got there")
+    expect model.end_of(graph, from, path) == to and path.size == distances[to]
+  }
+}
