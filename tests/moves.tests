@@ -7,6 +7,13 @@ test "moving a node adjusts the edges at both of its ends, but not its edges to 
   expect graph.with_node_moved(1, [5]).edges == [edge(0, 1, [-4]), edge(1, 0, [6]), edge(1, 1, [1])]
 }
 
+test "the node that's named is the one that moves" {
+  ring = Graph(1, 50, List.filled_by(50, node => edge(node, (node + 1) % 50, [0])))
+  node = each(1, 2, 49)
+  expect ring.with_node_moved(node, [7]).edges.filter(each => each.offset != [0])
+    == [edge(node - 1, node, [-7]), edge(node, (node + 1) % 50, [7])]
+}
+
 test "cuprite is still two frameworks when an atom is moved far away" {
   expect cuprite().with_node_moved(each(0..6), [1 << 60, -7, 3]).pieces() == cuprite().pieces()
 }
@@ -34,4 +41,14 @@ test "moves keep the pieces and each site's neighbors" (
 
   expected = model.neighbors(graph, start).map(each => renamed(each, shifts))
   expect moved.neighbors(renamed(start, shifts)) == expected
+}
+
+test "moving one node moves no other" (sample: Sample, spot: Spot) {
+  (graph, Site { node, cell: shift }) = (sample.graph(), sample.site(spot))
+  expected = graph.edges.map(each => {
+    times = Int(each.from == node) - Int(each.to == node)
+    edge(each.from, each.to, model.plus(each.offset, shift, times))
+  })
+
+  expect graph.with_node_moved(node, shift).edges == expected
 }

@@ -1,4 +1,4 @@
-import periodic { Graph, Link }
+import periodic { Graph, Link, Step }
 import ./model
 import ./nets { Sample, cubic, cuprite, edge, honeycomb, one_node, site, square }
 
@@ -62,6 +62,30 @@ test "a patch has each site's neighbors that are inside it" (sample: Sample, sid
     expect found.sorted()
       == model.neighbors(graph, here).filter_map(each => patch.number_of(each)).sorted()
   }
+}
+
+// Each edge has one link for each cell where it starts and ends inside the patch.
+fn expect_right_links(graph: Graph, sizes: [Int]) {
+  patch = graph.patch(sizes)
+  var expected = List<(Int, Int, Int)>()
+  for from in 0..patch.site_count {
+    start = patch.site(from) else panic("the number is in range")
+    for index in 0..graph.edges.size {
+      end = model.end_of(graph, start, [Step { edge: index }]) else continue
+      if patch.number_of(end) is some(to) { expected.push((from, index, to)) }
+    }
+  }
+
+  expect patch.links.map(link => (link.from, link.edge, link.to)).sorted() == expected
+}
+
+test "a link names the edge that it's a copy of" (sample: Sample, sides: [Side; 6]) {
+  graph = sample.graph()
+  expect_right_links(graph, sides[..graph.dimension].map(side => Int(side)))
+}
+
+test "links name their edges in a cell that has hundreds" {
+  expect_right_links(cuprite().supercell([4, 3, 3]), [2, 1, 2])
 }
 
 test "a supercell wraps the edges that leave it" {

@@ -1,6 +1,6 @@
-import periodic { Step }
+import periodic { Graph, Step }
 import ./model
-import ./nets { Sample, Spot, cubic, cuprite, grid, honeycomb, one_node, site }
+import ./nets { Sample, Spot, cubic, cuprite, edge, grid, honeycomb, one_node, site }
 
 test "a path names its edges and their directions" {
   path = honeycomb().shortest_path(site(0, [0, 0]), site(0, [1, 0]))
@@ -37,6 +37,16 @@ test "a search stops at the caller's limit" {
   expect cubic().shortest_path(from, to, max_sites: 100) fails :too_many_sites(100)
   expect cubic().shortest_path(from, to, max_sites: 2_000)?.size == 15
   expect cubic().shortest_path(from, to, max_sites: -1) fails :bad_count(-1)
+}
+
+test "the limit counts the sites on both sides of the search" {
+  // Nodes 0 and 4 are four steps apart, and each has 50 dead ends, so the search keeps every site.
+  bridge = List.filled_by(4, node => edge(node, node + 1, []))
+  dead_ends = List.filled_by(100, at => edge(at % 2 * 4, 5 + at, []))
+  graph = Graph(0, 105, bridge + dead_ends)
+  (from, to) = each((site(0, []), site(4, [])), (site(4, []), site(0, [])))
+  expect graph.shortest_path(from, to, max_sites: 105)?.size == 4
+  expect graph.shortest_path(from, to, max_sites: each(60, 104)) fails :too_many_sites(_)
 }
 
 test "a path arrives, in as few steps as a plain search takes" (
