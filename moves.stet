@@ -4,7 +4,14 @@ part of periodic
 // Returns the same network, in which cell 0 holds the copy of this node that was in cell `shift`.
 // So what was the node's cell c is now c - shift, and its edges' offsets are adjusted to suit.
 pub fn Graph.with_node_moved(self, node: Int, shift: [Int]) -> Graph fails Problem {
-  claim if succeeds { result.pieces() == @pieces() }
+  spec shifts_by_node = range_list(0, @node_count).map(each => {
+    if each == node { shift } else { shift.map(_ => 0) }
+  })
+
+  claim succeeds == (0 <= node < @node_count and @can_move(shifts_by_node))
+  claim if succeeds {
+    result.is_moved(self, shifts_by_node) and result.pieces() == @pieces()
+  }
 
   check_node(node, @node_count)
   var shifts = List.filled(@node_count, List.filled(@dimension, 0))
@@ -14,6 +21,7 @@ pub fn Graph.with_node_moved(self, node: Int, shift: [Int]) -> Graph fails Probl
 
 // Moves all of the nodes at once, given a shift for each. It takes as long as moving one.
 pub fn Graph.with_nodes_moved(self, shifts: [List<Int>]) -> Graph fails Problem {
+  claim succeeds == @can_move(shifts)
   claim if succeeds {
     result.is_moved(self, shifts) and result.pieces() == @pieces()
   }
@@ -46,6 +54,19 @@ pub spec fn Graph.is_moved(self, before: Graph, shifts: [List<Int>]) -> Bool {
     and every at, edge in @edges { is_moved_edge(edge, before.edges[at], shifts) }
 }
 
+// Each node has a shift, and each adjusted offset fits in an Int.
+spec fn Graph.can_move(self, shifts: [List<Int>]) -> Bool {
+  shifts.size == @node_count
+    and (every shift in shifts { shift.size == @dimension })
+    and every edge in @edges { can_move_edge(edge, shifts) }
+}
+
+spec fn can_move_edge(edge: Edge, shifts: [List<Int>]) -> Bool {
+  start = shifts.get(edge.from) else []
+  end = shifts.get(edge.to) else []
+  every axis, n in edge.offset { fits_int(n + span.at(start, axis) - span.at(end, axis)) }
+}
+
 spec fn is_moved_edge(after: Edge, before: Edge, shifts: [List<Int>]) -> Bool {
   start = shifts.get(before.from) else []
   end = shifts.get(before.to) else []
@@ -58,6 +79,7 @@ spec fn is_moved_edge(after: Edge, before: Edge, shifts: [List<Int>]) -> Bool {
 }
 
 fn moved_edge(edge: Edge, shifts: [List<Int>]) -> Edge fails Problem {
+  claim succeeds == can_move_edge(edge, shifts)
   claim if succeeds { is_moved_edge(result, edge, shifts) }
 
   var offset = List<Int>()

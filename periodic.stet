@@ -64,6 +64,7 @@ pub type Graph {
   // For each tree, what its loops add up to.
   repeats: List<Repeats>,
 }
+  claim @dimension <= Size.max_items()
   claim every edge in @edges { edge.offset.size == @dimension }
   claim unit.are_real(@exits, @edges)
   claim @forest.tree_of.size == @node_count and @forest.is_for(@edges)
@@ -144,5 +145,7 @@ fn check_node(node: Int, node_count: Int) fails Problem {
 fn check_length(found: Int, expected: Int) fails Problem {
   if found != expected { fail :wrong_length(Mismatch { expected, found }) }
 }
+
+spec fn fits_int(n: Int) -> Bool { Int.min_value() <= n <= Int.max_value() }
 
 fn to_coordinate(wide: i128) -> Int fails Problem { Int.of(wide) else fail :cell_out_of_range }
