@@ -35,6 +35,7 @@ pub fn Lattice.new(dimension: Size) -> Lattice {
 pub fn Lattice.remainder(self, take rest: Vector) -> Vector {
   proved require rest.size == @dimension
   claim result.size == @dimension
+  claim every row in matrix(@rows) { span.is_remainder(values(result), row) }
   claim (lead(values(result)) == @dimension) == spans(matrix(@rows), values(old rest))
   claim is_congruent(values(result), values(old rest), matrix(@rows))
   claim spans(matrix(@rows), plus(values(old rest), -1, values(result)))
@@ -43,7 +44,10 @@ pub fn Lattice.remainder(self, take rest: Vector) -> Vector {
   proof {
     own = Vectors { all: matrix(@rows) }
     span.spans_itself(own.all)
-    if spans(own.all, values(left)) { span.spanned_remainder_is_zero(own.all, values(left)) }
+    if spans(own.all, values(left)) {
+      span.spanned_remainder_is_zero(own.all, values(left), @dimension)
+    }
+
     if lead(values(left)) == @dimension { span.spans_zero(own.all, values(left)) }
   }
 
@@ -92,6 +96,7 @@ pub fn Lattice.index(self) -> Integer {
 // can't be done.
 pub fn combination(generators: [Vector], target: [Integer]) -> List<Integer>? {
   proved require every generator in generators { generator.size == target.size }
+  claim if spans(matrix(generators), values(target)) { result is not none }
   claim if result is some(counts) {
     counts.size == generators.size and every axis, n in values(target) {
       tally.total(matrix(generators), values(counts), axis, generators.size) == n
@@ -106,6 +111,9 @@ pub fn combination(generators: [Vector], target: [Integer]) -> List<Integer>? {
   var counted = Lattice(target.size + generators.size)
   for at, generator in generators {
     invariant same_span(matrix(counted.rows), added.all)
+    invariant added.all.size == at and every i, row in added.all {
+      row.size == counted.dimension and row[..target.size] == matrix(generators)[i]
+    }
 
     var counts = no_counts
     counts[at] = Integer.from_int(1)
@@ -117,6 +125,20 @@ pub fn combination(generators: [Vector], target: [Integer]) -> List<Integer>? {
 
   spec start = values(target + no_counts)
   rest = counted.remainder(target + no_counts)
+  proof if spans(matrix(generators), values(target)) {
+    span.spans_itself(matrix(counted.rows))
+    prove start[..target.size] == values(target)
+    tally.target_cancels(
+      matrix(generators),
+      target.size,
+      added.all,
+      matrix(counted.rows),
+      start,
+      values(rest),
+    )
+    prove values(rest[..target.size]) == values(rest)[..target.size]
+  }
+
   if not vector.is_zero(rest[..target.size]) { return none }
   found = rest[target.size..].map(count => count.neg())
   proof {

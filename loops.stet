@@ -114,18 +114,40 @@ pub spec fn summarize(repeats: [Repeats], dimension: Int, loops: [Loop]) -> Bool
   }
 }
 
+pub spec fn offsets_at(loops: [Loop], edges: [Int]) -> [List<Int>] {
+  opaque
+
+  claim result.size == edges.size
+  claim every at, edge in edges {
+    if 0 <= edge < loops.size { result[at] == loops[edge].offset }
+  }
+
+  edges.map(edge => if 0 <= edge < loops.size { loops[edge].offset } else { [] })
+}
+
+// The loops of each tree's generators span all of its lattice.
+pub spec fn are_generated(repeats: [Repeats], loops: [Loop]) -> Bool {
+  every each in repeats {
+    span.same_span(lattice.matrix(each.lattice.rows), offsets_at(loops, each.generators))
+  }
+}
+
 pub fn by_tree(dimension: Size, tree_count: Size, loops: [Loop]) -> List<Repeats> {
   claim result.size == tree_count, summarize(result, dimension, loops)
+  claim are_generated(result, loops)
 
   var found = List.filled(tree_count, Repeats { lattice: Lattice(dimension), generators: [] })
   for edge, each in loops {
     invariant found.size == tree_count, summarize(found, dimension, loops[..edge])
+    invariant are_generated(found, loops)
 
     proof span.zero_is_everywhere(each.offset)
 
     // Most loops in a large cell close on themselves, and needn't pay for big arithmetic.
     if each.offset.all(n => n == 0) { continue }
     edit repeats = found[each.tree]
+    prove offsets_at(loops, repeats.generators + [edge])
+      == offsets_at(loops, repeats.generators) + [each.offset]
     if repeats.lattice.add(vector.of(each.offset)) { repeats.generators.push(edge) }
   }
 

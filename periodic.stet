@@ -71,6 +71,7 @@ pub type Graph {
   claim loops.are_homes(@homes, @dimension, @edges, @forest)
   claim loops.are_closed_by(@loops, @edges, @forest, @homes)
   claim @repeats.size == @forest.roots.size and loops.summarize(@repeats, @dimension, @loops)
+  claim loops.are_generated(@repeats, @loops)
   // The forest depends only on the edges' ends, and the lattices only on the loops.
   claim @exits == unit.exits_by_node(@node_count, ends_of(@edges))
   claim identical(@forest, Forest(@exits))

@@ -29,13 +29,18 @@ pub fn Graph.route(self, from: Site, to: Site) -> List<Leg>? fails Problem {
     }
   }
 
+  claim terminates
+
   if not @is_connected(from, to) { return none }
 
   generators = @repeats[@forest.tree_of[from.node]].generators
   offsets = generators.map(edge => vector.of(@loops[edge].offset))
   gap = @gap(from, to)
   proof gap_decides(self, from, to, vector.values(gap))
-  counts = lattice.combination(offsets, gap) else panic("loops make up a connected gap")
+  proof generators_suffice(self, from.node, lattice.matrix(offsets), vector.values(gap))
+
+  // The sites are connected, so this is never none. The second claim holds the generators to that.
+  counts = try lattice.combination(offsets, gap)
 
   // The route climbs to the root, goes round each loop from there, and comes down again.
   spec root = @root_of(from.node)
@@ -103,6 +108,8 @@ fn Graph.steps_up(self, node: Int) -> List<Step> {
     invariant every axis, home in @homes[node] {
       walks.net_offset(@edges, steps, axis) == @homes[at][axis] - home
     }
+
+    decreases @forest.rank[at]
 
     steps.push(branch.step.reversed())
     at = branch.parent

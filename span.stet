@@ -202,15 +202,18 @@ pub spec fn is_remainder(vector: [Int], row: [Int]) -> Bool {
   at(vector, lead(row)).abs() < at(row, lead(row)).abs()
 }
 
-// This is why division decides membership: the only remainder in a lattice is 0.
-pub proof fn spanned_remainder_is_zero(rows: [List<Int>], vector: [Int]) {
-  require is_echelon(rows, vector.size), every row in rows { is_remainder(vector, row) }
-  require spans(rows, vector)
-  claim every n in vector { n == 0 }
+// This is why division decides membership: the only remainder in a lattice is 0. That also holds of
+// just the first `size` axes.
+pub proof fn spanned_remainder_is_zero(rows: [List<Int>], vector: [Int], size: Int) {
+  require 0 <= size <= vector.size, is_echelon(rows, vector.size), spans(rows, vector)
+  require every row in rows { lead(row) >= size or is_remainder(vector, row) }
+  claim every axis in 0..size { vector[axis] == 0 }
   decreases rows.size
 
   peel(rows, vector)
-  if rows.size > 0 {
+  if rows.size == 0 or lead(rows[0]) >= size {
+    prove every axis in 0..size { vector[axis] == 0 } by { unused_axis(rows, vector, axis) }
+  } else {
     prove every times: Whole {
       if spans(rows[1..], plus(vector, times.value, rows[0])) { spans(rows[1..], vector) }
     } by {
@@ -218,6 +221,6 @@ pub proof fn spanned_remainder_is_zero(rows: [List<Int>], vector: [Int]) {
       prove times.value == 0
     }
 
-    spanned_remainder_is_zero(rows[1..], vector)
+    spanned_remainder_is_zero(rows[1..], vector, size)
   }
 }

@@ -1,5 +1,17 @@
-// What adding one leg does to a route.
+// Why a route can always be found, and what adding one leg does to it.
 part of periodic
+
+proof fn generators_suffice(graph: Graph, node: Int, offsets: [List<Int>], gap: [Int]) {
+  require 0 <= node < graph.node_count, gap.size == graph.dimension
+  require offsets
+    == loops.offsets_at(graph.loops, graph.repeats[graph.forest.tree_of[node]].generators)
+  require span.spans(graph.basis_at(node), gap)
+  claim span.spans(offsets, gap)
+
+  laps = span.Vectors { all: offsets }
+  span.spans_itself(laps.all)
+  span.spans_through(laps.all, graph.basis_at(node), gap)
+}
 
 spec fn has_leg_added(after: [Leg], before: [Leg], steps: [Step], count: Integer) -> Bool {
   if steps.size == 0 or count.value() == 0 { return after == before }

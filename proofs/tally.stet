@@ -53,3 +53,39 @@ pub proof fn sum_is_true(generators: [List<Int>], size: Int, rows: [List<Int>], 
     }
   }
 }
+
+// If the generators can make the start of a vector, its remainder has nothing left on those axes.
+// `counted` is the generators with their counts, and the rows span those.
+pub proof fn target_cancels(
+  generators: [List<Int>],
+  size: Int,
+  counted: [List<Int>],
+  rows: [List<Int>],
+  vector: [Int],
+  rest: [Int],
+) {
+  require 0 <= size <= vector.size, rest.size == vector.size, counted.size == generators.size
+  require every i, row in counted { row.size == vector.size and row[..size] == generators[i] }
+  require span.is_echelon(rows, vector.size), span.spans_all(rows, counted)
+  require spans(rows, plus(vector, -1, rest)), every row in rows { span.is_remainder(rest, row) }
+  require spans(generators, vector[..size])
+  claim every axis in 0..size { rest[axis] == 0 }
+  decreases generators.size
+
+  span.peel(generators, vector[..size])
+  if generators.size == 0 {
+    span.spanned_remainder_is_zero(rows, plus(vector, -1, rest), size)
+  } else {
+    prove every times: Whole {
+      if spans(generators[1..], plus(vector[..size], times.value, generators[0])) {
+        every axis in 0..size { rest[axis] == 0 }
+      }
+    } by {
+      next = plus(vector, times.value, counted[0])
+      span.spans_sum(rows, plus(vector, -1, rest), times.value, counted[0])
+      prove plus(next, -1, rest) == plus(plus(vector, -1, rest), times.value, counted[0])
+      prove next[..size] == plus(vector[..size], times.value, generators[0])
+      target_cancels(generators[1..], size, counted[1..], rows, next, rest)
+    }
+  }
+}
