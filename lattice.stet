@@ -1,6 +1,7 @@
 // A lattice is all the sums of whole multiples of some vectors. Reducing those can give far larger
 // numbers than went in, so the arithmetic uses integers of any size.
 import big { Integer }
+import ./proofs/basis
 import ./proofs/tally
 import ./span { plus, Vectors, is_congruent, is_echelon, lead, same_span, spans }
 import ./vector { Vector, leading_axis, values }
@@ -12,7 +13,7 @@ pub type Lattice {
   // a pivot are remainders of it.
   pub readonly rows: List<Vector>,
 }
-  claim is_echelon(matrix(@rows), @dimension)
+  claim is_echelon(matrix(@rows), @dimension), span.is_hermite(matrix(@rows))
 
 pub spec fn matrix(rows: [Vector]) -> [List<Int>] {
   opaque
@@ -21,6 +22,15 @@ pub spec fn matrix(rows: [Vector]) -> [List<Int>] {
   claim every at in 0..rows.size { result[at] == values(rows[at]) }
 
   rows.map(row => values(row))
+}
+
+pub proof fn equal_lattices_have_equal_rows(a: Lattice, b: Lattice) {
+  require a.dimension == b.dimension
+  require span.spans_all(matrix(a.rows), matrix(b.rows))
+  require span.spans_all(matrix(b.rows), matrix(a.rows))
+  claim matrix(a.rows) == matrix(b.rows)
+
+  basis.hermite_is_unique(matrix(a.rows), matrix(b.rows), a.dimension)
 }
 
 // The lattice that has only the zero vector.
@@ -156,6 +166,10 @@ fn reduced(take rest: Vector, rows: [Vector]) -> Vector {
   proved require is_echelon(matrix(rows), rest.size)
   claim result.size == old rest.size
   claim every row in matrix(rows) { span.is_remainder(values(result), row) }
+  claim every row in matrix(rows) {
+    if span.at(row, lead(row)) > 0 { span.is_reduced(values(result), row) }
+  }
+
   claim every axis in 0..result.size {
     if rows.is_empty() or axis < lead(values(rows[0])) {
       values(result)[axis] == values(old rest)[axis]
@@ -169,6 +183,10 @@ fn reduced(take rest: Vector, rows: [Vector]) -> Vector {
   proof span.spans_zero(matrix(rows), plus(values(rest), -1, values(rest)))
   for done, row in rows {
     invariant every at in 0..done { span.is_remainder(values(rest), matrix(rows)[at]) }
+    invariant every each in matrix(rows)[..done] {
+      if span.at(each, lead(each)) > 0 { span.is_reduced(values(rest), each) }
+    }
+
     invariant every axis in 0..rest.size {
       if rows.is_empty() or axis < lead(values(rows[0])) {
         values(rest)[axis] == values(old rest)[axis]
@@ -234,19 +252,24 @@ fn normalize(edit rows: List<Vector>) {
   spec size = if old rows.is_empty() { 0 } else { old rows[0].size }
 
   proved require is_echelon(matrix(rows), size)
-  claim rows.size == old rows.size, is_echelon(matrix(rows), size)
+  claim rows.size == old rows.size, is_echelon(matrix(rows), size), span.is_hermite(matrix(rows))
   claim same_span(matrix(rows), matrix(old rows))
 
   for at in reverse 0..rows.size {
     invariant rows.size == old rows.size, is_echelon(matrix(rows), size)
     invariant same_span(matrix(rows), matrix(old rows))
+    invariant span.is_hermite(matrix(rows)[at..])
 
     spec before = matrix(rows)
     prove before[at] == values(rows[at]) and matrix(rows[at + 1..]) == before[at + 1..]
     var row = rows[at]
     if row[leading_axis(row)].negative { vector.negate(edit row) }
+    prove values(row)[lead(before[at])] > 0
     rows[at] = reduced(row, rows[at + 1..])
+    prove values(rows[at])[lead(before[at])] > 0
+    prove every below in before[at + 1..] { span.is_reduced(values(rows[at]), below) }
     prove lead(values(rows[at])) == lead(before[at])
     prove matrix(rows) == before.with_item_at(at, values(rows[at]))
+    prove matrix(rows)[at..] == [values(rows[at])] + before[at + 1..]
   }
 }

@@ -36,6 +36,23 @@ pub spec fn spans_all(generators: [List<Int>], vectors: [List<Int>]) -> Bool {
   every vector in vectors { spans(generators, vector) }
 }
 
+pub spec fn zero(size: Int) -> [Int] {
+  opaque
+
+  claim result.size == max(size, 0), every n in result { n == 0 }
+
+  range_list(0, size).map(_ => 0)
+}
+
+// The only way to make 0 from the generators is to take none of them.
+pub spec fn is_independent(generators: [List<Int>], size: Int) -> Bool {
+  every counts: Counts {
+    if counts.all.size == generators.size and cancels(generators, counts.all, zero(size)) {
+      every count in counts.all { count == 0 }
+    }
+  }
+}
+
 // Any lattice that has one of these lists has the other. Saying it this way lets a proof change one
 // vector at a time.
 pub spec fn same_span(a: [List<Int>], b: [List<Int>]) -> Bool {
@@ -49,7 +66,7 @@ pub spec fn is_congruent(a: [Int], b: [Int], rows: [List<Int>]) -> Bool {
   }
 }
 
-proof fn spans_with(generators: [List<Int>], counts: Counts, vector: [Int]) {
+pub proof fn spans_with(generators: [List<Int>], counts: Counts, vector: [Int]) {
   require cancels(generators, counts.all, vector)
   claim spans(generators, vector)
 }
@@ -222,5 +239,18 @@ pub proof fn spanned_remainder_is_zero(rows: [List<Int>], vector: [Int], size: I
     }
 
     spanned_remainder_is_zero(rows[1..], vector, size)
+  }
+}
+
+// On the row's leading axis, the vector is at least 0 and less than the row.
+pub spec fn is_reduced(vector: [Int], row: [Int]) -> Bool {
+  0 <= at(vector, lead(row)) < at(row, lead(row))
+}
+
+// Rows in echelon form are in Hermite normal form if each starts with a positive number, and the
+// numbers above that are remainders of it.
+pub spec fn is_hermite(rows: [List<Int>]) -> Bool {
+  every j, row in rows {
+    at(row, lead(row)) > 0 and every i in 0..j { is_reduced(rows[i], row) }
   }
 }

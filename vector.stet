@@ -35,6 +35,7 @@ pub fn is_zero(vector: [Integer]) -> Bool {
 
 pub fn negate(edit vector: Vector) {
   claim vector.size == old vector.size, lead(values(vector)) == lead(values(old vector))
+  claim every axis, n in values(old vector) { values(vector)[axis] == -n }
   claim same_span([values(vector)], [values(old vector)])
 
   spec before = values(vector)
@@ -50,6 +51,7 @@ pub fn divide(edit vector: Vector, row: [Integer], axis: Size) -> Integer {
   proved require vector.size == row.size
   claim vector.size == old vector.size
   claim axis < row.size and values(vector)[axis].abs() < values(row)[axis].abs()
+  claim if values(row)[axis] > 0 { values(vector)[axis] >= 0 }
   claim values(vector) == plus(values(old vector), -result.value(), values(row))
 
   claim is_congruent(values(vector), values(old vector), [values(row)])

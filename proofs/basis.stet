@@ -1,0 +1,105 @@
+// Why a lattice's rows are a basis, and why it has only one in Hermite normal form.
+import ../span { Counts, Whole, at, is_echelon, is_hermite, lead, plus, spans, spans_all }
+
+proof fn counts_are_zero(rows: [List<Int>], counts: [Int], zero: [Int]) {
+  require is_echelon(rows, zero.size), every n in zero { n == 0 }
+  require counts.size == rows.size, span.cancels(rows, counts, zero)
+  claim every count in counts { count == 0 }
+  decreases rows.size
+
+  if rows.size > 0 {
+    rest = plus(zero, counts[0], rows[0])
+    span.spans_with(rows[1..], Counts { all: counts[1..] }, rest)
+    span.unused_axis(rows[1..], rest, lead(rows[0]))
+    prove counts[0] == 0
+    counts_are_zero(rows[1..], counts[1..], rest)
+  }
+}
+
+pub proof fn echelon_is_independent(rows: [List<Int>], size: Int) {
+  require size >= 0, is_echelon(rows, size)
+  claim span.is_independent(rows, size)
+
+  prove every counts: Counts {
+    if counts.all.size == rows.size and span.cancels(rows, counts.all, span.zero(size)) {
+      every count in counts.all { count == 0 }
+    }
+  } by {
+    counts_are_zero(rows, counts.all, span.zero(size))
+  }
+}
+
+// No sum of the rows leads before the first row does.
+proof fn leads_later(rows: [List<Int>], vector: [Int]) {
+  require is_echelon(rows, vector.size), spans(rows, vector), lead(vector) < vector.size
+  claim rows.size > 0 and lead(rows[0]) <= lead(vector)
+
+  if rows.size == 0 or lead(rows[0]) > lead(vector) { span.unused_axis(rows, vector, lead(vector)) }
+}
+
+// Only the first row uses its own leading axis, so that says how often a sum has it.
+proof fn first_count(rows: [List<Int>], vector: [Int]) {
+  require is_echelon(rows, vector.size), rows.size > 0, spans(rows, vector)
+  claim any times: Whole {
+    spans(rows[1..], plus(vector, times.value, rows[0]))
+      and vector[lead(rows[0])] + times.value * rows[0][lead(rows[0])] == 0
+  }
+
+  span.peel(rows, vector)
+  prove every times: Whole {
+    if spans(rows[1..], plus(vector, times.value, rows[0])) {
+      vector[lead(rows[0])] + times.value * rows[0][lead(rows[0])] == 0
+    }
+  } by {
+    span.unused_axis(rows[1..], plus(vector, times.value, rows[0]), lead(rows[0]))
+  }
+}
+
+proof fn rests_are_spanned(a: [List<Int>], b: [List<Int>], size: Int) {
+  require is_echelon(a, size), is_echelon(b, size), a.size > 0, b.size > 0, spans_all(a, b)
+  require lead(a[0]) == lead(b[0])
+  claim spans_all(a[1..], b[1..])
+
+  prove every row in b[1..] { spans(a[1..], row) } by {
+    first_count(a, row)
+    prove row[lead(a[0])] == 0
+    prove plus(row, 0, a[0]) == row
+  }
+}
+
+proof fn pivot_is_least(rows: [List<Int>], vector: [Int]) {
+  require is_echelon(rows, vector.size), rows.size > 0, spans(rows, vector)
+  require rows[0][lead(rows[0])] > 0, vector[lead(rows[0])] > 0
+  claim rows[0][lead(rows[0])] <= vector[lead(rows[0])]
+  claim if rows[0][lead(rows[0])] == vector[lead(rows[0])] {
+    spans(rows[1..], plus(vector, -1, rows[0]))
+  }
+
+  first_count(rows, vector)
+}
+
+pub proof fn hermite_is_unique(a: [List<Int>], b: [List<Int>], size: Int) {
+  require is_echelon(a, size), is_hermite(a), is_echelon(b, size), is_hermite(b)
+  require spans_all(a, b), spans_all(b, a)
+  claim a == b
+  decreases a.size
+
+  if b.size > 0 { leads_later(a, b[0]) }
+  if a.size > 0 {
+    leads_later(b, a[0])
+    rests_are_spanned(a, b, size)
+    rests_are_spanned(b, a, size)
+    hermite_is_unique(a[1..], b[1..], size)
+
+    // The first rows differ by a sum of the others, and by less than any of their pivots.
+    pivot_is_least(a, b[0])
+    pivot_is_least(b, a[0])
+    difference = plus(b[0], -1, a[0])
+    prove every j in 1..a.size { span.is_remainder(difference, a[j]) } by {
+      prove a[j] == b[j] and span.is_reduced(a[0], a[j]) and span.is_reduced(b[0], b[j])
+    }
+
+    span.spanned_remainder_is_zero(a[1..], difference, size)
+    prove a[0] == b[0]
+  }
+}
