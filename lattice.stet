@@ -2,7 +2,10 @@
 // numbers than went in, so the arithmetic uses integers of any size.
 import big { Integer }
 import ./proofs/basis
+import ./proofs/cover
+import ./proofs/products
 import ./proofs/tally
+import ./proofs/triangle
 import ./span { plus, Vectors, is_congruent, is_echelon, lead, same_span, spans }
 import ./vector { Vector, leading_axis, values }
 
@@ -92,13 +95,32 @@ pub fn Lattice.add(edit self, take added: Vector) -> ignorable Bool {
 // How many translates of the lattice it takes to cover every whole point of the line, plane or
 // space that it spans.
 pub fn Lattice.index(self) -> Integer {
+  claim span.has_index(matrix(@rows), @dimension, result.value())
+
   // That's the greatest common divisor of the basis's largest minors, which is also the volume of
   // the lattice that its columns generate.
   var columns = Lattice(@rows.size)
-  for axis in 0..@dimension { columns.add(@rows.map(row => row[axis])) }
+  spec all_columns = products.columns(matrix(@rows), @dimension)
+  for axis in 0..@dimension {
+    invariant columns.dimension == @rows.size
+    invariant same_span(matrix(columns.rows), all_columns[..axis])
+
+    column = @rows.map(row => row[axis])
+    prove values(column) == all_columns[axis]
+    columns.add(column)
+  }
+
+  spec square = matrix(columns.rows)
+  proof cover.volume_is_index(matrix(@rows), @dimension, square)
 
   var volume = Integer.from_int(1)
-  for axis, row in columns.rows { volume = volume.mul(row[axis]) }
+  for axis, row in columns.rows {
+    invariant volume.value() * triangle.volume(square[axis..]) == triangle.volume(square)
+
+    prove triangle.volume(square[axis..]) == row[axis].value() * triangle.volume(square[axis + 1..])
+    volume = volume.mul(row[axis])
+  }
+
   volume
 }
 

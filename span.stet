@@ -17,6 +17,15 @@ pub spec fn plus(a: [Int], times: Int, b: [Int]) -> [Int] {
   range_list(0, a.size).map(axis => a[axis] + times * at(b, axis))
 }
 
+pub spec fn scaled(times: Int, vector: [Int]) -> [Int] {
+  opaque
+
+  claim result.size == vector.size
+  claim every axis in 0..vector.size { result[axis] == times * vector[axis] }
+
+  vector.map(n => times * n)
+}
+
 // Adding each generator to the vector, as many times as its count says, leaves 0.
 pub spec fn cancels(generators: [List<Int>], counts: [Int], vector: [Int]) -> Bool {
   if generators.size == 0 {
@@ -50,6 +59,34 @@ pub spec fn is_independent(generators: [List<Int>], size: Int) -> Bool {
     if counts.all.size == generators.size and cancels(generators, counts.all, zero(size)) {
       every count in counts.all { count == 0 }
     }
+  }
+}
+
+// The vector is in the generators' line, plane or space, since they span some multiple of it.
+pub spec fn is_in_flat(generators: [List<Int>], vector: [Int]) -> Bool {
+  opaque
+  any times: Whole {
+    times.value > 0 and spans(generators, scaled(times.value, vector))
+  }
+}
+
+// Shifting the lattice to each of these points covers its line, plane or space, with no overlap.
+pub spec fn is_cover(generators: [List<Int>], size: Int, points: [List<Int>]) -> Bool {
+  (every point in points { point.size == size and is_in_flat(generators, point) })
+    and (every j in 0..points.size {
+      every i in 0..j { not spans(generators, plus(points[i], -1, points[j])) }
+    })
+    and every other: Counts {
+      if other.all.size == size and is_in_flat(generators, other.all) {
+        any point in points { spans(generators, plus(other.all, -1, point)) }
+      }
+    }
+}
+
+pub spec fn has_index(generators: [List<Int>], size: Int, index: Int) -> Bool {
+  opaque
+  any points: Vectors {
+    points.all.size == index and is_cover(generators, size, points.all)
   }
 }
 

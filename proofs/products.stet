@@ -1,0 +1,224 @@
+// Dot products, which tie sums of a matrix's rows to its columns.
+import ../span { Counts, Whole, at, is_echelon, lead, plus, scaled, spans, spans_all }
+
+pub spec fn dot(a: [Int], b: [Int]) -> Int {
+  if a.size == 0 or b.size == 0 { 0 } else { a[0] * b[0] + dot(a[1..], b[1..]) }
+}
+
+pub proof fn dot_adds(a: [Int], times: Int, b: [Int], other: [Int]) {
+  require a.size == b.size
+  claim dot(plus(a, times, b), other) == dot(a, other) + times * dot(b, other)
+  claim dot(other, plus(a, times, b)) == dot(other, a) + times * dot(other, b)
+  decreases a.size
+
+  if a.size > 0 and other.size > 0 {
+    dot_adds(a[1..], times, b[1..], other[1..])
+    prove plus(a, times, b)[1..] == plus(a[1..], times, b[1..])
+  }
+}
+
+pub proof fn dot_scales(times: Int, a: [Int], other: [Int]) {
+  claim dot(scaled(times, a), other) == times * dot(a, other)
+
+  dot_adds(a, times - 1, a, other)
+  prove scaled(times, a) == plus(a, times - 1, a)
+}
+
+// Only one axis adds anything to the product.
+pub proof fn dot_on_axis(a: [Int], b: [Int], axis: Int) {
+  require a.size == b.size, every i in 0..a.size { i == axis or a[i] == 0 or b[i] == 0 }
+  claim dot(a, b) == at(a, axis) * at(b, axis)
+  decreases a.size
+
+  if a.size > 0 { dot_on_axis(a[1..], b[1..], axis - 1) }
+}
+
+// The vector with `amount` added on one axis.
+pub spec fn nudged(vector: [Int], axis: Int, amount: Int) -> [Int] {
+  opaque
+
+  claim result.size == vector.size
+  claim every i in 0..vector.size {
+    result[i] == if i == axis { vector[i] + amount } else { vector[i] }
+  }
+
+  range_list(0, vector.size).map(i => if i == axis { vector[i] + amount } else { vector[i] })
+}
+
+pub proof fn dot_of_nudged(vector: [Int], axis: Int, amount: Int, other: [Int]) {
+  require vector.size == other.size
+  claim dot(nudged(vector, axis, amount), other) == dot(vector, other) + amount * at(other, axis)
+  decreases vector.size
+
+  if vector.size > 0 {
+    dot_of_nudged(vector[1..], axis - 1, amount, other[1..])
+    prove nudged(vector, axis, amount)[1..] == nudged(vector[1..], axis - 1, amount)
+  }
+}
+
+pub spec fn is_multiple(n: Int, of: Int) -> Bool {
+  opaque
+  any times: Whole { n == times.value * of }
+}
+
+pub proof fn multiple_by(n: Int, times: Whole, of: Int) {
+  require n == times.value * of
+  claim is_multiple(n, of)
+}
+
+proof fn multiples_subtract(a: Int, times: Int, b: Int, of: Int) {
+  require is_multiple(a + times * b, of), is_multiple(b, of)
+  claim is_multiple(a, of)
+
+  prove every j: Whole, k: Whole {
+    if a + times * b == j.value * of and b == k.value * of { is_multiple(a, of) }
+  } by {
+    multiple_by(a, Whole { value: j.value - times * k.value }, of)
+  }
+}
+
+pub proof fn divides_exactly(n: Int, of: Int) {
+  require of > 0, is_multiple(n, of)
+  claim n == of * (n / of)
+
+  unfold is_multiple(n, of)
+}
+
+// What divides the product with each generator divides the product with any sum of them.
+pub proof fn multiple_carries(generators: [List<Int>], vector: [Int], other: [Int], of: Int) {
+  require vector.size == other.size, spans(generators, vector)
+  require every each in generators {
+    each.size == other.size and is_multiple(dot(other, each), of)
+  }
+
+  claim is_multiple(dot(other, vector), of)
+  decreases generators.size
+
+  span.peel(generators, vector)
+  if generators.size == 0 {
+    dot_on_axis(other, vector, -1)
+    multiple_by(0, Whole { value: 0 }, of)
+  } else {
+    prove every times: Whole {
+      if spans(generators[1..], plus(vector, times.value, generators[0])) {
+        is_multiple(dot(other, vector), of)
+      }
+    } by {
+      multiple_carries(generators[1..], plus(vector, times.value, generators[0]), other, of)
+      dot_adds(vector, times.value, generators[0], other)
+      multiples_subtract(dot(other, vector), times.value, dot(other, generators[0]), of)
+    }
+  }
+}
+
+// If no generator tells two vectors apart, no sum of them does.
+pub proof fn agreement_carries(generators: [List<Int>], vector: [Int], a: [Int], b: [Int]) {
+  require vector.size == a.size, b.size == a.size, spans(generators, vector)
+  require every each in generators { each.size == a.size and dot(a, each) == dot(b, each) }
+  claim dot(a, vector) == dot(b, vector)
+
+  prove every each in generators { is_multiple(dot(plus(a, -1, b), each), 0) } by {
+    dot_adds(a, -1, b, each)
+    multiple_by(0, Whole { value: 0 }, 0)
+  }
+
+  multiple_carries(generators, vector, plus(a, -1, b), 0)
+  dot_adds(a, -1, b, vector)
+}
+
+pub spec fn column(rows: [List<Int>], axis: Int) -> [Int] {
+  opaque
+
+  claim result.size == rows.size
+  claim every i in 0..rows.size { result[i] == at(rows[i], axis) }
+
+  rows.map(row => at(row, axis))
+}
+
+pub spec fn columns(rows: [List<Int>], size: Int) -> [List<Int>] {
+  opaque
+
+  claim result.size == max(size, 0)
+  claim every axis in 0..size { result[axis] == column(rows, axis) }
+
+  range_list(0, size).map(axis => column(rows, axis))
+}
+
+// The vector is the sum of the rows, each taken as often as its count says.
+pub spec fn is_sum(rows: [List<Int>], counts: [Int], vector: [Int]) -> Bool {
+  counts.size == rows.size and every axis, n in vector { n == dot(counts, column(rows, axis)) }
+}
+
+proof fn sum_splits(rows: [List<Int>], counts: [Int], vector: [Int]) {
+  require rows.size > 0, counts.size == rows.size
+  claim is_sum(rows, counts, vector)
+    == is_sum(rows[1..], counts[1..], plus(vector, -counts[0], rows[0]))
+
+  prove every axis in 0..vector.size {
+    dot(counts, column(rows, axis))
+      == counts[0] * at(rows[0], axis) + dot(counts[1..], column(rows[1..], axis))
+  } by {
+    prove column(rows, axis)[1..] == column(rows[1..], axis)
+  }
+}
+
+pub proof fn sum_is_spanned(rows: [List<Int>], counts: [Int], vector: [Int]) {
+  require is_sum(rows, counts, vector)
+  claim spans(rows, vector)
+  decreases rows.size
+
+  if rows.size == 0 {
+    span.spans_zero(rows, vector)
+  } else {
+    sum_splits(rows, counts, vector)
+    sum_is_spanned(rows[1..], counts[1..], plus(vector, -counts[0], rows[0]))
+    span.spans_by(rows, vector, Whole { value: -counts[0] })
+  }
+}
+
+proof fn cancelling_is_sum(rows: [List<Int>], counts: [Int], vector: [Int]) {
+  require span.cancels(rows, counts, vector)
+  claim counts.size >= rows.size and is_sum(rows, scaled(-1, counts[..rows.size]), vector)
+  decreases rows.size
+
+  if rows.size > 0 {
+    cancelling_is_sum(rows[1..], counts[1..], plus(vector, counts[0], rows[0]))
+    sum_splits(rows, scaled(-1, counts[..rows.size]), vector)
+    prove scaled(-1, counts[..rows.size])[1..] == scaled(-1, counts[1..][..rows.size - 1])
+  }
+}
+
+proof fn sum_by(rows: [List<Int>], found: Counts, vector: [Int]) {
+  require is_sum(rows, found.all, vector)
+  claim any counts: Counts { is_sum(rows, counts.all, vector) }
+}
+
+pub proof fn spanned_is_sum(rows: [List<Int>], vector: [Int]) {
+  require spans(rows, vector)
+  claim any counts: Counts { is_sum(rows, counts.all, vector) }
+
+  unfold spans(rows, vector)
+  prove every taken: Counts {
+    if span.cancels(rows, taken.all, vector) {
+      any counts: Counts { is_sum(rows, counts.all, vector) }
+    }
+  } by {
+    cancelling_is_sum(rows, taken.all, vector)
+    sum_by(rows, Counts { all: scaled(-1, taken.all[..rows.size]) }, vector)
+  }
+}
+
+// Rows in echelon form only add up to 0 if none is taken.
+pub proof fn zero_sum_is_empty(rows: [List<Int>], counts: [Int], vector: [Int]) {
+  require is_echelon(rows, vector.size), is_sum(rows, counts, vector), every n in vector { n == 0 }
+  claim every count in counts { count == 0 }
+  decreases rows.size
+
+  if rows.size > 0 {
+    dot_on_axis(counts, column(rows, lead(rows[0])), 0)
+    prove vector[lead(rows[0])] == 0
+    prove counts[0] == 0
+    sum_splits(rows, counts, vector)
+    zero_sum_is_empty(rows[1..], counts[1..], plus(vector, -counts[0], rows[0]))
+  }
+}
