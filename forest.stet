@@ -21,6 +21,7 @@ pub type Forest {
   claim @branches.size == @tree_of.size and @rank.size == @tree_of.size
   claim every tree in @tree_of { tree != unreached }
   claim is_growing(@roots, @tree_of, @branches, @order, @rank)
+  claim are_lowest(@roots, @tree_of)
 
 // The nodes that have been reached form trees, and `order` lists each once, after its parent.
 spec fn is_growing(
@@ -49,6 +50,16 @@ spec fn is_growing(
               and rank[branch.parent] < rank[node]
           }
       }
+    }
+}
+
+// The roots rise, and each is the lowest node that its tree has reached.
+spec fn are_lowest(roots: [Int], tree_of: [Int]) -> Bool {
+  (every tree, root in roots {
+    tree_of.get(root) == tree and (tree == 0 or roots[tree - 1] < root)
+  })
+    and every node, tree in tree_of {
+      if 0 <= tree < roots.size { roots[tree] <= node }
     }
 }
 
@@ -95,6 +106,8 @@ pub fn Forest.new(exits: [List<Exit>]) -> Forest {
   for root in 0..exits.size {
     invariant tree_of.size == exits.size and next == order.size
     invariant is_growing(roots, tree_of, branches, order, rank), are_exits(branches, exits)
+    invariant are_lowest(roots, tree_of), every each in roots { each < root }
+    invariant every node in 0..root { tree_of[node] != unreached }
     invariant every node in order { stay_behind(exits[node], tree_of[node], tree_of) }
 
     if tree_of[root] != unreached { continue }
@@ -106,6 +119,8 @@ pub fn Forest.new(exits: [List<Exit>]) -> Forest {
 
     while next < order.size {
       invariant every at in next..order.size { tree_of[order[at]] == tree }
+      invariant are_lowest(roots, tree_of)
+      invariant every node in 0..root + 1 { tree_of[node] != unreached }
       decreases tree_of.count(each => each == unreached) + order.size - next
 
       spec most_nodes = tree_of.count(each => each == unreached) + order.size
@@ -115,6 +130,8 @@ pub fn Forest.new(exits: [List<Exit>]) -> Forest {
         invariant is_growing(roots, tree_of, branches, order, rank), are_exits(branches, exits)
         invariant every at in 0..next { stay_behind(exits[order[at]], tree_of[order[at]], tree_of) }
         invariant every at in next..order.size { tree_of[order[at]] == tree }
+        invariant are_lowest(roots, tree_of)
+        invariant every node in 0..root + 1 { tree_of[node] != unreached }
         invariant stay_behind(exits[parent][..done], tree, tree_of)
         invariant tree_of.count(each => each == unreached) + order.size == most_nodes
 

@@ -3,13 +3,14 @@
 pub module
 
 part pieces, connections, moves, distances, paths, routes, patches
-part proofs/connections, proofs/moves, proofs/routes
+part proofs/connections, proofs/moves, proofs/pieces, proofs/routes
 
 import big { Integer }
 import ./cell as unit { Exit }
 import ./forest { Forest }
 import ./lattice
 import ./loops { Loop, Repeats }
+import ./proofs/basis
 import ./proofs/reach
 import ./proofs/tally
 import ./span

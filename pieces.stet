@@ -29,19 +29,88 @@ table shape_in(dimension: Size) -> Shape {
 }
 
 // Returns all of the pieces, in order of their lowest nodes.
-pub fn Graph.pieces(self) -> List<Piece> { describe(@forest.tree_of, @repeats) }
+pub fn Graph.pieces(self) -> List<Piece> {
+  claim every piece in result { @has_piece(piece) }
+  claim every node in 0..@node_count {
+    any piece in result { piece.nodes.has(node) }
+  }
+
+  claim every at in 1..result.size { result[at - 1].nodes[0] < result[at].nodes[0] }
+
+  found = describe(@forest.tree_of, @repeats)
+  prove every tree, piece in found {
+    @has_piece(piece) and piece.nodes[0] == @forest.roots[tree]
+  } by {
+    tree_is_piece(self, tree, piece)
+  }
+
+  prove every node, tree in @forest.tree_of { found[tree].nodes.has(node) }
+  found
+}
+
+// This is a piece of the endless network. It's said in terms of walks along the edges alone.
+spec fn Graph.has_piece(self, piece: Piece) -> Bool {
+  directions = lattice.matrix(piece.directions)
+
+  // Its nodes are all those that can be reached from any one of them, and none is listed twice.
+  piece.nodes.size > 0
+    and is_rising(piece.nodes)
+    and (every node in piece.nodes { @has_linked_nodes(node, piece.nodes) })
+    // Its directions are a basis of the shifts that take a copy onto itself.
+    and (every node in piece.nodes { @repeats_by(node, directions) })
+    and span.is_independent(directions, @dimension)
+    and span.is_echelon(directions, @dimension)
+    and span.is_hermite(directions)
+    and piece.dimension() == directions.size
+    // It takes just that many copies to visit a node in every cell of its line, plane or space.
+    and span.has_index(directions, @dimension, piece.copies.value())
+}
+
+spec fn Graph.has_linked_nodes(self, node: Int, nodes: [Int]) -> Bool {
+  0 <= node < @node_count
+    and every other in 0..@node_count { nodes.has(other) == walks.are_linked(@edges, node, other) }
+}
+
+// The node can reach itself at each sum of whole multiples of the directions, and nowhere else.
+spec fn Graph.repeats_by(self, node: Int, directions: [List<Int>]) -> Bool {
+  every shift: span.Counts {
+    if shift.all.size == @dimension {
+      walks.reaches(@edges, node, node, shift.all) == span.spans(directions, shift.all)
+    }
+  }
+}
+
+spec fn is_rising(numbers: [Int]) -> Bool {
+  every j in 0..numbers.size {
+    every i in 0..j { numbers[i] < numbers[j] }
+  }
+}
 
 fn describe(tree_of: [Int], repeats: [Repeats]) -> List<Piece> {
+  claim result.size == repeats.size
+  claim every tree, piece in result { describes(piece, tree, tree_of, repeats[tree]) }
+
   var found = repeats.map(each => {
     Piece { nodes: [], directions: each.lattice.rows, copies: each.lattice.index() }
   })
 
-  for node, tree in tree_of { found[tree].nodes.push(node) }
+  for node, tree in tree_of {
+    invariant found.size == repeats.size
+    invariant every at, piece in found { describes(piece, at, tree_of[..node], repeats[at]) }
+
+    found[tree].nodes.push(node)
+  }
+
   found
 }
 
 // Returns the index in `pieces()` of the piece that has this node.
 pub fn Graph.piece_of(self, node: Int) -> Int fails Problem {
+  claim succeeds == (0 <= node < @node_count)
+  claim if succeeds {
+    @pieces().get(result) is some(piece) and piece.nodes.has(node)
+  }
+
   check_node(node, @node_count)
   @forest.tree_of[node]
 }

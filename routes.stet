@@ -76,7 +76,7 @@ fn Graph.loop_through(self, edge: Int) -> List<Step> {
 
   proved require 0 <= edge < @edges.size
   claim walks.is_walk(@edges, root, result, root)
-    and reach.adds_up_to(@edges, result, @loops[edge].offset)
+    and walks.adds_up_to(@edges, result, @loops[edge].offset)
 
   Edge { from, to, .. } = @edges[edge]
   (down, across, up) = (@steps_down(from), [Step { edge }], @steps_up(to))
@@ -89,7 +89,7 @@ fn Graph.loop_through(self, edge: Int) -> List<Step> {
 fn Graph.steps_down(self, node: Int) -> List<Step> {
   proved require 0 <= node < @node_count
   claim walks.is_walk(@edges, @root_of(node), result, node)
-    and reach.adds_up_to(@edges, result, @homes[node])
+    and walks.adds_up_to(@edges, result, @homes[node])
 
   up = @steps_up(node)
   proof walks.walk_reverses(@edges, node, up, @root_of(node))

@@ -90,3 +90,21 @@ pub spec data Walk { steps: List<Step> }
 pub spec fn has_path(edges: [Edge], from: Site, to: Site) -> Bool {
   any walk: Walk { is_path(edges, from, walk.steps, to) }
 }
+
+pub spec fn adds_up_to(edges: [Edge], steps: [Step], offset: [Int]) -> Bool {
+  every axis, n in offset { net_offset(edges, steps, axis) == n }
+}
+
+// Some walk goes from one node to the other, and ends this many cells from where it began.
+pub spec fn reaches(edges: [Edge], from: Int, to: Int, offset: [Int]) -> Bool {
+  opaque
+  any walk: Walk {
+    is_walk(edges, from, walk.steps, to) and adds_up_to(edges, walk.steps, offset)
+  }
+}
+
+// Some walk goes from one node to the other, in whichever cell.
+pub spec fn are_linked(edges: [Edge], from: Int, to: Int) -> Bool {
+  opaque
+  any walk: Walk { is_walk(edges, from, walk.steps, to) }
+}

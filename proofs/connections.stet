@@ -61,7 +61,7 @@ proof fn walk_is_in_lattice(graph: Graph, from: Int, steps: [Step], to: Int) {
 
 proof fn root_reaches_home(graph: Graph, node: Int) {
   require 0 <= node < graph.node_count
-  claim reach.reaches(graph.edges, graph.root_of(node), node, graph.homes[node])
+  claim walks.reaches(graph.edges, graph.root_of(node), node, graph.homes[node])
   decreases graph.forest.rank[node]
 
   prove loops.is_home(graph.homes, node, graph.edges, graph.forest)
@@ -86,7 +86,7 @@ proof fn root_reaches_home(graph: Graph, node: Int) {
 
 proof fn edge_closes_a_loop(graph: Graph, index: Int) {
   require 0 <= index < graph.edges.size
-  claim reach.reaches(
+  claim walks.reaches(
     graph.edges,
     graph.root_of(graph.edges[index].from),
     graph.root_of(graph.edges[index].from),
@@ -118,7 +118,7 @@ proof fn edge_closes_a_loop(graph: Graph, index: Int) {
 proof fn lattice_has_only_loops(graph: Graph, node: Int, offset: [Int]) {
   require 0 <= node < graph.node_count, offset.size == graph.dimension
   require span.spans(graph.basis_at(node), offset)
-  claim reach.reaches(graph.edges, graph.root_of(node), graph.root_of(node), offset)
+  claim walks.reaches(graph.edges, graph.root_of(node), graph.root_of(node), offset)
 
   root = graph.root_of(node)
   laps = span.Vectors { all: loops.offsets_in(graph.loops, graph.forest.tree_of[node]) }
@@ -126,13 +126,35 @@ proof fn lattice_has_only_loops(graph: Graph, node: Int, offset: [Int]) {
   span.spans_through(laps.all, graph.basis_at(node), offset)
   prove every index, each in graph.loops {
     if each.tree == graph.forest.tree_of[node] {
-      reach.reaches(graph.edges, root, root, each.offset)
+      walks.reaches(graph.edges, root, root, each.offset)
     }
   } by {
     edge_closes_a_loop(graph, index)
   }
 
   reach.by_combining(graph.edges, root, laps.all, offset)
+}
+
+// The walk goes up to the root, round loops that make up the gap, and down again.
+proof fn reaches_by_root(graph: Graph, from: Int, to: Int, gap: [Int]) {
+  require 0 <= from < graph.node_count, 0 <= to < graph.node_count, gap.size == graph.dimension
+  require graph.forest.tree_of[from] == graph.forest.tree_of[to]
+  require span.spans(graph.basis_at(from), gap)
+  claim walks.reaches(
+    graph.edges,
+    from,
+    to,
+    span.plus(span.plus(reach.negated(graph.homes[from]), 1, gap), 1, graph.homes[to]),
+  )
+
+  root = graph.root_of(from)
+  up = reach.negated(graph.homes[from])
+  root_reaches_home(graph, from)
+  root_reaches_home(graph, to)
+  lattice_has_only_loops(graph, from, gap)
+  reach.by_reversing(graph.edges, root, from, graph.homes[from])
+  reach.by_joining(graph.edges, from, root, root, up, gap)
+  reach.by_joining(graph.edges, from, root, to, span.plus(up, 1, gap), graph.homes[to])
 }
 
 spec fn Graph.is_gap(self, from: Site, to: Site, gap: [Int]) -> Bool {
@@ -156,24 +178,9 @@ proof fn gap_decides(graph: Graph, from: Site, to: Site, gap: [Int]) {
   }
 
   if is_in_lattice {
-    root = graph.root_of(from.node)
     up = reach.negated(graph.homes[from.node])
-
-    // The path goes up to the root, round loops that make up the gap, and down again.
-    root_reaches_home(graph, from.node)
-    root_reaches_home(graph, to.node)
-    lattice_has_only_loops(graph, from.node, gap)
-    reach.by_reversing(graph.edges, root, from.node, graph.homes[from.node])
-    reach.by_joining(graph.edges, from.node, root, root, up, gap)
-    reach.by_joining(
-      graph.edges,
-      from.node,
-      root,
-      to.node,
-      span.plus(up, 1, gap),
-      graph.homes[to.node],
-    )
-    unfold reach.reaches(
+    reaches_by_root(graph, from.node, to.node, gap)
+    unfold walks.reaches(
       graph.edges,
       from.node,
       to.node,

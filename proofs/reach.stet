@@ -1,18 +1,7 @@
 // The offsets at which one node can reach another. Those of a node's loops form a lattice.
 import ../cell { Edge, Step }
 import ../span { Whole, plus, spans }
-import ../walks { Walk, is_walk, net_offset, undone }
-
-pub spec fn adds_up_to(edges: [Edge], steps: [Step], offset: [Int]) -> Bool {
-  every axis, n in offset { net_offset(edges, steps, axis) == n }
-}
-
-pub spec fn reaches(edges: [Edge], from: Int, to: Int, offset: [Int]) -> Bool {
-  opaque
-  any walk: Walk {
-    is_walk(edges, from, walk.steps, to) and adds_up_to(edges, walk.steps, offset)
-  }
-}
+import ../walks { Walk, adds_up_to, is_walk, reaches, undone }
 
 pub proof fn by_walk(edges: [Edge], from: Int, walk: Walk, to: Int, offset: [Int]) {
   require is_walk(edges, from, walk.steps, to), adds_up_to(edges, walk.steps, offset)
@@ -70,6 +59,7 @@ proof fn by_repeating(edges: [Edge], node: Int, start: [Int], times: Int, lap: [
 // Any sum of multiples of loops' offsets is the offset of a loop.
 pub proof fn by_combining(edges: [Edge], node: Int, laps: [List<Int>], offset: [Int]) {
   require every lap in laps { lap.size == offset.size and reaches(edges, node, node, lap) }
+
   require spans(laps, offset)
   claim reaches(edges, node, node, offset)
   decreases laps.size
