@@ -49,6 +49,12 @@ pub spec fn are_real(exits: [List<Exit>], edges: [Edge]) -> Bool {
   }
 }
 
+// Each node has an exit for each step that starts there.
+pub spec fn are_complete(exits: [List<Exit>], edges: [Edge]) -> Bool {
+  edges.size <= Size.max_items()
+    and every node, list in exits { list.map(exit => exit.step) == walks.steps_out(edges, node) }
+}
+
 // Lists each node's exits, given the two ends of each edge.
 pub fn exits_by_node(node_count: Size, ends: [(Int, Int)]) -> List<List<Exit>> {
   claim result.size == node_count
@@ -57,13 +63,25 @@ pub fn exits_by_node(node_count: Size, ends: [(Int, Int)]) -> List<List<Exit>> {
     every exit in list { leaves(ends, node, exit) }
   }
 
+  claim every edges: List<Edge> {
+    if are_ends(ends, edges) { are_complete(result, edges) }
+  }
+
   var exits = List.filled(node_count, List<Exit>())
   for edge, (from, to) in ends {
+    invariant every edges: List<Edge> {
+      if are_ends(ends, edges) { are_complete(exits, edges[..edge]) }
+    }
+
     exits[from].push(Exit { step: Step { edge }, to })
     exits[to].push(Exit { step: Step { edge, is_backward: true }, to: from })
   }
 
   exits
+}
+
+pub spec fn are_ends(ends: [(Int, Int)], edges: [Edge]) -> Bool {
+  ends.size == edges.size and every at, edge in edges { ends[at] == (edge.from, edge.to) }
 }
 
 pub spec fn leaves(ends: [(Int, Int)], node: Int, exit: Exit) -> Bool {

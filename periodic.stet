@@ -67,7 +67,7 @@ pub type Graph {
 }
   claim @dimension <= Size.max_items()
   claim every edge in @edges { edge.offset.size == @dimension }
-  claim unit.are_real(@exits, @edges)
+  claim @exits.size == @node_count, unit.are_real(@exits, @edges), unit.are_complete(@exits, @edges)
   claim @forest.tree_of.size == @node_count and @forest.is_for(@edges)
   claim loops.are_homes(@homes, @dimension, @edges, @forest)
   claim loops.are_closed_by(@loops, @edges, @forest, @homes)
@@ -110,6 +110,11 @@ pub fn Graph.new(dimension: Int, node_count: Int, take edges: List<Edge>) -> Gra
 
 // Returns the site that a step leads to.
 pub fn Graph.follow(self, site: Site, step: Step) -> Site fails Problem {
+  spec end = walks.after(@edges, walks.point_of(site), step)
+
+  claim succeeds == (@has_site(site) and walks.can_take(@edges, site.node, step) and fits_site(end))
+  claim if succeeds { walks.point_of(result) == end }
+
   @check_site(site)
   if not (0 <= step.edge < @edges.size) { fail :no_such_edge(step.edge) }
   if step.start(@edges) != site.node { fail :step_starts_elsewhere(step) }
@@ -121,6 +126,12 @@ pub fn Graph.follow(self, site: Site, step: Step) -> Site fails Problem {
 
 // Returns the site at the other end of each edge that meets this one.
 pub fn Graph.neighbors(self, site: Site) -> List<Site> fails Problem {
+  spec ends =
+    walks.steps_out(@edges, site.node).map(step => walks.after(@edges, walks.point_of(site), step))
+
+  claim succeeds == (@has_site(site) and every end in ends { fits_site(end) })
+  claim if succeeds { result.map(each => walks.point_of(each)) == ends }
+
   @check_site(site)
   @exits[site.node].map(exit => @follow(site, exit.step))
 }
@@ -149,5 +160,9 @@ fn check_length(found: Int, expected: Int) fails Problem {
 }
 
 spec fn fits_int(n: Int) -> Bool { Int.min_value() <= n <= Int.max_value() }
+
+spec fn fits_site(point: walks.Point) -> Bool {
+  every n in point.cell { fits_int(n) }
+}
 
 fn to_coordinate(wide: i128) -> Int fails Problem { Int.of(wide) else fail :cell_out_of_range }

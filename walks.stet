@@ -108,3 +108,36 @@ pub spec fn are_linked(edges: [Edge], from: Int, to: Int) -> Bool {
   opaque
   any walk: Walk { is_walk(edges, from, walk.steps, to) }
 }
+
+// Each step that starts at a node, in the order of the edges. An edge to itself gives two.
+pub spec fn steps_out(edges: [Edge], node: Int) -> [Step] {
+  require edges.size <= Size.max_items()
+  claim every step: Step { result.has(step) == can_take(edges, node, step) }
+
+  last = edges.last() else return []
+  edge = edges.size - 1
+  steps_out(edges[..edge], node)
+    + (if last.from == node { [Step { edge }] } else { [] })
+    + (if last.to == node { [Step { edge, is_backward: true }] } else { [] })
+}
+
+pub spec fn can_take(edges: [Edge], node: Int, step: Step) -> Bool {
+  0 <= step.edge < edges.size and tail(edges, step) == node
+}
+
+// A site whose cell may be outside any integer type's range.
+pub spec data Point { node: Int, cell: List<Int> }
+
+pub spec fn point_of(site: Site) -> Point { Point { node: site.node, cell: site.cell } }
+
+// Where a step leads.
+pub spec fn after(edges: [Edge], start: Point, step: Step) -> Point {
+  opaque
+
+  claim result.node == head(edges, step) and result.cell.size == start.cell.size
+  claim every axis, at in start.cell { result.cell[axis] == at + step_offset(edges, step, axis) }
+
+  cell =
+    range_list(0, start.cell.size).map(axis => start.cell[axis] + step_offset(edges, step, axis))
+  Point { node: head(edges, step), cell }
+}
