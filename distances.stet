@@ -4,9 +4,21 @@ part of periodic
 // A site that a search has reached. It may be outside an Int's range on the way to one that isn't.
 data Place { node: Int, cell: List<i128> }
 
+spec fn Place.point(self) -> Point { Point { node: @node, cell: @cell } }
+
 // Returns how many sites are exactly 0, 1, … and `max_distance` steps from this node, which is the
 // same in every cell. Crystallographers call it the node's coordination sequence.
 pub fn Graph.counts_by_distance(self, node: Int, max_distance: Int) -> List<Int> fails Problem {
+  spec start = Point { node, cell: span.zero(@dimension) }
+
+  claim succeeds == (0 <= node < @node_count and 0 <= max_distance <= Size.max_items())
+  claim if succeeds {
+    result.size == max_distance + 1
+      and every distance, count in result { walks.has_count(@edges, start, distance, count) }
+  }
+
+  claim terminates
+
   check_node(node, @node_count)
   check_count(max_distance)
 
@@ -14,8 +26,16 @@ pub fn Graph.counts_by_distance(self, node: Int, max_distance: Int) -> List<Int>
   // dropped.
   var counts: List<Int> = [1], inner = Set<Place>(), shell = Set<Place>()
   shell.add(Place { node, cell: List.filled(@dimension, i128(0)) })
-  for _ in 0..max_distance {
+  proof first_shells(@edges, start, inner, shell)
+  proof shell_is_counted(@edges, start, shell, 0)
+  for distance in 0..max_distance {
+    invariant is_shell(@edges, start, inner, distance - 1), is_shell(@edges, start, shell, distance)
+    invariant counts.size == distance + 1
+      and every at, count in counts { walks.has_count(@edges, start, at, count) }
+
     outer = @next_shell(inner, shell)
+    proof shell_follows(@edges, start, inner, shell, outer, distance)
+    proof shell_is_counted(@edges, start, outer, distance + 1)
     counts.push(outer.size)
     inner = replace(edit shell, outer)
   }
@@ -24,11 +44,35 @@ pub fn Graph.counts_by_distance(self, node: Int, max_distance: Int) -> List<Int>
 }
 
 fn Graph.next_shell(self, inner: Set<Place>, shell: Set<Place>) -> Set<Place> {
+  claim are_new_neighbors(@edges, inner, shell, result)
+  claim every place in shell { has_neighbors(@edges, place, inner, shell, result) }
+
   var outer = Set<Place>()
   for place in shell {
-    @each_neighbor(place, (next, _) => {
+    invariant are_new_neighbors(@edges, inner, shell, outer)
+    invariant every each in shell {
+      _rest.has(each) or has_neighbors(@edges, each, inner, shell, outer)
+    }
+
+    spec before = outer
+    spec var done = 0
+    @each_neighbor(place, (next, _step) => {
+      invariant are_new_neighbors(@edges, inner, shell, outer)
+      invariant every each in before { outer.has(each) }
+      invariant 0 <= done <= @exits[place.node].size and every exit in @exits[place.node][..done] {
+        is_held(walks.after(@edges, place.point(), exit.step), inner, shell, outer)
+      }
+
+      prove _step == @exits[place.node][done].step
+      prove next.point() == walks.after(@edges, place.point(), _step)
+      spec done += 1
       if not (inner.has(next) or outer.has(next) or shell.has(next)) { outer.add(next) }
     })
+
+    prove done == @exits[place.node].size
+    proof exits_are_steps(self, place.node)
+    prove has_neighbors(@edges, place, inner, shell, outer)
+    proof neighbors_stay(@edges, inner, shell, before, outer)
   }
 
   outer

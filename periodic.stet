@@ -3,7 +3,7 @@
 pub module
 
 part pieces, connections, moves, distances, paths, routes, patches
-part proofs/connections, proofs/moves, proofs/pieces, proofs/routes
+part proofs/connections, proofs/distances, proofs/moves, proofs/pieces, proofs/routes
 
 import big { Integer }
 import ./cell as unit { Exit }
@@ -11,11 +11,12 @@ import ./forest { Forest }
 import ./lattice
 import ./loops { Loop, Repeats }
 import ./proofs/basis
+import ./proofs/nearness
 import ./proofs/reach
 import ./proofs/tally
 import ./span
 import ./vector { Vector }
-import ./walks { Walk }
+import ./walks { Point, Walk }
 
 pub type Edge = unit.Edge
 pub type Site = unit.Site
@@ -161,7 +162,7 @@ fn check_length(found: Int, expected: Int) fails Problem {
 
 spec fn fits_int(n: Int) -> Bool { Int.min_value() <= n <= Int.max_value() }
 
-spec fn fits_site(point: walks.Point) -> Bool {
+spec fn fits_site(point: Point) -> Bool {
   every n in point.cell { fits_int(n) }
 }
 

@@ -141,3 +141,40 @@ pub spec fn after(edges: [Edge], start: Point, step: Step) -> Point {
     range_list(0, start.cell.size).map(axis => start.cell[axis] + step_offset(edges, step, axis))
   Point { node: head(edges, step), cell }
 }
+
+// Like `is_path`, between points.
+pub spec fn joins(edges: [Edge], from: Point, steps: [Step], to: Point) -> Bool {
+  is_walk(edges, from.node, steps, to.node)
+    and from.cell.size == to.cell.size
+    and every axis in 0..from.cell.size {
+      net_offset(edges, steps, axis) == to.cell[axis] - from.cell[axis]
+    }
+}
+
+// Some path of at most this many steps joins the points.
+pub spec fn is_within(edges: [Edge], from: Point, to: Point, distance: Int) -> Bool {
+  opaque
+  any walk: Walk {
+    walk.steps.size <= distance and joins(edges, from, walk.steps, to)
+  }
+}
+
+// The shortest path between the points has just this many steps.
+pub spec fn is_at(edges: [Edge], from: Point, to: Point, distance: Int) -> Bool {
+  is_within(edges, from, to, distance) and not is_within(edges, from, to, distance - 1)
+}
+
+pub spec data Points { all: List<Point> }
+
+// Just `count` different points are at this distance.
+pub spec fn has_count(edges: [Edge], from: Point, distance: Int, count: Int) -> Bool {
+  opaque
+  any points: Points {
+    points.all.size == count and are_all_at(edges, from, points.all, distance)
+  }
+}
+
+pub spec fn are_all_at(edges: [Edge], from: Point, points: [Point], distance: Int) -> Bool {
+  points.all_distinct(point => point)
+    and every point: Point { points.has(point) == is_at(edges, from, point, distance) }
+}

@@ -1,0 +1,203 @@
+// Why each shell has just the points at its distance, given only the two shells before it.
+part of periodic
+
+spec fn holds(places: Set<Place>, point: Point) -> Bool {
+  any place in places { place.point() == point }
+}
+
+spec fn is_held(point: Point, inner: Set<Place>, shell: Set<Place>, outer: Set<Place>) -> Bool {
+  holds(inner, point) or holds(shell, point) or holds(outer, point)
+}
+
+spec fn is_shell(edges: [Edge], start: Point, places: Set<Place>, distance: Int) -> Bool {
+  opaque
+  every point: Point {
+    holds(places, point) == walks.is_at(edges, start, point, distance)
+  }
+}
+
+spec fn is_beside(edges: [Edge], shell: Set<Place>, point: Point) -> Bool {
+  opaque
+  any place in shell {
+    any step: Step {
+      walks.can_take(edges, place.node, step) and walks.after(edges, place.point(), step) == point
+    }
+  }
+}
+
+spec fn are_new_neighbors(
+  edges: [Edge],
+  inner: Set<Place>,
+  shell: Set<Place>,
+  outer: Set<Place>,
+) -> Bool {
+  every place in outer {
+    not inner.has(place) and not shell.has(place) and is_beside(edges, shell, place.point())
+  }
+}
+
+spec fn has_neighbors(
+  edges: [Edge],
+  place: Place,
+  inner: Set<Place>,
+  shell: Set<Place>,
+  outer: Set<Place>,
+) -> Bool {
+  opaque
+  every step: Step {
+    if walks.can_take(edges, place.node, step) {
+      is_held(walks.after(edges, place.point(), step), inner, shell, outer)
+    }
+  }
+}
+
+proof fn exits_are_steps(graph: Graph, node: Int) {
+  require 0 <= node < graph.node_count
+  claim every step: Step {
+    if walks.can_take(graph.edges, node, step) {
+      any exit in graph.exits[node] { exit.step == step }
+    }
+  } by {
+    prove graph.exits[node].map(exit => exit.step).has(step)
+  }
+}
+
+proof fn neighbors_stay(
+  edges: [Edge],
+  inner: Set<Place>,
+  shell: Set<Place>,
+  before: Set<Place>,
+  after: Set<Place>,
+) {
+  require every place in before { after.has(place) }
+  claim every place in shell {
+    if has_neighbors(edges, place, inner, shell, before) {
+      has_neighbors(edges, place, inner, shell, after)
+    }
+  }
+}
+
+proof fn first_shells(edges: [Edge], start: Point, inner: Set<Place>, shell: Set<Place>) {
+  require inner.size == 0, holds(shell, start), every place in shell { place.point() == start }
+  claim is_shell(edges, start, inner, -1), is_shell(edges, start, shell, 0)
+
+  prove every point: Point {
+    not walks.is_at(edges, start, point, -1)
+      and walks.is_at(edges, start, point, 0) == (point == start)
+  } by {
+    nearness.at_start(edges, start, point, -1)
+    nearness.at_start(edges, start, point, 0)
+  }
+}
+
+// A neighbor of a point is at most one step nearer or further.
+proof fn neighbor_is_near(edges: [Edge], start: Point, point: Point, distance: Int, step: Step) {
+  spec next = walks.after(edges, point, step)
+
+  require walks.is_at(edges, start, point, distance), walks.can_take(edges, point.node, step)
+
+  claim walks.is_within(edges, start, next, distance + 1)
+  claim not walks.is_within(edges, start, next, distance - 2)
+
+  nearness.step_on(edges, start, point, distance, step)
+  nearness.step_is_undone(edges, point, step)
+  if walks.is_within(edges, start, next, distance - 2) {
+    nearness.step_on(edges, start, next, distance - 2, nearness.back(step))
+  }
+}
+
+proof fn new_neighbor_is_further(
+  edges: [Edge],
+  start: Point,
+  inner: Set<Place>,
+  shell: Set<Place>,
+  next: Place,
+  distance: Int,
+) {
+  require is_shell(edges, start, inner, distance - 1), is_shell(edges, start, shell, distance)
+  require not inner.has(next), not shell.has(next), is_beside(edges, shell, next.point())
+  claim walks.is_at(edges, start, next.point(), distance + 1)
+
+  prove not holds(inner, next.point()) and not holds(shell, next.point())
+
+  unfold is_beside(edges, shell, next.point())
+  prove every place in shell {
+    every step: Step {
+      if walks.can_take(edges, place.node, step)
+          and walks.after(edges, place.point(), step) == next.point() {
+        walks.is_at(edges, start, next.point(), distance + 1)
+      }
+    }
+  } by {
+    prove holds(shell, place.point())
+    neighbor_is_near(edges, start, place.point(), distance, step)
+  }
+}
+
+// A point is one step on from some point at the distance before.
+proof fn has_nearer_neighbor(edges: [Edge], start: Point, point: Point, distance: Int) {
+  require distance >= 0, walks.is_at(edges, start, point, distance + 1)
+  claim any step: Step {
+    walks.can_take(edges, point.node, step)
+      and walks.is_at(edges, start, walks.after(edges, point, step), distance)
+  }
+
+  nearness.by_walk(edges, start, Walk { steps: [] }, start, distance)
+  nearness.step_back(edges, start, point, distance + 1)
+  prove every step: Step {
+    if walks.can_take(edges, point.node, step) {
+      not walks.is_within(edges, start, walks.after(edges, point, step), distance - 1)
+    }
+  } by {
+    neighbor_is_near(edges, start, point, distance + 1, step)
+  }
+}
+
+proof fn shell_follows(
+  edges: [Edge],
+  start: Point,
+  inner: Set<Place>,
+  shell: Set<Place>,
+  outer: Set<Place>,
+  distance: Int,
+) {
+  require distance >= 0
+  require is_shell(edges, start, inner, distance - 1), is_shell(edges, start, shell, distance)
+  require are_new_neighbors(edges, inner, shell, outer)
+  require every place in shell { has_neighbors(edges, place, inner, shell, outer) }
+  claim is_shell(edges, start, outer, distance + 1)
+
+  prove every place in outer { walks.is_at(edges, start, place.point(), distance + 1) } by {
+    new_neighbor_is_further(edges, start, inner, shell, place, distance)
+  }
+
+  prove every point: Point {
+    if walks.is_at(edges, start, point, distance + 1) { holds(outer, point) }
+  } by {
+    if walks.is_within(edges, start, point, distance - 1) {
+      nearness.widen(edges, start, point, distance - 1, distance)
+    }
+
+    prove not holds(inner, point) and not holds(shell, point)
+    has_nearer_neighbor(edges, start, point, distance)
+    prove every step: Step {
+      if walks.can_take(edges, point.node, step)
+          and walks.is_at(edges, start, walks.after(edges, point, step), distance) {
+        holds(outer, point)
+      }
+    } by {
+      nearness.step_is_undone(edges, point, step)
+      prove holds(shell, walks.after(edges, point, step))
+    }
+  }
+}
+
+proof fn shell_is_counted(edges: [Edge], start: Point, shell: Set<Place>, distance: Int) {
+  require is_shell(edges, start, shell, distance)
+  claim walks.has_count(edges, start, distance, shell.size)
+
+  points = walks.Points { all: shell.keys().map(place => place.point()) }
+  prove points.all.all_distinct(point => point)
+  prove every point: Point { points.all.has(point) == holds(shell, point) }
+  prove walks.are_all_at(edges, start, points.all, distance)
+}
