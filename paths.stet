@@ -7,6 +7,9 @@ type Search {
   reached: Map<Place, Step?>,
   // Where the furthest shell begins in `reached`.
   shell_start: Size = 0,
+  origin: ProofOnly<Point>,
+  // How far the last whole shell is from the origin.
+  radius: ProofOnly<span.Whole>,
 }
 
 // Returns a path with the fewest steps, or none at once if the sites aren't connected. The search
@@ -22,16 +25,37 @@ pub fn Graph.shortest_path(
     succeeds or fails :too_many_sites(_)
   }
 
+  claim if succeeds { @has_site(from) and @has_site(to) and max_sites >= 0 }
   claim if succeeds { (result is not none) == walks.has_path(@edges, from, to) }
   claim if succeeds and result is some(steps) { walks.is_path(@edges, from, steps, to) }
 
+  // No path has fewer steps.
+  claim if succeeds and result is some(steps) {
+    not walks.is_within(@edges, walks.point_of(from), walks.point_of(to), steps.size - 1)
+  }
+
+  claim terminates
+
+  spec (start, end) = (walks.point_of(from), walks.point_of(to))
+  proof nearness.at_start(@edges, start, end, -1)
   if max_sites < 0 { fail :bad_count(max_sites) }
   if not @is_connected(from, to) { return none }
   if from == to { return List<Step>() }
 
   var outward = Search(from), inward = Search(to)
+  proof first_ball(@edges, start)
+  proof first_ball(@edges, end)
   loop {
     invariant outward.leads_to(from, @edges) and inward.leads_to(to, @edges)
+    invariant outward.origin == start and outward.is_whole(@edges) and outward.descends(@edges)
+    invariant inward.origin == end and inward.is_whole(@edges) and inward.descends(@edges)
+    invariant are_apart(outward.points(), inward.points())
+
+    // Each pass moves a shell on, and the radii together stay below the shortest path's length.
+    decreases 2 * Size.max_items() - outward.shell_start - inward.shell_start
+
+    spec searched = outward.radius.value + inward.radius.value
+    proof sides_go_on(@edges, from, to, outward, inward)
 
     meeting = if outward.shell_size() <= inward.shell_size() {
       outward.grow(self, inward, max_sites)
@@ -41,6 +65,7 @@ pub fn Graph.shortest_path(
 
     middle = meeting else continue
     (behind, ahead) = (outward.steps_from(middle, @edges), inward.steps_from(middle, @edges))
+    proof nearness.narrow(@edges, start, end, behind.size + ahead.size - 1, searched)
     proof walks.walk_reverses(@edges, middle.node, behind, from.node)
     proof walks.walks_join(@edges, from.node, walks.undone(behind), middle.node, ahead, to.node)
     return unit.way_back(behind) + ahead
@@ -60,9 +85,19 @@ spec fn Search.leads_to(self, start: Site, edges: [Edge]) -> Bool {
 }
 
 fn Search.new(start: Site) -> Search {
+  claim result.leads_to(start, [])
+    and result.reached.size == 1
+    and result.reached.value_at(0) is none
+  claim result.origin == walks.point_of(start) and result.points() == [result.origin]
+  claim result.shell_start == 0 and result.radius.value == 0
+
   var reached = Map<Place, Step?>()
   reached.put(Place { node: start.node, cell: start.cell.map(n => i128(n)) }, none)
-  Search { reached }
+  Search {
+    reached,
+    origin: proof_only(walks.point_of(start)),
+    radius: proof_only(span.Whole { value: 0 }),
+  }
 }
 
 fn Search.shell_size(self) -> Int { @reached.size - @shell_start }
@@ -70,32 +105,97 @@ fn Search.shell_size(self) -> Int { @reached.size - @shell_start }
 // Adds the next shell, and stops early at a place that the other side has reached. Both sides grow
 // by whole shells, so the first such place is on a shortest path.
 fn Search.grow(edit self, graph: Graph, other: Search, max_sites: Int) -> Place? fails Problem {
+  spec edges = graph.edges
+
+  // Connected sites meet before either side runs out.
+  proved require @shell_start < @reached.size
+  proved require @is_whole(edges), @descends(edges), are_apart(@points(), other.points())
   claim every start: Site {
-    if (old self).leads_to(start, graph.edges) { @leads_to(start, graph.edges) }
+    if (old self).leads_to(start, edges) { @leads_to(start, edges) }
   }
 
+  claim @origin == old @origin, @descends(edges), @radius.value == (old @radius).value + 1
+  claim if succeeds and result is some(meeting) {
+    other.points().has(meeting.point())
+      and walks.is_within(edges, @origin, meeting.point(), @radius.value)
+  }
+
+  claim if succeeds and result is none {
+    @is_whole(edges) and are_apart(@points(), other.points()) and @shell_start > old @shell_start
+  }
+
+  // The limit counts the sites on both sides.
+  claim if fails { @reached.size + other.reached.size > max_sites }
+  claim if succeeds and result is none { @reached.size + other.reached.size <= max_sites }
+
+  spec (ball, radius) = (@points(), @radius.value)
+  @radius = proof_only(span.Whole { value: radius + 1 })
+  proof ball_starts_growing(edges, @origin, ball, @shell_start, radius)
   shell_end = @reached.size
-  if @shell_start == shell_end { panic("connected sites meet before either side runs out") }
-
   for at in @shell_start..shell_end {
-    var meeting: Place? = none
-    place = copy @reached.key_at(at)
-    graph.each_neighbor(place, (next, step) => {
-      if @reached.has(next) { return }
-      @reached.put(next, step.reversed())
-      if other.reached.has(next) { meeting = next }
-    })
+    invariant is_growing(edges, @origin, ball, @points(), radius), @descends(edges)
+    invariant are_apart(@points(), other.points())
+    invariant every i in @shell_start..at { has_all_next(edges, ball[i], @points()) }
+    invariant at == @shell_start or @reached.size + other.reached.size <= max_sites
+    invariant every start: Site {
+      if (old self).leads_to(start, edges) { @leads_to(start, edges) }
+    }
 
+    spec before = self
+    meeting = @add_neighbors(graph, other, at)
+    proof neighbors_are_further(edges, before, self, ball, radius, at)
+    proof next_points_stay(edges, ball, before.points(), @points())
     if meeting is not none { return meeting }
     if @reached.size + other.reached.size > max_sites { fail :too_many_sites(max_sites) }
   }
 
+  proof ball_grows(edges, @origin, ball, @shell_start, radius, @points())
   @shell_start = shell_end
   none
 }
 
+// Adds the new neighbors of the place at this index, and returns one that the other side has.
+fn Search.add_neighbors(edit self, graph: Graph, other: Search, at: Size) -> Place? {
+  spec edges = graph.edges
+  spec center = (old self).points()[at]
+
+  proved require at < @reached.size, are_apart(@points(), other.points())
+  claim @adds_around(old self, edges, center), has_all_next(edges, center, @points())
+  claim @has_met(other, result)
+
+  var meeting: Place? = none
+  place = copy @reached.key_at(at)
+  prove place.point() == center
+  spec var done = 0
+  graph.each_neighbor(place, (next, step) => {
+    invariant @adds_around(old self, edges, center), @has_met(other, meeting)
+    invariant 0 <= done <= graph.exits[place.node].size
+    invariant every exit in graph.exits[place.node][..done] {
+      @points().has(walks.after(edges, center, exit.step))
+    }
+
+    prove step == graph.exits[place.node][done].step
+    prove next.point() == walks.after(edges, center, step)
+    spec done += 1
+    spec before = @points()
+    proof search_has(self, next)
+    proof search_has(other, next)
+    proof nearness.step_is_undone(edges, center, step)
+    if @reached.has(next) { return }
+    @reached.put(next, step.reversed())
+    prove @points() == before + [next.point()]
+    if other.reached.has(next) { meeting = next }
+  })
+
+  prove done == graph.exits[place.node].size
+  proof exits_are_steps(graph, place.node)
+  meeting
+}
+
 // The steps from a place that was reached back to this side's start.
 fn Search.steps_from(self, take place: Place, edges: [Edge]) -> List<Step> {
+  proved require @descends(edges), walks.is_within(edges, @origin, place.point(), @radius.value)
+  claim result.size <= @radius.value
   claim every start: Site {
     if @leads_to(start, edges) {
       walks.is_walk(edges, old place.node, result, start.node)
@@ -106,6 +206,7 @@ fn Search.steps_from(self, take place: Place, edges: [Edge]) -> List<Step> {
     }
   }
 
+  spec radius = @radius.value
   var steps = List<Step>()
   while @reached[place] is some(step) {
     invariant place.cell.size == old place.cell.size
@@ -117,9 +218,18 @@ fn Search.steps_from(self, take place: Place, edges: [Edge]) -> List<Step> {
       if @leads_to(start, edges) { walks.is_walk(edges, old place.node, steps, place.node) }
     }
 
+    invariant walks.is_within(edges, @origin, place.point(), @radius.value - steps.size)
+    decreases radius - steps.size
+
+    spec next = walks.after(edges, place.point(), step)
+    proof descend(edges, @origin, place.point(), step, span.Whole {
+      value: @radius.value - steps.size,
+    })
+
     steps.push(step)
     place.node = step.end(edges)
     for axis in 0..place.cell.size { place.cell[axis] += step.shift(edges, axis) }
+    prove place.point() == next
   }
 
   steps

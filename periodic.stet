@@ -3,7 +3,7 @@
 pub module
 
 part pieces, connections, moves, distances, paths, routes, patches
-part proofs/connections, proofs/distances, proofs/moves, proofs/pieces, proofs/routes
+part proofs/connections, proofs/distances, proofs/moves, proofs/paths, proofs/pieces, proofs/routes
 
 import big { Integer }
 import ./cell as unit { Exit }

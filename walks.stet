@@ -154,6 +154,9 @@ pub spec fn joins(edges: [Edge], from: Point, steps: [Step], to: Point) -> Bool 
 // Some path of at most this many steps joins the points.
 pub spec fn is_within(edges: [Edge], from: Point, to: Point, distance: Int) -> Bool {
   opaque
+
+  claim if result { distance >= 0 }
+
   any walk: Walk {
     walk.steps.size <= distance and joins(edges, from, walk.steps, to)
   }

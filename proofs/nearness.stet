@@ -63,3 +63,84 @@ pub proof fn step_back(edges: [Edge], from: Point, to: Point, distance: Int) {
     }
   }
 }
+
+pub proof fn narrow(edges: [Edge], from: Point, to: Point, near: Int, far: Int) {
+  require not is_within(edges, from, to, far), near <= far
+  claim not is_within(edges, from, to, near)
+}
+
+pub proof fn either_way(edges: [Edge], from: Point, to: Point, distance: Int) {
+  require is_within(edges, from, to, distance)
+  claim is_within(edges, to, from, distance)
+
+  prove every walk: Walk {
+    if walk.steps.size <= distance and joins(edges, from, walk.steps, to) {
+      is_within(edges, to, from, distance)
+    }
+  } by {
+    walks.walk_reverses(edges, from.node, walk.steps, to.node)
+    by_walk(edges, to, Walk { steps: walks.undone(walk.steps) }, from, distance)
+  }
+}
+
+// A path can be cut anywhere, by moving the cut at `middle` back toward `from` a step at a time.
+pub proof fn meet_between(
+  edges: [Edge],
+  from: Point,
+  middle: Point,
+  to: Point,
+  far: Int,
+  behind: Int,
+  moves: Int,
+) {
+  require far >= 0, moves >= 0
+  require is_within(edges, from, middle, far + moves), is_within(edges, to, middle, behind)
+  claim any point: Point {
+    is_within(edges, from, point, far) and is_within(edges, to, point, behind + moves)
+  }
+
+  decreases moves
+
+  if moves > 0 and middle == from {
+    by_walk(edges, from, Walk { steps: [] }, middle, far)
+    widen(edges, to, middle, behind, behind + moves)
+  } else if moves > 0 {
+    step_back(edges, from, middle, far + moves)
+    prove every step: Step {
+      if can_take(edges, middle.node, step)
+          and is_within(edges, from, after(edges, middle, step), far + moves - 1) {
+        any point: Point {
+          is_within(edges, from, point, far) and is_within(edges, to, point, behind + moves)
+        }
+      }
+    } by {
+      step_on(edges, to, middle, behind, step)
+      meet_between(edges, from, after(edges, middle, step), to, far, behind + 1, moves - 1)
+    }
+  }
+}
+
+// On the way to a point, there's one at each distance.
+pub proof fn pass_through(edges: [Edge], from: Point, to: Point, far: Int, near: Int) {
+  require near >= 0, is_within(edges, from, to, far), not is_within(edges, from, to, near - 1)
+  claim any point: Point { walks.is_at(edges, from, point, near) }
+  decreases far
+
+  by_walk(edges, from, Walk { steps: [] }, from, near)
+  if is_within(edges, from, to, near) {
+    prove walks.is_at(edges, from, to, near)
+  } else {
+    step_back(edges, from, to, far)
+    prove every step: Step {
+      if can_take(edges, to.node, step)
+          and is_within(edges, from, after(edges, to, step), far - 1) {
+        any point: Point { walks.is_at(edges, from, point, near) }
+      }
+    } by {
+      next = after(edges, to, step)
+      step_is_undone(edges, to, step)
+      if is_within(edges, from, next, near - 1) { step_on(edges, from, next, near - 1, back(step)) }
+      pass_through(edges, from, next, far - 1, near)
+    }
+  }
+}
