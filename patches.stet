@@ -7,13 +7,19 @@ pub data Link { from: Int, to: Int, edge: Int }
 // A finite part of a network. Its sites are numbered from 0, cell by cell with the last axis
 // changing fastest, and by node within a cell.
 pub type Patch { block: Block, pub readonly site_count: Int, pub readonly links: List<Link> }
+  claim @site_count == @block.site_count
 
 // The cells from 0 up to, but not including, a size on each axis.
 type Block { sizes: List<Int>, node_count: Int, site_count: Int, edge_count: Int }
+  claim numbering.are_sizes(@sizes), @node_count >= 0
+  claim @site_count == numbering.cell_count(@sizes) * @node_count
 
 // Returns the sites in a block of cells that starts at cell 0, and all of the edges between them.
 // Edges that leave the block are cut.
 pub fn Graph.patch(self, sizes: [Int]) -> Patch fails Problem {
+  claim succeeds == @has_block(sizes)
+  claim if succeeds { result.block.sizes == sizes and result.block.is_for(self) }
+
   block = Block(self, sizes)
   var links = List<Link>()
   @each_edge_in(block, (link, offset) => {
@@ -34,19 +40,41 @@ pub fn Graph.supercell(self, sizes: [Int]) -> Graph fails Problem {
 
 // Returns the site that has this number, if any.
 pub fn Patch.site(self, number: Int) -> Site? {
+  claim (result is not none) == (0 <= number < @site_count)
+  claim if result is some(site) {
+    walks.point_of(site) == numbering.site_at(@block.sizes, @block.node_count, number)
+  }
+
+  // No two numbers name the same site.
+  claim if result is some(site) { @number_of(site) == number }
+
   if not (0 <= number < @site_count) { return none }
+  proof numbering.site_number_comes_back(@block.sizes, @block.node_count, number)
   Site { node: number % @block.node_count, cell: @block.cell(number / @block.node_count) }
 }
 
 // Returns a site's number, or none if it isn't in the patch.
 pub fn Patch.number_of(self, site: Site) -> Int? {
+  spec point = walks.point_of(site)
+
+  claim (result is not none) == numbering.has_site(@block.sizes, @block.node_count, point)
+  claim if result is some(number) {
+    0 <= number < @site_count
+      and number == numbering.site_number(@block.sizes, @block.node_count, point)
+      and point == numbering.site_at(@block.sizes, @block.node_count, number)
+  }
+
   if not (0 <= site.node < @block.node_count) or site.cell.size != @block.sizes.size { return none }
   var cell_number = 0
   for axis, size in @block.sizes {
+    invariant numbering.has_cell(@block.sizes[..axis], site.cell[..axis])
+    invariant cell_number == numbering.cell_number(@block.sizes[..axis], site.cell[..axis])
+
     if not (0 <= site.cell[axis] < size) { return none }
     cell_number = cell_number * size + site.cell[axis]
   }
 
+  proof numbering.site_comes_back(@block.sizes, @block.node_count, point)
   cell_number * @block.node_count + site.node
 }
 
@@ -72,12 +100,36 @@ fn Graph.each_edge_in(self, block: Block, visit: fn(Link, [Int])) {
   }
 }
 
+// There's a size for each axis, and a list can hold the block's cells, sites or edges.
+spec fn Graph.has_block(self, sizes: [Int]) -> Bool {
+  sizes.size == @dimension
+    and numbering.are_sizes(sizes)
+    and numbering.cell_count(sizes) <= Size.max_items()
+    and numbering.cell_count(sizes) * @node_count <= Size.max_items()
+    and numbering.cell_count(sizes) * @edges.size <= Size.max_items()
+}
+
+spec fn Block.is_for(self, graph: Graph) -> Bool {
+  @sizes.size == graph.dimension
+    and @node_count == graph.node_count
+    and @edge_count == numbering.cell_count(@sizes) * graph.edges.size
+}
+
 fn Block.new(graph: Graph, sizes: [Int]) -> Block fails Problem {
+  claim succeeds == graph.has_block(sizes)
+  claim if succeeds { result.sizes == sizes and result.is_for(graph) }
+
   check_length(sizes.size, graph.dimension)
   if sizes.first_where(size => size < 1) is some(size) { fail :bad_count(size) }
 
   var cell_count = 1
-  for size in sizes { cell_count = list_size(cell_count, size) }
+  for axis, size in sizes {
+    invariant cell_count == numbering.cell_count(sizes[..axis]), cell_count <= Size.max_items()
+
+    proof numbering.count_grows(sizes, axis + 1)
+    cell_count = list_size(cell_count, size)
+  }
+
   Block {
     sizes,
     node_count: graph.node_count,
@@ -87,8 +139,15 @@ fn Block.new(graph: Graph, sizes: [Int]) -> Block fails Problem {
 }
 
 fn Block.cell(self, number: Int) -> List<Int> {
+  proved require number >= 0
+  claim result == numbering.cell_at(@sizes, number)
+
   var cell = List.filled(@sizes.size, 0), rest = number
   for axis, size in reverse @sizes {
+    invariant cell.size == @sizes.size and rest >= 0
+    invariant numbering.cell_at(@sizes, number)
+      == numbering.cell_at(@sizes[..axis], rest) + cell[axis..]
+
     cell[axis] = rest % size
     rest /= size
   }

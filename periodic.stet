@@ -10,6 +10,7 @@ import ./cell as unit { Exit }
 import ./forest { Forest }
 import ./lattice
 import ./loops { Loop, Repeats }
+import ./numbering
 import ./proofs/basis
 import ./proofs/nearness
 import ./proofs/reach
