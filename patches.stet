@@ -19,23 +19,109 @@ type Block { sizes: List<Int>, node_count: Int, site_count: Int, edge_count: Int
 pub fn Graph.patch(self, sizes: [Int]) -> Patch fails Problem {
   claim succeeds == @has_block(sizes)
   claim if succeeds { result.block.sizes == sizes and result.block.is_for(self) }
+  claim if succeeds { @has_links(sizes, result.links) }
 
   block = Block(self, sizes)
   var links = List<Link>()
+  spec var done = 0
   @each_edge_in(block, (link, offset) => {
+    invariant done >= 0 and @are_links_before(sizes, links, done)
+
+    prove @is_copy(sizes, done, link.from, link.to, offset) and link.edge == done % @edges.size
+    proof links_advance(self, sizes, links, done, link, offset)
+    spec done += 1
     if offset.all(n => n == 0) { links.push(link) }
   })
 
+  prove done == block.edge_count
+  proof links_are_all(self, sizes, links)
+
   Patch { block, site_count: block.site_count, links }
+}
+
+// Each edge between two sites of the block has one link, and there are no others.
+spec fn Graph.has_links(self, sizes: [Int], links: [Link]) -> Bool {
+  (every link in links { @is_link(sizes, link) })
+    and links.all_distinct(link => (link.from, link.edge))
+    and every start: Point, edge: Int {
+      if @stays_inside(sizes, start, edge) {
+        any link in links {
+          link.from == numbering.site_number(sizes, @node_count, start) and link.edge == edge
+        }
+      }
+    }
+}
+
+// The link's edge leads from the one site that it names to the other.
+spec fn Graph.is_link(self, sizes: [Int], link: Link) -> Bool {
+  opaque
+
+  site_count = numbering.cell_count(sizes) * @node_count
+  if not numbering.are_sizes(sizes) or @node_count == 0 { return false }
+  if not (0 <= link.from < site_count and 0 <= link.to < site_count) { return false }
+  (start, step) = (numbering.site_at(sizes, @node_count, link.from), Step { edge: link.edge })
+  walks.can_take(@edges, start.node, step)
+    and walks.after(@edges, start, step) == numbering.site_at(sizes, @node_count, link.to)
+}
+
+spec fn Graph.stays_inside(self, sizes: [Int], start: Point, edge: Int) -> Bool {
+  numbering.has_site(sizes, @node_count, start)
+    and 0 <= edge < @edges.size
+    and @edges[edge].from == start.node
+    and numbering.has_site(sizes, @node_count, walks.after(@edges, start, Step { edge }))
 }
 
 // Returns the same network, with a whole block of cells as its one cell. Its nodes are numbered as
 // the sites of `patch(sizes)` are. Ignoring its offsets gives a finite graph that wraps around.
 pub fn Graph.supercell(self, sizes: [Int]) -> Graph fails Problem {
+  claim succeeds == @has_block(sizes)
+  claim if succeeds {
+    result.dimension == @dimension
+      and result.node_count == numbering.cell_count(sizes) * @node_count
+      and result.edges.size == numbering.cell_count(sizes) * @edges.size
+      and every number, edge in result.edges {
+        @is_copy(sizes, number, edge.from, edge.to, edge.offset)
+      }
+  }
+
   block = Block(self, sizes)
   var edges = List<Edge>()
-  @each_edge_in(block, (link, offset) => edges.push(Edge { from: link.from, to: link.to, offset }))
+  @each_edge_in(block, (link, offset) => {
+    invariant every number, edge in edges {
+      @is_copy(sizes, number, edge.from, edge.to, edge.offset)
+    }
+
+    edges.push(Edge { from: link.from, to: link.to, offset })
+  })
+
   Graph(@dimension, block.site_count, edges)
+}
+
+// A block has a copy of each edge for each cell, numbered by cell and then by edge. This is the
+// copy with that number. It starts at site `from`, and ends at site `to` of the block that's
+// `offset` whole blocks away.
+spec fn Graph.is_copy(self, sizes: [Int], number: Int, from: Int, to: Int, offset: [Int]) -> Bool {
+  opaque
+
+  claim if result {
+    0 <= from < numbering.cell_count(sizes) * @node_count
+      and 0 <= to < numbering.cell_count(sizes) * @node_count
+      and offset.size == @dimension
+  }
+
+  site_count = numbering.cell_count(sizes) * @node_count
+  if not numbering.are_sizes(sizes) or @edges.size == 0 or number < 0 { return false }
+  if not (0 <= from < site_count and 0 <= to < site_count) { return false }
+  if sizes.size != @dimension or offset.size != @dimension { return false }
+
+  edge = @edges[number % @edges.size]
+  cell = numbering.cell_at(sizes, number / @edges.size)
+  end = numbering.site_at(sizes, @node_count, to)
+  numbering.site_at(sizes, @node_count, from) == Point { node: edge.from, cell }
+    and end.node == edge.to
+    and every axis, size in sizes {
+      offset[axis] * size + end.cell[axis] == cell[axis] + edge.offset[axis]
+    }
 }
 
 // Returns the site that has this number, if any.
@@ -81,23 +167,48 @@ pub fn Patch.number_of(self, site: Site) -> Int? {
 // Visits each edge that starts in the block. One that leaves it is wrapped around to the far side,
 // and comes with the offset, in whole blocks, of where it really ends.
 fn Graph.each_edge_in(self, block: Block, visit: fn(Link, [Int])) {
+  proved require @has_block(block.sizes), block.is_for(self)
+
   var cell = List<Int>(), offset = List.filled(@dimension, 0)
   for number in 0..block.edge_count {
+    invariant offset.size == @dimension
+    invariant number == 0 or cell == numbering.cell_at(block.sizes, (number - 1) / @edges.size)
+
     (from_cell, index) = (number / @edges.size, number % @edges.size)
     if index == 0 { cell = block.cell(from_cell) }
+    prove cell == numbering.cell_at(block.sizes, from_cell)
 
     edge = @edges[index]
-    var to_cell = 0
-    for axis, size in block.sizes {
-      // Splitting the offset first keeps the sum in an Int's range.
-      reach = cell[axis] + edge.offset[axis].floor_mod(size)
-      offset[axis] = edge.offset[axis].floor_div(size) + reach / size
-      to_cell = to_cell * size + reach % size
-    }
-
+    to_cell = block.wrap(cell, edge.offset, edit offset)
     (from, to) = (from_cell * @node_count + edge.from, to_cell * @node_count + edge.to)
+    proof copy_by(self, block.sizes, number, to_cell, offset)
     visit(Link { from, to, edge: index }, offset)
   }
+}
+
+// Returns the number of the cell that's `shift` on from this one, once it's wrapped into the block.
+// `offset` is set to how many whole blocks that took.
+inline fn Block.wrap(self, cell: [Int], shift: [Int], edit offset: List<Int>) -> Int {
+  proved require numbering.has_cell(@sizes, cell), shift.size == cell.size, offset.size == cell.size
+  claim offset.size == cell.size, is_wrapped(@sizes, cell, shift, result, offset)
+
+  spec var end: List<Int> = []
+  var number = 0
+  for axis, size in @sizes {
+    invariant offset.size == cell.size, numbering.has_cell(@sizes[..axis], end)
+    invariant number == numbering.cell_number(@sizes[..axis], end)
+    invariant every i in 0..axis { offset[i] * @sizes[i] + end[i] == cell[i] + shift[i] }
+
+    // Splitting the shift first keeps the sum in an Int's range.
+    reach = cell[axis] + shift[axis].floor_mod(size)
+    offset[axis] = shift[axis].floor_div(size) + reach / size
+    number = number * size + reach % size
+    prove offset[axis] * size + reach % size == cell[axis] + shift[axis]
+    spec end = end + [reach % size]
+  }
+
+  proof numbering.cell_comes_back(@sizes, end)
+  number
 }
 
 // There's a size for each axis, and a list can hold the block's cells, sites or edges.

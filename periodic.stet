@@ -3,7 +3,13 @@
 pub module
 
 part pieces, connections, moves, distances, paths, routes, patches
-part proofs/connections, proofs/distances, proofs/moves, proofs/paths, proofs/pieces, proofs/routes
+part proofs/connections
+part proofs/distances
+part proofs/moves
+part proofs/patches
+part proofs/paths
+part proofs/pieces
+part proofs/routes
 
 import big { Integer }
 import ./cell as unit { Exit }
