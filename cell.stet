@@ -57,6 +57,7 @@ pub spec fn are_complete(exits: [List<Exit>], edges: [Edge]) -> Bool {
 
 // Lists each node's exits, given the two ends of each edge.
 pub fn exits_by_node(node_count: Size, ends: [(Int, Int)]) -> List<List<Exit>> {
+  proved require every (from, to) in ends { 0 <= from < node_count and 0 <= to < node_count }
   claim result.size == node_count
   claim every edge, (from, to) in ends { lists_both_ways(result, edge, from, to) }
   claim every node, list in result {

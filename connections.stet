@@ -6,6 +6,7 @@ pub fn Graph.is_connected(self, from: Site, to: Site) -> Bool fails Problem {
   claim succeeds == (@has_site(from) and @has_site(to))
   claim if succeeds { result == walks.has_path(@edges, from, to) }
   claim terminates
+  claim never panics except ["deep recursion"]
 
   @check_site(from)
   @check_site(to)

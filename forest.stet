@@ -96,6 +96,10 @@ const unreached = -1
 
 // Searches breadth first, which keeps the way to each root short.
 pub fn Forest.new(exits: [List<Exit>]) -> Forest {
+  proved require every list in exits {
+    every exit in list { 0 <= exit.to < exits.size }
+  }
+
   claim result.tree_of.size == exits.size, are_exits(result.branches, exits)
   claim every node, list in exits { stay_behind(list, result.tree_of[node], result.tree_of) }
 

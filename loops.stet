@@ -26,15 +26,29 @@ pub spec fn are_homes(cells: [List<i128>], dimension: Int, edges: [Edge], forest
   }
 }
 
+// Adding a few of these cells can't overflow, since a tree has at most 2^48 branches.
+pub spec fn have_room(cells: [List<i128>]) -> Bool {
+  every cell in cells {
+    every at in cell { -(1 << 111) <= at <= 1 << 111 }
+  }
+}
+
 // For each node, the cell that its tree puts it in when the root is in cell 0.
 pub fn homes(dimension: Size, edges: [Edge], forest: Forest) -> List<List<i128>> {
-  claim are_homes(result, dimension, edges, forest)
+  proved require forest.is_for(edges), every edge in edges { edge.offset.size == dimension }
+  claim are_homes(result, dimension, edges, forest), have_room(result)
 
   var cells = List.filled(forest.tree_of.size, List.filled(dimension, i128(0)))
   for done, node in forest.order {
     invariant every each in 0..cells.size {
       if forest.rank[each] < done or forest.branches[each] is none {
         is_home(cells, each, edges, forest)
+      }
+    }
+
+    invariant every each, cell in cells {
+      cell.size == dimension and every at in cell {
+        -forest.rank[each] * (1 << 63) <= at <= forest.rank[each] * (1 << 63)
       }
     }
 
@@ -69,6 +83,11 @@ pub spec fn are_closed_by(
 
 pub fn closed_by(edges: [Edge], forest: Forest, cells: [List<i128>]) -> List<Loop> {
   proved require cells.size == forest.tree_of.size, forest.is_for(edges)
+  proved require have_room(cells),
+    every edge in edges {
+      cells[edge.from].size == edge.offset.size and cells[edge.to].size == edge.offset.size
+    }
+
   claim are_closed_by(result, edges, forest, cells)
 
   var found = List<Loop>()
@@ -133,6 +152,10 @@ pub spec fn are_generated(repeats: [Repeats], loops: [Loop]) -> Bool {
 }
 
 pub fn by_tree(dimension: Size, tree_count: Size, loops: [Loop]) -> List<Repeats> {
+  proved require every each in loops {
+    0 <= each.tree < tree_count and each.offset.size == dimension
+  }
+
   claim result.size == tree_count, summarize(result, dimension, loops)
   claim are_generated(result, loops)
 

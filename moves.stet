@@ -13,6 +13,8 @@ pub fn Graph.with_node_moved(self, node: Int, shift: [Int]) -> Graph fails Probl
     result.is_moved(self, shifts_by_node) and result.pieces() == @pieces()
   }
 
+  claim never panics except ["deep recursion"]
+
   check_node(node, @node_count)
   var shifts = List.filled(@node_count, List.filled(@dimension, 0))
   shifts[node] = shift
@@ -25,6 +27,8 @@ pub fn Graph.with_nodes_moved(self, shifts: [List<Int>]) -> Graph fails Problem 
   claim if succeeds {
     result.is_moved(self, shifts) and result.pieces() == @pieces()
   }
+
+  claim never panics except ["deep recursion"]
 
   check_length(shifts.size, @node_count)
   for shift in shifts { check_length(shift.size, @dimension) }
@@ -79,6 +83,8 @@ spec fn is_moved_edge(after: Edge, before: Edge, shifts: [List<Int>]) -> Bool {
 }
 
 fn moved_edge(edge: Edge, shifts: [List<Int>]) -> Edge fails Problem {
+  proved require 0 <= edge.from < shifts.size, 0 <= edge.to < shifts.size
+  proved require every shift in shifts { shift.size == edge.offset.size }
   claim succeeds == can_move_edge(edge, shifts)
   claim if succeeds { is_moved_edge(result, edge, shifts) }
 

@@ -82,6 +82,19 @@ pub proof fn cell_comes_back(sizes: [Int], cell: [Int]) {
   }
 }
 
+// Working out a cell's number, an axis at a time, never goes past the number of cells.
+pub proof fn next_axis_fits(sizes: [Int], start: [Int], at: Int) {
+  spec axis = start.size
+
+  require are_sizes(sizes), axis < sizes.size, has_cell(sizes[..axis], start), 0 <= at < sizes[axis]
+
+  claim 0 <= cell_number(sizes[..axis], start) * sizes[axis] < cell_count(sizes) - at
+
+  cell_comes_back(sizes[..axis], start)
+  count_grows(sizes, axis + 1)
+  digit_splits(cell_number(sizes[..axis], start), cell_count(sizes[..axis]), at, sizes[axis])
+}
+
 pub proof fn number_comes_back(sizes: [Int], number: Int) {
   require are_sizes(sizes), 0 <= number < cell_count(sizes)
   claim cell_number(sizes, cell_at(sizes, number)) == number

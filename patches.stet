@@ -13,6 +13,7 @@ pub type Patch { block: Block, pub readonly site_count: Int, pub readonly links:
 type Block { sizes: List<Int>, node_count: Int, site_count: Int, edge_count: Int }
   claim numbering.are_sizes(@sizes), @node_count >= 0
   claim @site_count == numbering.cell_count(@sizes) * @node_count
+  claim numbering.cell_count(@sizes) <= Size.max_items()
 
 // Returns the sites in a block of cells that starts at cell 0, and all of the edges between them.
 // Edges that leave the block are cut.
@@ -20,6 +21,7 @@ pub fn Graph.patch(self, sizes: [Int]) -> Patch fails Problem {
   claim succeeds == @has_block(sizes)
   claim if succeeds { result.block.sizes == sizes and result.block.is_for(self) }
   claim if succeeds { @has_links(sizes, result.links) }
+  claim never panics
 
   block = Block(self, sizes)
   var links = List<Link>()
@@ -84,6 +86,8 @@ pub fn Graph.supercell(self, sizes: [Int]) -> Graph fails Problem {
       }
   }
 
+  claim never panics except ["deep recursion"]
+
   block = Block(self, sizes)
   var edges = List<Edge>()
   @each_edge_in(block, (link, offset) => {
@@ -133,6 +137,7 @@ pub fn Patch.site(self, number: Int) -> Site? {
 
   // No two numbers name the same site.
   claim if result is some(site) { @number_of(site) == number }
+  claim never panics
 
   if not (0 <= number < @site_count) { return none }
   proof numbering.site_number_comes_back(@block.sizes, @block.node_count, number)
@@ -150,6 +155,8 @@ pub fn Patch.number_of(self, site: Site) -> Int? {
       and point == numbering.site_at(@block.sizes, @block.node_count, number)
   }
 
+  claim never panics
+
   if not (0 <= site.node < @block.node_count) or site.cell.size != @block.sizes.size { return none }
   var cell_number = 0
   for axis, size in @block.sizes {
@@ -157,6 +164,7 @@ pub fn Patch.number_of(self, site: Site) -> Int? {
     invariant cell_number == numbering.cell_number(@block.sizes[..axis], site.cell[..axis])
 
     if not (0 <= site.cell[axis] < size) { return none }
+    proof numbering.next_axis_fits(@block.sizes, site.cell[..axis], site.cell[axis])
     cell_number = cell_number * size + site.cell[axis]
   }
 
@@ -198,6 +206,8 @@ inline fn Block.wrap(self, cell: [Int], shift: [Int], edit offset: List<Int>) ->
     invariant offset.size == cell.size, numbering.has_cell(@sizes[..axis], end)
     invariant number == numbering.cell_number(@sizes[..axis], end)
     invariant every i in 0..axis { offset[i] * @sizes[i] + end[i] == cell[i] + shift[i] }
+
+    proof numbering.next_axis_fits(@sizes, end, size - 1)
 
     // Splitting the shift first keeps the sum in an Int's range.
     reach = cell[axis] + shift[axis].floor_mod(size)

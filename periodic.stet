@@ -77,7 +77,7 @@ pub type Graph {
   claim every edge in @edges { edge.offset.size == @dimension }
   claim @exits.size == @node_count, unit.are_real(@exits, @edges), unit.are_complete(@exits, @edges)
   claim @forest.tree_of.size == @node_count and @forest.is_for(@edges)
-  claim loops.are_homes(@homes, @dimension, @edges, @forest)
+  claim loops.are_homes(@homes, @dimension, @edges, @forest), loops.have_room(@homes)
   claim loops.are_closed_by(@loops, @edges, @forest, @homes)
   claim @repeats.size == @forest.roots.size and loops.summarize(@repeats, @dimension, @loops)
   claim loops.are_generated(@repeats, @loops)
@@ -99,6 +99,7 @@ pub fn Graph.new(dimension: Int, node_count: Int, take edges: List<Edge>) -> Gra
   }
 
   claim terminates
+  claim never panics except ["deep recursion"]
 
   check_count(dimension)
   check_count(node_count)
@@ -122,6 +123,7 @@ pub fn Graph.follow(self, site: Site, step: Step) -> Site fails Problem {
 
   claim succeeds == (@has_site(site) and walks.can_take(@edges, site.node, step) and fits_site(end))
   claim if succeeds { walks.point_of(result) == end }
+  claim never panics
 
   @check_site(site)
   if not (0 <= step.edge < @edges.size) { fail :no_such_edge(step.edge) }
@@ -139,6 +141,7 @@ pub fn Graph.neighbors(self, site: Site) -> List<Site> fails Problem {
 
   claim succeeds == (@has_site(site) and every end in ends { fits_site(end) })
   claim if succeeds { result.map(each => walks.point_of(each)) == ends }
+  claim never panics
 
   @check_site(site)
   @exits[site.node].map(exit => @follow(site, exit.step))

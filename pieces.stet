@@ -36,6 +36,8 @@ pub fn Graph.pieces(self) -> List<Piece> {
   }
 
   claim every at in 1..result.size { result[at - 1].nodes[0] < result[at].nodes[0] }
+  claim terminates
+  claim never panics except ["deep recursion"]
 
   found = describe(@forest.tree_of, @repeats)
   prove every tree, piece in found {
@@ -110,6 +112,8 @@ pub fn Graph.piece_of(self, node: Int) -> Int fails Problem {
   claim if succeeds {
     @pieces().get(result) is some(piece) and piece.nodes.has(node)
   }
+
+  claim never panics
 
   check_node(node, @node_count)
   @forest.tree_of[node]

@@ -30,6 +30,7 @@ pub fn Graph.route(self, from: Site, to: Site) -> List<Leg>? fails Problem {
   }
 
   claim terminates
+  claim never panics except ["deep recursion"]
 
   if not @is_connected(from, to) { return none }
 
