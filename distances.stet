@@ -18,6 +18,7 @@ pub fn Graph.counts_by_distance(self, node: Int, max_distance: Int) -> List<Int>
   }
 
   claim terminates
+  claim never panics
 
   check_node(node, @node_count)
   check_count(max_distance)
@@ -33,6 +34,7 @@ pub fn Graph.counts_by_distance(self, node: Int, max_distance: Int) -> List<Int>
     invariant counts.size == distance + 1
       and every at, count in counts { walks.has_count(@edges, start, at, count) }
 
+    proof shell_has_room(self, start, shell, distance)
     outer = @next_shell(inner, shell)
     proof shell_follows(@edges, start, inner, shell, outer, distance)
     proof shell_is_counted(@edges, start, outer, distance + 1)
@@ -44,6 +46,7 @@ pub fn Graph.counts_by_distance(self, node: Int, max_distance: Int) -> List<Int>
 }
 
 fn Graph.next_shell(self, inner: Set<Place>, shell: Set<Place>) -> Set<Place> {
+  proved require every place in shell { @can_leave(place.point()) }
   claim are_new_neighbors(@edges, inner, shell, result)
   claim every place in shell { has_neighbors(@edges, place, inner, shell, result) }
 

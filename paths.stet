@@ -35,6 +35,7 @@ pub fn Graph.shortest_path(
   }
 
   claim terminates
+  claim never panics except ["deep recursion"]
 
   spec (start, end) = (walks.point_of(from), walks.point_of(to))
   proof nearness.at_start(@edges, start, end, -1)
@@ -50,6 +51,7 @@ pub fn Graph.shortest_path(
     invariant outward.origin == start and outward.is_whole(@edges) and outward.descends(@edges)
     invariant inward.origin == end and inward.is_whole(@edges) and inward.descends(@edges)
     invariant are_apart(outward.points(), inward.points())
+    invariant outward.radius.value <= outward.shell_start, inward.radius.value <= inward.shell_start
 
     // Each pass moves a shell on, and the radii together stay below the shortest path's length.
     decreases 2 * Size.max_items() - outward.shell_start - inward.shell_start
@@ -64,7 +66,7 @@ pub fn Graph.shortest_path(
     }
 
     middle = meeting else continue
-    (behind, ahead) = (outward.steps_from(middle, @edges), inward.steps_from(middle, @edges))
+    (behind, ahead) = (outward.steps_from(middle, self), inward.steps_from(middle, self))
     proof nearness.narrow(@edges, start, end, behind.size + ahead.size - 1, searched)
     proof walks.walk_reverses(@edges, middle.node, behind, from.node)
     proof walks.walks_join(@edges, from.node, walks.undone(behind), middle.node, ahead, to.node)
@@ -109,6 +111,7 @@ fn Search.grow(edit self, graph: Graph, other: Search, max_sites: Int) -> Place?
 
   // Connected sites meet before either side runs out.
   proved require @shell_start < @reached.size
+  proved require graph.can_start(@origin), @radius.value <= @shell_start
   proved require @is_whole(edges), @descends(edges), are_apart(@points(), other.points())
   claim every start: Site {
     if (old self).leads_to(start, edges) { @leads_to(start, edges) }
@@ -116,7 +119,8 @@ fn Search.grow(edit self, graph: Graph, other: Search, max_sites: Int) -> Place?
 
   claim @origin == old @origin, @descends(edges), @radius.value == (old @radius).value + 1
   claim if succeeds and result is some(meeting) {
-    other.points().has(meeting.point())
+    @points().has(meeting.point())
+      and other.points().has(meeting.point())
       and walks.is_within(edges, @origin, meeting.point(), @radius.value)
   }
 
@@ -142,6 +146,8 @@ fn Search.grow(edit self, graph: Graph, other: Search, max_sites: Int) -> Place?
     }
 
     spec before = self
+    prove ball.has(ball[at])
+    proof search_has_room(graph, @origin, ball[at], radius)
     meeting = @add_neighbors(graph, other, at)
     proof neighbors_are_further(edges, before, self, ball, radius, at)
     proof next_points_stay(edges, ball, before.points(), @points())
@@ -159,7 +165,7 @@ fn Search.add_neighbors(edit self, graph: Graph, other: Search, at: Size) -> Pla
   spec edges = graph.edges
   spec center = (old self).points()[at]
 
-  proved require at < @reached.size, are_apart(@points(), other.points())
+  proved require at < @reached.size, are_apart(@points(), other.points()), graph.can_leave(center)
   claim @adds_around(old self, edges, center), has_all_next(edges, center, @points())
   claim @has_met(other, result)
 
@@ -193,7 +199,10 @@ fn Search.add_neighbors(edit self, graph: Graph, other: Search, at: Size) -> Pla
 }
 
 // The steps from a place that was reached back to this side's start.
-fn Search.steps_from(self, take place: Place, edges: [Edge]) -> List<Step> {
+fn Search.steps_from(self, take place: Place, graph: Graph) -> List<Step> {
+  spec edges = graph.edges
+
+  proved require graph.can_start(@origin), @radius.value <= 1 << 56, @points().has(place.point())
   proved require @descends(edges), walks.is_within(edges, @origin, place.point(), @radius.value)
   claim result.size <= @radius.value
   claim every start: Site {
@@ -207,9 +216,10 @@ fn Search.steps_from(self, take place: Place, edges: [Edge]) -> List<Step> {
   }
 
   spec radius = @radius.value
+  proof search_has(self, place)
   var steps = List<Step>()
   while @reached[place] is some(step) {
-    invariant place.cell.size == old place.cell.size
+    invariant place.cell.size == old place.cell.size, @reached.has(place)
     invariant every axis, at in place.cell {
       old place.cell[axis] + walks.net_offset(edges, steps, axis) == at
     }
@@ -226,10 +236,12 @@ fn Search.steps_from(self, take place: Place, edges: [Edge]) -> List<Step> {
       value: @radius.value - steps.size,
     })
 
+    proof search_has_room(graph, @origin, place.point(), radius - steps.size)
     steps.push(step)
-    place.node = step.end(edges)
-    for axis in 0..place.cell.size { place.cell[axis] += step.shift(edges, axis) }
+    place.node = step.end(graph.edges)
+    for axis in 0..place.cell.size { place.cell[axis] += step.shift(graph.edges, axis) }
     prove place.point() == next
+    proof search_has(self, place)
   }
 
   steps

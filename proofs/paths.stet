@@ -69,7 +69,11 @@ spec fn goes_nearer(edges: [Edge], origin: Point, point: Point, step: Step) -> B
 
 spec fn Search.descends(self, edges: [Edge]) -> Bool {
   every place, back in @reached {
-    if back is some(step) { goes_nearer(edges, @origin, place.point(), step) }
+    if back is some(step) {
+      walks.can_take(edges, place.node, step)
+        and goes_nearer(edges, @origin, place.point(), step)
+        and @points().has(walks.after(edges, place.point(), step))
+    }
   }
 }
 
