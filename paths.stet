@@ -22,7 +22,7 @@ pub fn Graph.shortest_path(
   max_sites: Int = Int.max_value(),
 ) -> List<Step>? fails Problem {
   claim if @has_site(from) and @has_site(to) and max_sites >= 0 {
-    succeeds or fails :too_many_sites(_)
+    succeeds or (fails :too_many_sites(_) and max_sites < Int.max_value())
   }
 
   claim if succeeds { @has_site(from) and @has_site(to) and max_sites >= 0 }
