@@ -30,6 +30,7 @@ pub fn Graph.counts_by_distance(self, node: Int, max_distance: Int) -> List<Int>
   proof first_shells(@edges, start, inner, shell)
   proof shell_is_counted(@edges, start, shell, 0)
   for distance in 0..max_distance {
+    // Each shell has all of the sites at its distance, and no others.
     invariant is_shell(@edges, start, inner, distance - 1), is_shell(@edges, start, shell, distance)
     invariant counts.size == distance + 1
       and every at, count in counts { walks.has_count(@edges, start, at, count) }
@@ -37,7 +38,6 @@ pub fn Graph.counts_by_distance(self, node: Int, max_distance: Int) -> List<Int>
     proof shell_has_room(self, start, shell, distance)
     outer = @next_shell(inner, shell)
     proof shell_follows(@edges, start, inner, shell, outer, distance)
-    proof shell_is_counted(@edges, start, outer, distance + 1)
     counts.push(outer.size)
     inner = replace(edit shell, outer)
   }

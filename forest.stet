@@ -111,7 +111,6 @@ pub fn Forest.new(exits: [List<Exit>]) -> Forest {
     invariant tree_of.size == exits.size and next == order.size
     invariant is_growing(roots, tree_of, branches, order, rank), are_exits(branches, exits)
     invariant are_lowest(roots, tree_of), every each in roots { each < root }
-    invariant every node in 0..root { tree_of[node] != unreached }
     invariant every node in order { stay_behind(exits[node], tree_of[node], tree_of) }
 
     if tree_of[root] != unreached { continue }
@@ -123,7 +122,6 @@ pub fn Forest.new(exits: [List<Exit>]) -> Forest {
 
     while next < order.size {
       invariant every at in next..order.size { tree_of[order[at]] == tree }
-      invariant are_lowest(roots, tree_of)
       invariant every node in 0..root + 1 { tree_of[node] != unreached }
       decreases tree_of.count(each => each == unreached) + order.size - next
 
@@ -135,7 +133,6 @@ pub fn Forest.new(exits: [List<Exit>]) -> Forest {
         invariant every at in 0..next { stay_behind(exits[order[at]], tree_of[order[at]], tree_of) }
         invariant every at in next..order.size { tree_of[order[at]] == tree }
         invariant are_lowest(roots, tree_of)
-        invariant every node in 0..root + 1 { tree_of[node] != unreached }
         invariant stay_behind(exits[parent][..done], tree, tree_of)
         invariant tree_of.count(each => each == unreached) + order.size == most_nodes
 

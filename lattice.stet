@@ -60,8 +60,6 @@ pub fn Lattice.remainder(self, take rest: Vector) -> Vector {
     if spans(own.all, values(left)) {
       span.spanned_remainder_is_zero(own.all, values(left), @dimension)
     }
-
-    if lead(values(left)) == @dimension { span.spans_zero(own.all, values(left)) }
   }
 
   left
@@ -102,7 +100,6 @@ pub fn Lattice.index(self) -> Integer {
   var columns = Lattice(@rows.size)
   spec all_columns = products.columns(matrix(@rows), @dimension)
   for axis in 0..@dimension {
-    invariant columns.dimension == @rows.size
     invariant same_span(matrix(columns.rows), all_columns[..axis])
 
     column = @rows.map(row => row[axis])
@@ -117,7 +114,6 @@ pub fn Lattice.index(self) -> Integer {
   for axis, row in columns.rows {
     invariant volume.value() * triangle.volume(square[axis..]) == triangle.volume(square)
 
-    prove triangle.volume(square[axis..]) == row[axis].value() * triangle.volume(square[axis + 1..])
     volume = volume.mul(row[axis])
   }
 
@@ -159,7 +155,6 @@ pub fn combination(generators: [Vector], target: [Integer]) -> List<Integer>? {
   rest = counted.remainder(target + no_counts)
   proof if spans(matrix(generators), values(target)) {
     span.spans_itself(matrix(counted.rows))
-    prove start[..target.size] == values(target)
     tally.target_cancels(
       matrix(generators),
       target.size,
@@ -175,7 +170,6 @@ pub fn combination(generators: [Vector], target: [Integer]) -> List<Integer>? {
   found = rest[target.size..].map(count => count.neg())
   proof {
     taken = plus(start, -1, values(rest))
-    span.spans_itself(added.all)
     span.spans_through(added.all, matrix(counted.rows), taken)
     tally.sum_is_true(matrix(generators), target.size, added.all, taken)
     prove taken[target.size..] == values(found)
@@ -289,7 +283,6 @@ fn normalize(edit rows: List<Vector>) {
     prove values(row)[lead(before[at])] > 0
     rows[at] = reduced(row, rows[at + 1..])
     prove values(rows[at])[lead(before[at])] > 0
-    prove every below in before[at + 1..] { span.is_reduced(values(rows[at]), below) }
     prove lead(values(rows[at])) == lead(before[at])
     prove matrix(rows) == before.with_item_at(at, values(rows[at]))
     prove matrix(rows)[at..] == [values(rows[at])] + before[at + 1..]

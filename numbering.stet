@@ -77,8 +77,6 @@ pub proof fn cell_comes_back(sizes: [Int], cell: [Int]) {
   if sizes.size > 0 {
     last = sizes.size - 1
     cell_comes_back(sizes[..last], cell[..last])
-    high = cell_number(sizes[..last], cell[..last])
-    digit_splits(high, cell_count(sizes[..last]), cell[last], sizes[last])
   }
 }
 
@@ -91,8 +89,6 @@ pub proof fn next_axis_fits(sizes: [Int], start: [Int], at: Int) {
   claim 0 <= cell_number(sizes[..axis], start) * sizes[axis] < cell_count(sizes) - at
 
   cell_comes_back(sizes[..axis], start)
-  count_grows(sizes, axis + 1)
-  digit_splits(cell_number(sizes[..axis], start), cell_count(sizes[..axis]), at, sizes[axis])
 }
 
 pub proof fn number_comes_back(sizes: [Int], number: Int) {
@@ -102,9 +98,7 @@ pub proof fn number_comes_back(sizes: [Int], number: Int) {
 
   if sizes.size > 0 {
     last = sizes.size - 1
-    digits_join(number, cell_count(sizes[..last]), sizes[last])
     number_comes_back(sizes[..last], number / sizes[last])
-    prove cell_at(sizes, number)[..last] == cell_at(sizes[..last], number / sizes[last])
   }
 }
 
@@ -114,7 +108,6 @@ pub proof fn site_comes_back(sizes: [Int], node_count: Int, site: Point) {
   claim site_at(sizes, node_count, site_number(sizes, node_count, site)) == site
 
   cell_comes_back(sizes, site.cell)
-  digit_splits(cell_number(sizes, site.cell), cell_count(sizes), site.node, node_count)
 }
 
 pub proof fn site_number_comes_back(sizes: [Int], node_count: Int, number: Int) {
@@ -122,6 +115,5 @@ pub proof fn site_number_comes_back(sizes: [Int], node_count: Int, number: Int) 
   claim node_count > 0 and has_site(sizes, node_count, site_at(sizes, node_count, number))
   claim site_number(sizes, node_count, site_at(sizes, node_count, number)) == number
 
-  digits_join(number, cell_count(sizes), node_count)
   number_comes_back(sizes, number / node_count)
 }

@@ -27,8 +27,6 @@ pub fn Graph.patch(self, sizes: [Int]) -> Patch fails Problem {
   var links = List<Link>()
   spec var done = 0
   @each_edge_in(block, (link, offset) => {
-    invariant done >= 0 and @are_links_before(sizes, links, done)
-
     prove @is_copy(sizes, done, link.from, link.to, offset) and link.edge == done % @edges.size
     proof links_advance(self, sizes, links, done, link, offset)
     spec done += 1
@@ -160,7 +158,6 @@ pub fn Patch.number_of(self, site: Site) -> Int? {
   if not (0 <= site.node < @block.node_count) or site.cell.size != @block.sizes.size { return none }
   var cell_number = 0
   for axis, size in @block.sizes {
-    invariant numbering.has_cell(@block.sizes[..axis], site.cell[..axis])
     invariant cell_number == numbering.cell_number(@block.sizes[..axis], site.cell[..axis])
 
     if not (0 <= site.cell[axis] < size) { return none }
@@ -179,12 +176,10 @@ fn Graph.each_edge_in(self, block: Block, visit: fn(Link, [Int])) {
 
   var cell = List<Int>(), offset = List.filled(@dimension, 0)
   for number in 0..block.edge_count {
-    invariant offset.size == @dimension
     invariant number == 0 or cell == numbering.cell_at(block.sizes, (number - 1) / @edges.size)
 
     (from_cell, index) = (number / @edges.size, number % @edges.size)
     if index == 0 { cell = block.cell(from_cell) }
-    prove cell == numbering.cell_at(block.sizes, from_cell)
 
     edge = @edges[index]
     to_cell = block.wrap(cell, edge.offset, edit offset)
@@ -203,7 +198,6 @@ inline fn Block.wrap(self, cell: [Int], shift: [Int], edit offset: List<Int>) ->
   spec var end: List<Int> = []
   var number = 0
   for axis, size in @sizes {
-    invariant offset.size == cell.size, numbering.has_cell(@sizes[..axis], end)
     invariant number == numbering.cell_number(@sizes[..axis], end)
     invariant every i in 0..axis { offset[i] * @sizes[i] + end[i] == cell[i] + shift[i] }
 
@@ -213,7 +207,6 @@ inline fn Block.wrap(self, cell: [Int], shift: [Int], edit offset: List<Int>) ->
     reach = cell[axis] + shift[axis].floor_mod(size)
     offset[axis] = shift[axis].floor_div(size) + reach / size
     number = number * size + reach % size
-    prove offset[axis] * size + reach % size == cell[axis] + shift[axis]
     spec end = end + [reach % size]
   }
 

@@ -8,7 +8,7 @@ type Search {
   // Where the furthest shell begins in `reached`.
   shell_start: Size = 0,
   origin: ProofOnly<Point>,
-  // How far the last whole shell is from the origin.
+  // How far the furthest shell is from the origin.
   radius: ProofOnly<span.Whole>,
 }
 
@@ -38,7 +38,6 @@ pub fn Graph.shortest_path(
   claim never panics except ["deep recursion"]
 
   spec (start, end) = (walks.point_of(from), walks.point_of(to))
-  proof nearness.at_start(@edges, start, end, -1)
   if max_sites < 0 { fail :bad_count(max_sites) }
   if not @is_connected(from, to) { return none }
   if from == to { return List<Step>() }
@@ -48,16 +47,17 @@ pub fn Graph.shortest_path(
   proof first_ball(@edges, end)
   loop {
     invariant outward.leads_to(from, @edges) and inward.leads_to(to, @edges)
-    invariant outward.origin == start and outward.is_whole(@edges) and outward.descends(@edges)
-    invariant inward.origin == end and inward.is_whole(@edges) and inward.descends(@edges)
-    invariant are_apart(outward.points(), inward.points())
-    invariant outward.radius.value <= outward.shell_start, inward.radius.value <= inward.shell_start
 
-    // Each pass moves a shell on, and the radii together stay below the shortest path's length.
+    // Each side has every site within its radius, and they have none in common yet.
+    invariant outward.is_whole(@edges)
+      and inward.is_whole(@edges)
+      and are_apart(outward.points(), inward.points())
     decreases 2 * Size.max_items() - outward.shell_start - inward.shell_start
 
-    spec searched = outward.radius.value + inward.radius.value
     proof sides_go_on(@edges, from, to, outward, inward)
+
+    // Each pass adds 1 to a radius, so there are no more passes than a shortest path has steps.
+    prove not walks.is_within(@edges, start, end, outward.radius.value + inward.radius.value)
 
     meeting = if outward.shell_size() <= inward.shell_size() {
       outward.grow(self, inward, max_sites)
@@ -67,7 +67,6 @@ pub fn Graph.shortest_path(
 
     middle = meeting else continue
     (behind, ahead) = (outward.steps_from(middle, self), inward.steps_from(middle, self))
-    proof nearness.narrow(@edges, start, end, behind.size + ahead.size - 1, searched)
     proof walks.walk_reverses(@edges, middle.node, behind, from.node)
     proof walks.walks_join(@edges, from.node, walks.undone(behind), middle.node, ahead, to.node)
     return unit.way_back(behind) + ahead
@@ -140,10 +139,6 @@ fn Search.grow(edit self, graph: Graph, other: Search, max_sites: Int) -> Place?
     invariant is_growing(edges, @origin, ball, @points(), radius), @descends(edges)
     invariant are_apart(@points(), other.points())
     invariant every i in @shell_start..at { has_all_next(edges, ball[i], @points()) }
-    invariant at == @shell_start or @reached.size + other.reached.size <= max_sites
-    invariant every start: Site {
-      if (old self).leads_to(start, edges) { @leads_to(start, edges) }
-    }
 
     spec before = self
     prove ball.has(ball[at])
@@ -175,7 +170,6 @@ fn Search.add_neighbors(edit self, graph: Graph, other: Search, at: Size) -> Pla
   spec var done = 0
   graph.each_neighbor(place, (next, step) => {
     invariant @adds_around(old self, edges, center), @has_met(other, meeting)
-    invariant 0 <= done <= graph.exits[place.node].size
     invariant every exit in graph.exits[place.node][..done] {
       @points().has(walks.after(edges, center, exit.step))
     }
@@ -185,7 +179,6 @@ fn Search.add_neighbors(edit self, graph: Graph, other: Search, at: Size) -> Pla
     spec done += 1
     spec before = @points()
     proof search_has(self, next)
-    proof search_has(other, next)
     proof nearness.step_is_undone(edges, center, step)
     if @reached.has(next) { return }
     @reached.put(next, step.reversed())
@@ -193,8 +186,6 @@ fn Search.add_neighbors(edit self, graph: Graph, other: Search, at: Size) -> Pla
     if other.reached.has(next) { meeting = next }
   })
 
-  prove done == graph.exits[place.node].size
-  proof exits_are_steps(graph, place.node)
   meeting
 }
 
@@ -231,7 +222,6 @@ fn Search.steps_from(self, take place: Place, graph: Graph) -> List<Step> {
     invariant walks.is_within(edges, @origin, place.point(), @radius.value - steps.size)
     decreases radius - steps.size
 
-    spec next = walks.after(edges, place.point(), step)
     proof descend(edges, @origin, place.point(), step, span.Whole {
       value: @radius.value - steps.size,
     })
@@ -240,8 +230,6 @@ fn Search.steps_from(self, take place: Place, graph: Graph) -> List<Step> {
     steps.push(step)
     place.node = step.end(graph.edges)
     for axis in 0..place.cell.size { place.cell[axis] += step.shift(graph.edges, axis) }
-    prove place.point() == next
-    proof search_has(self, place)
   }
 
   steps

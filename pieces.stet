@@ -46,7 +46,6 @@ pub fn Graph.pieces(self) -> List<Piece> {
     tree_is_piece(self, tree, piece)
   }
 
-  prove every node, tree in @forest.tree_of { found[tree].nodes.has(node) }
   found
 }
 
@@ -97,7 +96,6 @@ fn describe(tree_of: [Int], repeats: [Repeats]) -> List<Piece> {
   })
 
   for node, tree in tree_of {
-    invariant found.size == repeats.size
     invariant every at, piece in found { describes(piece, at, tree_of[..node], repeats[at]) }
 
     found[tree].nodes.push(node)

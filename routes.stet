@@ -51,7 +51,6 @@ pub fn Graph.route(self, from: Site, to: Site) -> List<Leg>? fails Problem {
   add_leg(edit legs, climb, once)
   proof leg_joins(@edges, from.node, [], from.node, climb, once, root, legs)
   for at, edge in generators {
-    invariant are_joined(@edges, from.node, legs, root)
     invariant every axis, home in @homes[from.node] {
       route_offset(@edges, legs, axis)
         == tally.total(lattice.matrix(offsets), vector.values(counts), axis, at) - home

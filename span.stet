@@ -265,9 +265,7 @@ pub proof fn spanned_remainder_is_zero(rows: [List<Int>], vector: [Int], size: I
   decreases rows.size
 
   peel(rows, vector)
-  if rows.size == 0 or lead(rows[0]) >= size {
-    prove every axis in 0..size { vector[axis] == 0 } by { unused_axis(rows, vector, axis) }
-  } else {
+  if rows.size > 0 and lead(rows[0]) < size {
     prove every times: Whole {
       if spans(rows[1..], plus(vector, times.value, rows[0])) { spans(rows[1..], vector) }
     } by {

@@ -9,7 +9,6 @@ proof fn counts_are_zero(rows: [List<Int>], counts: [Int], zero: [Int]) {
 
   if rows.size > 0 {
     rest = plus(zero, counts[0], rows[0])
-    span.spans_with(rows[1..], Counts { all: counts[1..] }, rest)
     span.unused_axis(rows[1..], rest, lead(rows[0]))
     prove counts[0] == 0
     counts_are_zero(rows[1..], counts[1..], rest)
@@ -33,8 +32,6 @@ pub proof fn echelon_is_independent(rows: [List<Int>], size: Int) {
 proof fn leads_later(rows: [List<Int>], vector: [Int]) {
   require is_echelon(rows, vector.size), spans(rows, vector), lead(vector) < vector.size
   claim rows.size > 0 and lead(rows[0]) <= lead(vector)
-
-  if rows.size == 0 or lead(rows[0]) > lead(vector) { span.unused_axis(rows, vector, lead(vector)) }
 }
 
 // Only the first row uses its own leading axis, so that says how often a sum has it.
@@ -45,7 +42,6 @@ proof fn first_count(rows: [List<Int>], vector: [Int]) {
       and vector[lead(rows[0])] + times.value * rows[0][lead(rows[0])] == 0
   }
 
-  span.peel(rows, vector)
   prove every times: Whole {
     if spans(rows[1..], plus(vector, times.value, rows[0])) {
       vector[lead(rows[0])] + times.value * rows[0][lead(rows[0])] == 0
@@ -86,20 +82,15 @@ pub proof fn hermite_is_unique(a: [List<Int>], b: [List<Int>], size: Int) {
 
   if b.size > 0 { leads_later(a, b[0]) }
   if a.size > 0 {
-    leads_later(b, a[0])
     rests_are_spanned(a, b, size)
-    rests_are_spanned(b, a, size)
     hermite_is_unique(a[1..], b[1..], size)
 
     // The first rows differ by a sum of the others, and by less than any of their pivots.
     pivot_is_least(a, b[0])
     pivot_is_least(b, a[0])
     difference = plus(b[0], -1, a[0])
-    prove every j in 1..a.size { span.is_remainder(difference, a[j]) } by {
-      prove a[j] == b[j] and span.is_reduced(a[0], a[j]) and span.is_reduced(b[0], b[j])
-    }
+    prove every j in 1..a.size { span.is_remainder(difference, a[j]) }
 
     span.spanned_remainder_is_zero(a[1..], difference, size)
-    prove a[0] == b[0]
   }
 }

@@ -64,8 +64,6 @@ proof fn root_reaches_home(graph: Graph, node: Int) {
   claim walks.reaches(graph.edges, graph.root_of(node), node, graph.homes[node])
   decreases graph.forest.rank[node]
 
-  prove loops.is_home(graph.homes, node, graph.edges, graph.forest)
-
   if graph.forest.branches[node] is some(branch) {
     offset = span.plus(graph.homes[node], -1, graph.homes[branch.parent])
     root_reaches_home(graph, branch.parent)
@@ -78,9 +76,6 @@ proof fn root_reaches_home(graph: Graph, node: Int) {
       graph.homes[branch.parent],
       offset,
     )
-    prove span.plus(graph.homes[branch.parent], 1, offset) == graph.homes[node]
-  } else {
-    reach.by_walk(graph.edges, node, Walk { steps: [] }, node, graph.homes[node])
   }
 }
 
@@ -149,7 +144,6 @@ proof fn reaches_by_root(graph: Graph, from: Int, to: Int, gap: [Int]) {
 
   root = graph.root_of(from)
   up = reach.negated(graph.homes[from])
-  root_reaches_home(graph, from)
   root_reaches_home(graph, to)
   lattice_has_only_loops(graph, from, gap)
   reach.by_reversing(graph.edges, root, from, graph.homes[from])

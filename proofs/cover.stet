@@ -99,12 +99,6 @@ proof fn point_is_whole(rows: [List<Int>], size: Int, square: [List<Int>], numbe
   }
 
   products.sum_is_spanned(rows, counts, scaled(volume(square), found))
-  flat_by(rows, Whole { value: volume(square) }, found)
-}
-
-proof fn flat_by(rows: [List<Int>], times: Whole, vector: [Int]) {
-  require times.value > 0, spans(rows, scaled(times.value, vector))
-  claim is_in_flat(rows, vector)
 }
 
 proof fn cancel(factor: Int, a: Int, b: Int) {
@@ -141,7 +135,6 @@ proof fn points_differ(
   } by {
     products.agreement_carries(columns(rows, size), row, first, moved)
     products.dot_adds(second, volume(square), counts, row)
-    cancel(volume(square), digits(square, a)[i], digits(square, b)[i] + dot(counts, row))
   }
 
   square_is_full(rows, size, square)
@@ -212,8 +205,6 @@ proof fn remainder_names_point(
   prove every i, row in square {
     dot(scaled(times, moved), row) == dot(scaled(volume(square), counts), row)
   } by {
-    products.dot_scales(times, moved, row)
-    products.dot_scales(volume(square), counts, row)
     products.dot_adds(start, volume(square), found.quotient, row)
     prove dot(moved, row) == volume(square) * name_of(square, counts, times)[i]
   }
@@ -226,7 +217,6 @@ proof fn remainder_names_point(
     products.dot_scales(times, moved, each)
     products.dot_scales(volume(square), counts, each)
     products.dot_adds(start, volume(square), found.quotient, each)
-    prove scaled(times, vector)[axis] == dot(counts, each)
     cancel(times, dot(moved, each), volume(square) * n)
     cancel(volume(square), n, nearest[axis] + dot(found.quotient, each))
   }
@@ -256,11 +246,8 @@ proof fn some_point_is_near(rows: [List<Int>], square: [List<Int>], vector: [Int
     }
   } by {
     remainder_names_point(rows, square, vector, counts.all, times.value)
-    found = triangle.divided(square, rows.size, name_of(square, counts.all, times.value))
-    prove spans(rows, plus(vector, -1, all[found.remainder]))
   }
 
-  unfold is_in_flat(rows, vector)
   prove every times: Whole {
     if times.value > 0 and spans(rows, scaled(times.value, vector)) {
       any each in all { spans(rows, plus(vector, -1, each)) }
@@ -310,7 +297,6 @@ pub proof fn volume_is_index(rows: [List<Int>], size: Int, square: [List<Int>]) 
 
   (own, theirs) = (Vectors { all: square }, Vectors { all: columns(rows, size) })
   span.spans_itself(own.all)
-  span.spans_itself(theirs.all)
   square_is_full(rows, size, square)
   points_cover(rows, size, square)
   index_by(rows, size, Vectors { all: points(rows, size, square) })

@@ -77,7 +77,6 @@ proof fn search_has_room(graph: Graph, start: Point, point: Point, distance: Int
       graph.can_leave(point)
     }
   } by {
-    walk_is_in_lattice(graph, start.node, walk.steps, point.node)
     prove every axis, at in point.cell { -(1 << 120) <= at <= 1 << 120 } by {
       offset_is_bounded(graph.edges, walk.steps, axis)
     }
@@ -87,7 +86,6 @@ proof fn search_has_room(graph: Graph, start: Point, point: Point, distance: Int
 proof fn shell_has_room(graph: Graph, start: Point, shell: Set<Place>, distance: Int) {
   require graph.can_start(start), distance <= 1 << 56, is_shell(graph.edges, start, shell, distance)
   claim every place in shell { graph.can_leave(place.point()) } by {
-    prove holds(shell, place.point())
     search_has_room(graph, start, place.point(), distance)
   }
 }
@@ -98,8 +96,6 @@ proof fn exits_are_steps(graph: Graph, node: Int) {
     if walks.can_take(graph.edges, node, step) {
       any exit in graph.exits[node] { exit.step == step }
     }
-  } by {
-    prove graph.exits[node].map(exit => exit.step).has(step)
   }
 }
 
@@ -121,14 +117,6 @@ proof fn neighbors_stay(
 proof fn first_shells(edges: [Edge], start: Point, inner: Set<Place>, shell: Set<Place>) {
   require inner.size == 0, holds(shell, start), every place in shell { place.point() == start }
   claim is_shell(edges, start, inner, -1), is_shell(edges, start, shell, 0)
-
-  prove every point: Point {
-    not walks.is_at(edges, start, point, -1)
-      and walks.is_at(edges, start, point, 0) == (point == start)
-  } by {
-    nearness.at_start(edges, start, point, -1)
-    nearness.at_start(edges, start, point, 0)
-  }
 }
 
 // A neighbor of a point is at most one step nearer or further.
@@ -140,8 +128,6 @@ proof fn neighbor_is_near(edges: [Edge], start: Point, point: Point, distance: I
   claim walks.is_within(edges, start, next, distance + 1)
   claim not walks.is_within(edges, start, next, distance - 2)
 
-  nearness.step_on(edges, start, point, distance, step)
-  nearness.step_is_undone(edges, point, step)
   if walks.is_within(edges, start, next, distance - 2) {
     nearness.step_on(edges, start, next, distance - 2, nearness.back(step))
   }
@@ -159,9 +145,6 @@ proof fn new_neighbor_is_further(
   require not inner.has(next), not shell.has(next), is_beside(edges, shell, next.point())
   claim walks.is_at(edges, start, next.point(), distance + 1)
 
-  prove not holds(inner, next.point()) and not holds(shell, next.point())
-
-  unfold is_beside(edges, shell, next.point())
   prove every place in shell {
     every step: Step {
       if walks.can_take(edges, place.node, step)
@@ -170,7 +153,6 @@ proof fn new_neighbor_is_further(
       }
     }
   } by {
-    prove holds(shell, place.point())
     neighbor_is_near(edges, start, place.point(), distance, step)
   }
 }
@@ -183,7 +165,6 @@ proof fn has_nearer_neighbor(edges: [Edge], start: Point, point: Point, distance
       and walks.is_at(edges, start, walks.after(edges, point, step), distance)
   }
 
-  nearness.by_walk(edges, start, Walk { steps: [] }, start, distance)
   nearness.step_back(edges, start, point, distance + 1)
   prove every step: Step {
     if walks.can_take(edges, point.node, step) {
@@ -215,11 +196,6 @@ proof fn shell_follows(
   prove every point: Point {
     if walks.is_at(edges, start, point, distance + 1) { holds(outer, point) }
   } by {
-    if walks.is_within(edges, start, point, distance - 1) {
-      nearness.widen(edges, start, point, distance - 1, distance)
-    }
-
-    prove not holds(inner, point) and not holds(shell, point)
     has_nearer_neighbor(edges, start, point, distance)
     prove every step: Step {
       if walks.can_take(edges, point.node, step)
@@ -228,7 +204,6 @@ proof fn shell_follows(
       }
     } by {
       nearness.step_is_undone(edges, point, step)
-      prove holds(shell, walks.after(edges, point, step))
     }
   }
 }

@@ -10,9 +10,6 @@ pub proof fn by_walk(edges: [Edge], from: Point, walk: Walk, to: Point, distance
 pub proof fn at_start(edges: [Edge], from: Point, to: Point, distance: Int) {
   require distance <= 0
   claim is_within(edges, from, to, distance) == (distance == 0 and from == to)
-
-  unfold is_within(edges, from, to, distance)
-  if distance == 0 and from == to { by_walk(edges, from, Walk { steps: [] }, to, 0) }
 }
 
 pub proof fn widen(edges: [Edge], from: Point, to: Point, near: Int, far: Int) {
@@ -101,10 +98,7 @@ pub proof fn meet_between(
 
   decreases moves
 
-  if moves > 0 and middle == from {
-    by_walk(edges, from, Walk { steps: [] }, middle, far)
-    widen(edges, to, middle, behind, behind + moves)
-  } else if moves > 0 {
+  if moves > 0 and middle != from {
     step_back(edges, from, middle, far + moves)
     prove every step: Step {
       if can_take(edges, middle.node, step)
@@ -126,10 +120,7 @@ pub proof fn pass_through(edges: [Edge], from: Point, to: Point, far: Int, near:
   claim any point: Point { walks.is_at(edges, from, point, near) }
   decreases far
 
-  by_walk(edges, from, Walk { steps: [] }, from, near)
-  if is_within(edges, from, to, near) {
-    prove walks.is_at(edges, from, to, near)
-  } else {
+  if not is_within(edges, from, to, near) {
     step_back(edges, from, to, far)
     prove every step: Step {
       if can_take(edges, to.node, step)

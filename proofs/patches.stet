@@ -27,9 +27,7 @@ proof fn copy_by(graph: Graph, sizes: [Int], number: Int, to_cell: Int, offset: 
   )
 
   cells = numbering.cell_count(sizes)
-  numbering.digits_join(number, cells, graph.edges.size)
   numbering.digit_splits(from_cell, cells, edge.from, graph.node_count)
-  numbering.digit_splits(to_cell, cells, edge.to, graph.node_count)
 }
 
 // Which copy of an edge a link is.
@@ -82,12 +80,9 @@ proof fn offset_decides(graph: Graph, sizes: [Int], number: Int, link: Link, off
   start = graph.copy_start(sizes, number)
   end = walks.after(graph.edges, start, Step { edge: link.edge })
   wrapped = numbering.site_at(sizes, graph.node_count, link.to)
-  prove every axis, size in sizes { end.cell[axis] == offset[axis] * size + wrapped.cell[axis] }
   prove every axis, size in sizes { (0 <= end.cell[axis] < size) == (offset[axis] == 0) }
   if offset.all(n => n == 0) { prove end == wrapped }
 
-  numbering.digits_join(number, numbering.cell_count(sizes), graph.edges.size)
-  numbering.digits_join(link.from, numbering.cell_count(sizes), graph.node_count)
   numbering.number_comes_back(sizes, number / graph.edges.size)
   numbering.number_comes_back(sizes, link.from / graph.node_count)
 }
@@ -133,8 +128,6 @@ proof fn edge_has_link(graph: Graph, sizes: [Int], links: [Link], start: Point, 
       link.from == numbering.site_number(sizes, graph.node_count, start) and link.edge == edge
     }
   } by {
-    unfold graph.is_link(sizes, link)
-    numbering.digits_join(link.from, cells, graph.node_count)
     numbering.digit_splits(link.from / graph.node_count, cells, link.edge, graph.edges.size)
   }
 }

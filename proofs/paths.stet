@@ -83,15 +83,7 @@ proof fn descend(edges: [Edge], origin: Point, point: Point, step: Step, distanc
   claim walks.is_within(edges, origin, walks.after(edges, point, step), distance.value - 1)
 }
 
-proof fn first_ball(edges: [Edge], origin: Point) {
-  claim is_ball(edges, origin, [origin], 0, 0)
-
-  prove every point: Point {
-    walks.is_within(edges, origin, point, 0) == (point == origin)
-  } by {
-    nearness.at_start(edges, origin, point, 0)
-  }
-}
+proof fn first_ball(edges: [Edge], origin: Point) { claim is_ball(edges, origin, [origin], 0, 0) }
 
 proof fn ball_starts_growing(
   edges: [Edge],
@@ -102,11 +94,6 @@ proof fn ball_starts_growing(
 ) {
   require is_ball(edges, origin, ball, shell_start, radius)
   claim is_growing(edges, origin, ball, ball, radius)
-
-  prove every point in ball { walks.is_within(edges, origin, point, radius + 1) } by {
-    prove ball.has(point)
-    nearness.widen(edges, origin, point, radius, radius + 1)
-  }
 }
 
 proof fn new_point_is_further(
@@ -126,17 +113,7 @@ proof fn new_point_is_further(
   claim walks.is_within(edges, origin, next, radius + 1)
   claim goes_nearer(edges, origin, next, nearness.back(step))
 
-  prove ball.has(ball[at])
   nearness.step_on(edges, origin, ball[at], radius, step)
-  nearness.step_is_undone(edges, ball[at], step)
-  prove every distance: span.Whole {
-    if walks.is_within(edges, origin, next, distance.value) {
-      walks.is_within(edges, origin, ball[at], distance.value - 1)
-    }
-  } by {
-    if distance.value <= radius { nearness.narrow(edges, origin, next, distance.value, radius) }
-    nearness.widen(edges, origin, ball[at], radius, distance.value - 1)
-  }
 }
 
 // Nothing has changed, apart from new places whose steps lead back to `center`.
@@ -185,8 +162,6 @@ proof fn neighbors_are_further(
   } by {
     if entries[i].value is some(step) {
       prove every j in 0..ball.size { entries[j].key != entries[i].key }
-      prove not ball.has(after.points()[i])
-      nearness.step_is_undone(edges, after.points()[i], step)
       new_point_is_further(
         edges,
         before.origin,
@@ -231,13 +206,7 @@ proof fn ball_grows(
       }
     } by {
       nearness.step_is_undone(edges, point, step)
-      prove ball.has(walks.after(edges, point, step))
-      prove has_all_next(edges, walks.after(edges, point, step), points)
     }
-  }
-
-  prove every at in 0..ball.size { walks.is_within(edges, origin, points[at], radius) } by {
-    prove ball.has(ball[at])
   }
 }
 
@@ -247,9 +216,6 @@ proof fn shell_has_points(edges: [Edge], side: Search, other: Search, distance: 
   require walks.is_within(edges, side.origin, other.origin, distance)
   claim side.shell_start < side.reached.size
 
-  nearness.by_walk(edges, other.origin, Walk { steps: [] }, other.origin, other.radius.value)
-  prove other.points().has(other.origin) and not side.points().has(other.origin)
-  nearness.narrow(edges, side.origin, other.origin, side.radius.value - 1, side.radius.value)
   nearness.pass_through(edges, side.origin, other.origin, distance, side.radius.value)
 }
 
@@ -270,14 +236,12 @@ proof fn sides_go_on(edges: [Edge], from: Site, to: Site, outward: Search, inwar
       outward.shell_start < outward.reached.size and inward.shell_start < inward.reached.size
     }
   } by {
-    nearness.by_walk(edges, start, walk, end, walk.steps.size)
     nearness.either_way(edges, start, end, walk.steps.size)
     shell_has_points(edges, outward, inward, walk.steps.size)
     shell_has_points(edges, inward, outward, walk.steps.size)
   }
 
   if walks.is_within(edges, start, end, searched) {
-    nearness.by_walk(edges, end, Walk { steps: [] }, end, 0)
     nearness.meet_between(edges, start, end, end, outward.radius.value, 0, inward.radius.value)
   }
 }

@@ -20,7 +20,6 @@ proof fn tree_decides_links(graph: Graph, from: Int, to: Int) {
 
   claim walks.are_linked(graph.edges, from, to) == is_same_tree
 
-  unfold walks.are_linked(graph.edges, from, to)
   prove every walk: Walk {
     if walks.is_walk(graph.edges, from, walk.steps, to) { is_same_tree }
   } by {
@@ -31,12 +30,6 @@ proof fn tree_decides_links(graph: Graph, from: Int, to: Int) {
     gap = span.zero(graph.dimension)
     span.spans_zero(graph.basis_at(from), gap)
     reaches_by_root(graph, from, to, gap)
-    unfold walks.reaches(
-      graph.edges,
-      from,
-      to,
-      span.plus(span.plus(reach.negated(graph.homes[from]), 1, gap), 1, graph.homes[to]),
-    )
   }
 }
 
@@ -44,7 +37,6 @@ proof fn lattice_decides_shifts(graph: Graph, node: Int, shift: [Int]) {
   require 0 <= node < graph.node_count, shift.size == graph.dimension
   claim walks.reaches(graph.edges, node, node, shift) == span.spans(graph.basis_at(node), shift)
 
-  unfold walks.reaches(graph.edges, node, node, shift)
   prove every walk: Walk {
     if walks.is_walk(graph.edges, node, walk.steps, node)
         and walks.adds_up_to(graph.edges, walk.steps, shift) {
@@ -52,7 +44,6 @@ proof fn lattice_decides_shifts(graph: Graph, node: Int, shift: [Int]) {
     }
   } by {
     walk_is_in_lattice(graph, node, walk.steps, node)
-    prove graph.closed_offset(node, walk.steps, node) == shift
   }
 
   if span.spans(graph.basis_at(node), shift) {

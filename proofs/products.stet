@@ -19,9 +19,6 @@ pub proof fn dot_adds(a: [Int], times: Int, b: [Int], other: [Int]) {
 
 pub proof fn dot_scales(times: Int, a: [Int], other: [Int]) {
   claim dot(scaled(times, a), other) == times * dot(a, other)
-
-  dot_adds(a, times - 1, a, other)
-  prove scaled(times, a) == plus(a, times - 1, a)
 }
 
 // Only one axis adds anything to the product.
@@ -50,10 +47,7 @@ pub proof fn dot_of_nudged(vector: [Int], axis: Int, amount: Int, other: [Int]) 
   claim dot(nudged(vector, axis, amount), other) == dot(vector, other) + amount * at(other, axis)
   decreases vector.size
 
-  if vector.size > 0 {
-    dot_of_nudged(vector[1..], axis - 1, amount, other[1..])
-    prove nudged(vector, axis, amount)[1..] == nudged(vector[1..], axis - 1, amount)
-  }
+  if vector.size > 0 { dot_of_nudged(vector[1..], axis - 1, amount, other[1..]) }
 }
 
 pub spec fn is_multiple(n: Int, of: Int) -> Bool {
@@ -80,8 +74,6 @@ proof fn multiples_subtract(a: Int, times: Int, b: Int, of: Int) {
 pub proof fn divides_exactly(n: Int, of: Int) {
   require of > 0, is_multiple(n, of)
   claim n == of * (n / of)
-
-  unfold is_multiple(n, of)
 }
 
 // What divides the product with each generator divides the product with any sum of them.
@@ -95,10 +87,7 @@ pub proof fn multiple_carries(generators: [List<Int>], vector: [Int], other: [In
   decreases generators.size
 
   span.peel(generators, vector)
-  if generators.size == 0 {
-    dot_on_axis(other, vector, -1)
-    multiple_by(0, Whole { value: 0 }, of)
-  } else {
+  if generators.size > 0 {
     prove every times: Whole {
       if spans(generators[1..], plus(vector, times.value, generators[0])) {
         is_multiple(dot(other, vector), of)
@@ -119,7 +108,6 @@ pub proof fn agreement_carries(generators: [List<Int>], vector: [Int], a: [Int],
 
   prove every each in generators { is_multiple(dot(plus(a, -1, b), each), 0) } by {
     dot_adds(a, -1, b, each)
-    multiple_by(0, Whole { value: 0 }, 0)
   }
 
   multiple_carries(generators, vector, plus(a, -1, b), 0)
@@ -157,8 +145,6 @@ proof fn sum_splits(rows: [List<Int>], counts: [Int], vector: [Int]) {
   prove every axis in 0..vector.size {
     dot(counts, column(rows, axis))
       == counts[0] * at(rows[0], axis) + dot(counts[1..], column(rows[1..], axis))
-  } by {
-    prove column(rows, axis)[1..] == column(rows[1..], axis)
   }
 }
 
@@ -167,9 +153,7 @@ pub proof fn sum_is_spanned(rows: [List<Int>], counts: [Int], vector: [Int]) {
   claim spans(rows, vector)
   decreases rows.size
 
-  if rows.size == 0 {
-    span.spans_zero(rows, vector)
-  } else {
+  if rows.size > 0 {
     sum_splits(rows, counts, vector)
     sum_is_spanned(rows[1..], counts[1..], plus(vector, -counts[0], rows[0]))
     span.spans_by(rows, vector, Whole { value: -counts[0] })
@@ -183,28 +167,19 @@ proof fn cancelling_is_sum(rows: [List<Int>], counts: [Int], vector: [Int]) {
 
   if rows.size > 0 {
     cancelling_is_sum(rows[1..], counts[1..], plus(vector, counts[0], rows[0]))
-    sum_splits(rows, scaled(-1, counts[..rows.size]), vector)
-    prove scaled(-1, counts[..rows.size])[1..] == scaled(-1, counts[1..][..rows.size - 1])
   }
-}
-
-proof fn sum_by(rows: [List<Int>], found: Counts, vector: [Int]) {
-  require is_sum(rows, found.all, vector)
-  claim any counts: Counts { is_sum(rows, counts.all, vector) }
 }
 
 pub proof fn spanned_is_sum(rows: [List<Int>], vector: [Int]) {
   require spans(rows, vector)
   claim any counts: Counts { is_sum(rows, counts.all, vector) }
 
-  unfold spans(rows, vector)
   prove every taken: Counts {
     if span.cancels(rows, taken.all, vector) {
       any counts: Counts { is_sum(rows, counts.all, vector) }
     }
   } by {
     cancelling_is_sum(rows, taken.all, vector)
-    sum_by(rows, Counts { all: scaled(-1, taken.all[..rows.size]) }, vector)
   }
 }
 
@@ -218,7 +193,6 @@ pub proof fn zero_sum_is_empty(rows: [List<Int>], counts: [Int], vector: [Int]) 
     dot_on_axis(counts, column(rows, lead(rows[0])), 0)
     prove vector[lead(rows[0])] == 0
     prove counts[0] == 0
-    sum_splits(rows, counts, vector)
     zero_sum_is_empty(rows[1..], counts[1..], plus(vector, -counts[0], rows[0]))
   }
 }

@@ -83,8 +83,6 @@ pub proof fn target_cancels(
     } by {
       next = plus(vector, times.value, counted[0])
       span.spans_sum(rows, plus(vector, -1, rest), times.value, counted[0])
-      prove plus(next, -1, rest) == plus(plus(vector, -1, rest), times.value, counted[0])
-      prove next[..size] == plus(vector[..size], times.value, generators[0])
       target_cancels(generators[1..], size, counted[1..], rows, next, rest)
     }
   }

@@ -55,9 +55,6 @@ pub proof fn solution_solves(rows: [List<Int>], size: Int, targets: [Int]) {
     } by {
       products.dot_of_nudged(scaled(pivot(rows[0]), rest), lead(rows[0]), missing, row)
       products.dot_scales(pivot(rows[0]), rest, row)
-      if i > 0 {
-        prove at(row, lead(rows[0])) == 0 and dot(rest, row) == volume(rows[1..]) * targets[i]
-      }
     }
   }
 }
@@ -80,13 +77,7 @@ pub proof fn full_steps_are_triangle(rows: [List<Int>], size: Int, from: Int) {
   claim rows.size == size - from and is_triangle(rows, size)
   decreases rows.size
 
-  if from < size {
-    prove any row in rows { lead(row) == from }
-    prove rows.size > 0 and lead(rows[0]) == from
-    full_steps_are_triangle(rows[1..], size, from + 1)
-  } else if rows.size > 0 {
-    prove lead(rows[0]) < size
-  }
+  if from < size { full_steps_are_triangle(rows[1..], size, from + 1) }
 }
 
 // A number's digits, with each row's pivot as the base of one. These are all of the remainders.
@@ -133,13 +124,10 @@ pub proof fn division_adds_up(rows: [List<Int>], size: Int, targets: [Int]) {
     (left, base) = (targets[0] - dot(rest.quotient, rows[0]), pivot(rows[0]))
     division_adds_up(rows[1..], size, targets[1..])
     digit_comes_back(rest.remainder, base, left.floor_mod(base))
-    prove digits(rows, found.remainder)
-      == [left.floor_mod(base)] + digits(rows[1..], rest.remainder)
     prove every i, row in rows {
       targets[i] == digits(rows, found.remainder)[i] + dot(found.quotient, row)
     } by {
       products.dot_of_nudged(rest.quotient, lead(rows[0]), left.floor_div(base), row)
-      if i > 0 { prove at(row, lead(rows[0])) == 0 }
     }
   }
 }
@@ -157,17 +145,8 @@ pub proof fn remainders_differ(rows: [List<Int>], quotient: [Int], a: Int, b: In
 
   if rows.size > 0 {
     base = pivot(rows[0])
-    prove every i, row in rows[1..] {
-      digits(rows[1..], a.floor_div(base))[i]
-        == digits(rows[1..], b.floor_div(base))[i] + dot(quotient, row)
-    } by {
-      prove digits(rows, a)[i + 1] == digits(rows, b)[i + 1] + dot(quotient, rows[i + 1])
-    }
 
     remainders_differ(rows[1..], quotient, a.floor_div(base), b.floor_div(base))
     products.dot_on_axis(quotient, rows[0], lead(rows[0]))
-    prove digits(rows, a)[0] == digits(rows, b)[0] + dot(quotient, rows[0])
-    prove a.floor_mod(base) == b.floor_mod(base) + quotient[lead(rows[0])] * base
-    prove quotient[lead(rows[0])] == 0
   }
 }
