@@ -19,3 +19,4 @@
 - A graph's counts, and a block's cells, sites and edges, can't be more than the 2^48 that a list holds. A block is at least one cell long on each axis.
 - A step or a move is refused if the cell or the offset that it would return doesn't fit in an Int. A search may pass through such cells.
 - A route may double back, even from a site to itself. When several paths are shortest, any one of them may be returned.
+- `max_sites` counts the sites that both ends of a search hold, and is checked after each site's neighbors are added. So a search can pass it by one site's neighbors, and a path that's found among those is still returned.

@@ -47,19 +47,27 @@ Offsets and cells can be any Int. `copies`, `directions` and a leg's `times` can
 Making a graph takes about a second for a million nodes. After that, `is_connected` and `route` don't search, and take microseconds at any distance. `counts_by_distance` and `shortest_path` do search, at one to three million sites a second, and in a framework their work grows with the cube of the distance. Pass `max_sites` to `shortest_path` if the sites might be far apart.
 
 ## What's proved
-These hold for every graph, with any offsets and any number of axes, of each call that returns.
-- `is_connected` is true exactly when some path joins the two sites. It refuses only a site that isn't in the graph, and neither it nor making a graph can run forever.
-- `shortest_path` and `route` return none exactly when no path joins the sites. A path that they return follows real edges from one node to the other, and its offsets add up to the displacement between the cells.
-- Moving nodes to other cells leaves `pieces()` exactly as it was, so no piece's dimension or copies change. That holds if you adjust the offsets yourself, too.
-- A graph is made exactly when its counts are in range, its edges name real nodes and each offset has a number for each axis. It keeps the edges that it was given.
+These hold for every graph, with any offsets and any number of axes, as long as memory lasts.
+- **Pieces.** Each node is in just one piece, along with all of the nodes that it can reach and no others, and `piece_of` finds that piece. The shifts that take a copy onto itself are exactly the sums of whole multiples of its `directions`. Those are independent, and `dimension()` is how many there are. They're in Hermite normal form, so pieces that repeat alike have the same ones.
+- **Copies.** It takes exactly `copies` separate copies of a piece to put a given node in every cell of its line, plane or space.
+- **Connection.** `is_connected` is true exactly when some path joins the two sites.
+- **Paths.** `shortest_path` and `route` return none exactly when no path joins the sites. A path that they return follows real edges from one node to the other, and its offsets add up to the displacement between the cells. No path has fewer steps than `shortest_path`'s.
+- **Counts and neighbors.** `counts_by_distance` counts each site once, at its true distance, and misses none. `follow` returns where the step leads, and `neighbors` does that for each step from the site, once.
+- **Moves.** `with_node_moved` moves the node that you name and no other, and `with_nodes_moved` moves each by its own shift. Both leave `pieces()` exactly as it was, so no piece's dimension or copies change. That holds if you adjust the offsets yourself, too.
+- **Blocks.** A patch has one number for each site of its block. It has one link for each edge between two of those sites, which names that edge, and no other links. A supercell has a copy of each edge for each cell of its block, which leads to the same site as before.
+- **Refusals.** A call is refused if its counts, nodes, steps or lengths make no sense, or if the cell, offset or block that it would return is too large. Nothing else is refused, apart from a search that's given a `max_sites`. A graph keeps the edges that it was given.
+- **No panics.** No offset or cell is large enough to make a call overflow or panic. This leaves out running out of stack in the `big` package's recursive multiplication and division.
+- **Ending.** Making a graph, `pieces`, `is_connected`, `route`, `counts_by_distance` and `shortest_path` can't run forever. That doesn't limit the time or memory that a search takes.
 
-walks.stet says what those claims mean by a path.
+walks.stet says what those claims mean by a path and a distance, span.stet what they mean by a sum and by copies, and numbering.stet how a block is numbered. The reasoning is in proofs/.
+
+The proofs take the claims of `big` and of Stet's own library as given. `stet prove` also says that it assumes `by_tree` returns. That's a call that making the graph has already made.
 
 ## What's only tested
-- That the pieces' nodes, directions, dimensions, shapes and copies are the right ones. The tests use known crystals, and compare generated graphs with the determinants of their loops.
-- That a shortest path is shortest, and that `shortest_path` and `route` finish.
-- Neighbors, counts by distance, patches and supercells, which are compared with a plain search.
-- That a sensible move is accepted, and that `with_node_moved` moves the node that you name.
-- That nothing panics. Overflow is checked as the code runs, so it can't give a wrong answer.
+- Which `Problem` a refusal gives, and its words.
+- The `shape()` that goes with each dimension.
+- Just when a search gives up at `max_sites`. It's proved to give up only once its two sides together hold more sites than that, and never to begin another shell while they do. How many sites it needs for a given path is only tested.
+- What follows from a supercell's edges: that it has the same neighbors as the original, and how its pieces and copies compare.
+- Speed. test/large.stet checks and times cells of a million nodes.
 
-test/large.stet checks and times cells of a million nodes.
+The tests also check the proved answers in ways that share nothing with the claims. They use known crystals, a plain search on up to six axes, determinants on up to three, and networks of up to nine axes and 300 nodes that are built around a known answer.
