@@ -66,7 +66,7 @@ The proofs take the claims of `big` and of Stet's own library as given. `stet pr
 ## What's only tested
 - Which `Problem` a refusal gives, and its words.
 - The `shape()` that goes with each dimension.
-- Just when a search gives up at `max_sites`. It's proved to give up only once its two sides together hold more sites than that, and never to begin another shell while they do. How many sites it needs for a given path is only tested.
+- Just when a search gives up at `max_sites`. It's proved to give up only once its two sides together hold more sites than that, and not to go on to a further distance if they do. How many sites it needs for a given path is only tested.
 - What follows from a supercell's edges: that it has the same neighbors as the original, and how its pieces and copies compare.
 - Speed. test/large.stet checks and times cells of a million nodes.
 

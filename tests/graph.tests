@@ -36,4 +36,13 @@ test "a problem says what's wrong" {
   expect "{Problem.no_such_node(7)}" == "there's no node 7"
   expect "{Problem.wrong_length(Mismatch { expected: 3, found: 2 })}"
     == "expected a list of 3, but it has 2"
+
+  expect "{Problem.bad_count(-1)}" == "-1 can't be used as a count or a size"
+  expect "{Problem.no_such_edge(4)}" == "there's no edge 4"
+  expect "{Problem.step_starts_elsewhere(Step { edge: 5 })}"
+    == "the step along edge 5 starts at another node"
+  expect "{Problem.cell_out_of_range}" == "a cell or an offset doesn't fit in an Int"
+  expect "{Problem.too_many_sites(9)}" == "the search needs more than max_sites, which is 9"
+  expect "{Problem.block_too_large}"
+    == "the block has more cells, nodes or edges than a list can hold"
 }
