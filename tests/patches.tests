@@ -20,8 +20,13 @@ test "sites are numbered by cell and then by node" {
   expect patch.site_count == 12
   expect patch.site(3) == site(1, [0, 1]) and patch.site(6) == site(0, [1, 0])
   expect patch.site(each(-1, 12)) is none
-  expect patch.number_of(each(site(2, [0, 0]), site(0, [0, 3]), site(0, [-1, 0]), site(0, [0])))
-    is none
+  expect patch.number_of(each(site(0, [0, 3]), site(0, [-1, 0]))) is none
+}
+
+test "a patch refuses a site that isn't in the network at all" {
+  patch = honeycomb().patch([2, 3])
+  expect patch.number_of(site(0, each([0], [1, 1, 0]))) fails :wrong_length(_)
+  expect patch.number_of(site(each(-1, 2), [0, 0])) fails :no_such_node(_)
 }
 
 test "sizes that make no sense are refused" {
