@@ -143,11 +143,15 @@ pub fn Patch.site(self, number: Int) -> Site? {
 }
 
 // Returns a site's number, or none if it isn't in the patch.
-pub fn Patch.number_of(self, site: Site) -> Int? {
+pub fn Patch.number_of(self, site: Site) -> Int? fails Problem {
   spec point = walks.point_of(site)
 
-  claim (result is not none) == numbering.has_site(@block.sizes, @block.node_count, point)
-  claim if result is some(number) {
+  claim succeeds == (0 <= site.node < @block.node_count and site.cell.size == @block.sizes.size)
+  claim if succeeds {
+    (result is not none) == numbering.has_cell(@block.sizes, site.cell)
+  }
+
+  claim if succeeds and result is some(number) {
     0 <= number < @site_count
       and number == numbering.site_number(@block.sizes, @block.node_count, point)
       and point == numbering.site_at(@block.sizes, @block.node_count, number)
