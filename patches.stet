@@ -142,7 +142,7 @@ pub fn Patch.site(self, number: Int) -> Site? {
   Site { node: number % @block.node_count, cell: @block.cell(number / @block.node_count) }
 }
 
-// Returns a site's number, or none if it isn't in the patch.
+// Returns a site's number, or none if its cell is outside the patch.
 pub fn Patch.number_of(self, site: Site) -> Int? fails Problem {
   spec point = walks.point_of(site)
 
@@ -159,7 +159,9 @@ pub fn Patch.number_of(self, site: Site) -> Int? fails Problem {
 
   claim never panics
 
-  if not (0 <= site.node < @block.node_count) or site.cell.size != @block.sizes.size { return none }
+  check_node(site.node, @block.node_count)
+  check_length(site.cell.size, @block.sizes.size)
+
   var cell_number = 0
   for axis, size in @block.sizes {
     invariant cell_number == numbering.cell_number(@block.sizes[..axis], site.cell[..axis])
