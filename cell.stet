@@ -25,17 +25,22 @@ pub fn way_back(steps: [Step]) -> List<Step> {
 }
 
 // The node where this step starts.
-pub fn Step.start(self, edges: [Edge]) -> Int {
+internal fn Step.start(self, edges: [Edge]) -> Int {
+  proved require 0 <= @edge < edges.size
+
   if @is_backward { edges[@edge].to } else { edges[@edge].from }
 }
 
 // The node where this step ends.
-pub fn Step.end(self, edges: [Edge]) -> Int {
+internal fn Step.end(self, edges: [Edge]) -> Int {
+  proved require 0 <= @edge < edges.size
+
   if @is_backward { edges[@edge].from } else { edges[@edge].to }
 }
 
 // How many cells this step moves along an axis. An i128 holds the sum of any list of these.
-pub fn Step.shift(self, edges: [Edge], axis: Int) -> i128 {
+internal fn Step.shift(self, edges: [Edge], axis: Int) -> i128 {
+  proved require 0 <= @edge < edges.size, 0 <= axis < edges[@edge].offset.size
   claim result == walks.step_offset(edges, self, axis)
 
   offset = i128(edges[@edge].offset[axis])

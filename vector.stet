@@ -48,9 +48,9 @@ pub fn negate(edit vector: Vector) {
 // Subtracts the multiple of `row` that leaves only a remainder on this axis, and returns how many
 // times that was. The remainder has the sign of `row[axis]`, which mustn't be 0.
 pub fn divide(edit vector: Vector, row: [Integer], axis: Size) -> Integer {
-  proved require vector.size == row.size
+  proved require vector.size == row.size, axis < row.size
   claim vector.size == old vector.size
-  claim axis < row.size and values(vector)[axis].abs() < values(row)[axis].abs()
+  claim values(vector)[axis].abs() < values(row)[axis].abs()
   claim if values(row)[axis] > 0 { values(vector)[axis] >= 0 }
   claim values(vector) == plus(values(old vector), -result.value(), values(row))
 
