@@ -49,6 +49,18 @@ test "the limit counts the sites on both sides of the search" {
   expect graph.shortest_path(from, to, max_sites: each(60, 104)) fails :too_many_sites(_)
 }
 
+test "dead ends on one side don't send the other side deep into a framework" {
+  // Nodes 0 and 400 are joined by a bridge, and a framework begins half-way along it. Only 1,402
+  // sites are within 200 steps of either end.
+  bridge = List.filled_by(400, node => edge(node, node + 1, [0, 0, 0]))
+  framework = cubic().edges.map(each => edge(200, 200, each.offset))
+  dead_ends = List.filled_by(1_000, at => edge(400, 401 + at, [0, 0, 0]))
+  graph = Graph(3, 1_401, bridge + framework + dead_ends)
+  (near, far) = (site(0, [0, 0, 0]), site(400, [0, 0, 0]))
+  (from, to) = each((near, far), (far, near))
+  expect graph.shortest_path(from, to, max_sites: 3 * 1_402)?.size == 400
+}
+
 test "a path arrives, in as few steps as a plain search takes" (
   sample: Sample,
   spot: Spot,
