@@ -1,6 +1,8 @@
-import periodic { Graph, Step }
+import periodic { Graph, Site, Step }
 import ./model
-import ./nets { Sample, Spot, cubic, cuprite, edge, grid, honeycomb, one_node, site }
+import ./nets {
+  Few, NarrowSample, Sample, Spot, cubic, cuprite, edge, grid, honeycomb, one_node, site,
+}
 
 test "a path names its edges and their directions" {
   path = honeycomb().shortest_path(site(0, [0, 0]), site(0, [1, 0]))
@@ -59,6 +61,53 @@ test "dead ends on one side don't send the other side deep into a framework" {
   (near, far) = (site(0, [0, 0, 0]), site(400, [0, 0, 0]))
   (from, to) = each((near, far), (far, near))
   expect graph.shortest_path(from, to, max_sites: 3 * 1_402)?.size == 400
+}
+
+// How a search's end is joined to a network: by a bridge of some length, among some dead ends.
+data Approach { node: Few, bridge: Length, dead_ends: Crowd }
+type Length = Int where 0 <= it <= 16
+type Crowd = Int where 0 <= it <= 60
+
+// Returns the graph with an approach added, and the site at its outer end.
+fn with_approach(graph: Graph, approach: Approach) -> (Graph, Site) {
+  zero = List.filled(graph.dimension, 0)
+  var edges = graph.edges, node_count = graph.node_count, end = approach.node % node_count
+  for added in 0..approach.bridge + approach.dead_ends {
+    edges.push(edge(end, node_count, zero))
+    if added < approach.bridge { end = node_count }
+    node_count += 1
+  }
+
+  (Graph(graph.dimension, node_count, edges), site(end, zero))
+}
+
+// How many sites a search from one end has, at the first distance that gives it more than `count`.
+fn sites_just_past(count: Int, graph: Graph, end: Site, max_distance: Int) -> Int {
+  var sites = 1
+  for distance in 1..=max_distance {
+    if sites > count { break }
+    sites = graph.counts_by_distance(end.node, distance).sum()
+  }
+
+  sites
+}
+
+test "neither side goes on once it has more sites than are within half-way of either end" (
+  sample: NarrowSample,
+  first: Approach,
+  second: Approach,
+) {
+  (lopsided, from) = with_approach(sample.graph(), first)
+  (graph, to) = with_approach(lopsided, second)
+
+  path = graph.shortest_path(from, to) else return
+  near = max(
+    graph.counts_by_distance(from.node, path.size / 2).sum(),
+    graph.counts_by_distance(to.node, path.size / 2).sum(),
+  )
+
+  enough = [from, to].sum(end => sites_just_past(near, graph, end, path.size))
+  expect graph.shortest_path(from, to, max_sites: enough)?.size == path.size
 }
 
 test "a path arrives, in as few steps as a plain search takes" (
