@@ -12,9 +12,10 @@ type Search {
   radius: ProofOnly<span.Whole>,
 }
 
-// Returns a path with the fewest steps, or none at once if the sites aren't connected. The search
-// keeps about as many sites as lie within half of the path's length of either end. It fails if
-// that's more than `max_sites`, which by default is no limit.
+// Returns a path with the fewest steps, or none at once if the sites aren't connected. It searches
+// from both ends, and neither side goes on to a further distance once it has more sites than lie
+// within half of the path's length of either end. It gives up if the two sides together have more
+// than `max_sites` before they meet. By default that's no limit.
 pub fn Graph.shortest_path(
   self,
   from: Site,
@@ -59,7 +60,8 @@ pub fn Graph.shortest_path(
     // Each pass adds 1 to a radius, so there are no more passes than a shortest path has steps.
     prove not walks.is_within(@edges, start, end, outward.radius.value + inward.radius.value)
 
-    meeting = if outward.shell_size() <= inward.shell_size() {
+    // Growing the side with fewer sites keeps either from running far ahead of the other.
+    meeting = if outward.reached.size <= inward.reached.size {
       outward.grow(self, inward, max_sites)
     } else {
       inward.grow(self, outward, max_sites)
@@ -100,8 +102,6 @@ fn Search.new(start: Site) -> Search {
     radius: proof_only(span.Whole { value: 0 }),
   }
 }
-
-fn Search.shell_size(self) -> Int { @reached.size - @shell_start }
 
 // Adds the next shell, and stops early at a place that the other side has reached. Both sides grow
 // by whole shells, so the first such place is on a shortest path.
