@@ -26,6 +26,10 @@ pub fn Graph.shortest_path(
     succeeds or (fails :too_many_sites(_) and max_sites < Int.max_value())
   }
 
+  // It gives up just when a side does, and the sides are held to the caller's own limit.
+  claim (fails :too_many_sites(_)) == (Search.grow failed _)
+  claim before Search.grow(max_sites: limit) { limit == max_sites }
+
   claim if succeeds { @has_site(from) and @has_site(to) and max_sites >= 0 }
   claim if succeeds { (result is not none) == walks.has_path(@edges, from, to) }
   claim if succeeds and result is some(steps) { walks.is_path(@edges, from, steps, to) }
