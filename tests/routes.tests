@@ -32,12 +32,20 @@ test "a route may have more steps than an Int can count" {
   expect model.arrives(graph, from, to, legs) and legs.all(leg => leg.times.to_int() is none)
 }
 
-test "a route may need many loops that each help a little" {
-  offsets = List.filled_by(3 * 63, at => {
-    List.filled_by(3, axis => if axis == at % 3 { 1 << (62 - at / 3) } else { 0 })
-  })
+// On each axis, one node has an edge of 2^62 cells, then one of 2^61, and so on down to 1.
+fn halving(dimension: Int) -> Graph {
+  one_node(dimension, List.filled_by(dimension * 63, at => {
+    List.filled_by(dimension, axis => Int(axis == at % dimension) << (62 - at / dimension))
+  }))
+}
 
-  expect_right_route(one_node(3, offsets), site(0, [0, 0, 0]), site(0, [-1, 12_345, 1 << 61]))
+test "a route may need many loops that each help a little" {
+  expect_right_route(halving(3), site(0, [0, 0, 0]), site(0, [-1, 12_345, 1 << 61]))
+}
+
+// If it's slow, this runs past the limit on a test's steps.
+test "loops that later ones make up for don't slow a route down" {
+  expect_right_route(halving(24), site(0, List.filled(24, 0)), site(0, List.filled(24, 5)))
 }
 
 test "routes arrive in small networks" (sample: Sample, a: Spot, b: Spot) {
