@@ -111,3 +111,27 @@ test "searches of a large cell agree with a plain one" (seed: u64) {
     expect model.end_of(graph, from, path) == to and path.size == distances[to]
   }
 }
+
+// Each vector of a basis comes as a long run of loops, each of which divides the one before it. If
+// a route's work grows much faster than the graph's, this runs past the limit on a test's steps.
+test "a route is quick however many loops it took to find the directions" (seed: u64) {
+  var rng = random.new(seed)
+  Planted { graph: tree, basis, .. } = plant(20 + rng.below(5), 7, edit rng)
+  zero = List.filled(tree.dimension, 0)
+
+  var runs = List<List<Edge>>()
+  for direction in basis {
+    var run = List<Edge>(), times = 1
+    while times < 1 << 48 {
+      node = rng.below(tree.node_count)
+      run.push(edge(node, node, plus(zero, direction, times)))
+      times *= 2 + rng.below(2)
+    }
+
+    runs.push(run.reversed())
+  }
+
+  graph = Graph(tree.dimension, tree.node_count, runs.join([]) + tree.edges)
+  (from, to) = (site(0, zero), site(6, zero.map(_ => rng.below(1 << 62))))
+  expect graph.route(from, to) is some(legs) and model.arrives(graph, from, to, legs)
+}
