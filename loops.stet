@@ -174,5 +174,33 @@ pub fn by_tree(dimension: Size, tree_count: Size, loops: [Loop]) -> List<Repeats
     if repeats.lattice.add(vector.of(each.offset)) { repeats.generators.push(edge) }
   }
 
+  // There can only be spares if there are more generators than directions.
+  for edit repeats in found {
+    if repeats.generators.size > repeats.lattice.rows.size {
+      repeats.generators = without_spares(repeats.generators, dimension, loops)
+    }
+  }
+
   found
+}
+
+// Leaves out each edge whose loop is a sum of later ones. Each added something when it was found,
+// but there can be dozens for each axis, and a route's work grows with the cube of their number.
+fn without_spares(generators: [Int], dimension: Size, loops: [Loop]) -> List<Int> {
+  proved require every edge in generators {
+    0 <= edge < loops.size and loops[edge].offset.size == dimension
+  }
+
+  claim every edge in result { generators.has(edge) }
+  claim span.same_span(offsets_at(loops, result), offsets_at(loops, generators))
+
+  var kept = List<Int>(), later = Lattice(dimension)
+  for at, edge in reverse generators {
+    invariant span.same_span(lattice.matrix(later.rows), offsets_at(loops, kept))
+    invariant span.same_span(lattice.matrix(later.rows), offsets_at(loops, generators[at..]))
+
+    if later.add(vector.of(loops[edge].offset)) { kept.insert(0, edge) }
+  }
+
+  kept
 }
