@@ -1,7 +1,7 @@
 import big { Integer }
 import periodic { Graph }
 import ./model
-import ./nets { NarrowSample, cubic, cuprite, diamond, edge, honeycomb, one_node }
+import ./nets { NarrowSample, cubic, cuprite, diamond, edge, grid, honeycomb, one_node }
 
 fn summary(graph: Graph) -> Text {
   graph.pieces().map(piece => "{piece.copies} {piece.shape().name}").join(", ")
@@ -68,3 +68,6 @@ test "pieces agree with the determinants of their loops" (sample: NarrowSample) 
     expect piece.dimension() == dimension and piece.copies.to_int() == copies
   }
 }
+
+// If it's slow, this runs past the limit on a test's steps.
+test "there may be hundreds of axes" { expect summary(grid(500)) == "1 framework" }
