@@ -135,3 +135,23 @@ test "a route is quick however many loops it took to find the directions" (seed:
   (from, to) = (site(0, zero), site(6, zero.map(_ => rng.below(1 << 62))))
   expect graph.route(from, to) is some(legs) and model.arrives(graph, from, to, legs)
 }
+
+// Each direction mixes an axis with a later one, and they come in any order. If any call's work
+// grows faster than the cube of the axes, this runs past the limit on a test's steps.
+test "each call that reduces directions is quick on hundreds of axes" {
+  axes = 400
+  var rng = random.new(each(1, 2))
+  var laps = List.filled(axes, List.filled(axes, 0))
+  for axis, edit lap in laps {
+    lap[axis + rng.below(axes - axis)] = rng.below(3) - 1
+    lap[axis] = if axis % 100 == 0 { 2 } else { 1 }
+  }
+
+  rng.shuffle(edit laps)
+  graph = nets.one_node(axes, laps)
+  [piece] = graph.pieces() else panic("there's one node")
+  expect piece.dimension() == axes and piece.copies.to_int() == 16
+
+  (from, to) = (site(0, laps[0]), site(0, plus(laps[1], laps[2], 1_000)))
+  expect graph.route(from, to) is some(legs) and model.arrives(graph, from, to, legs)
+}
