@@ -197,7 +197,11 @@ fn reduced(take rest: Vector, rows: [Vector]) -> Vector {
 
   proof span.spans_itself(matrix(rows))
   proof span.spans_zero(matrix(rows), plus(values(rest), -1, values(rest)))
+
+  // Pivots move right, so one pass along the axes finds them all.
+  var pivot: Size = 0
   for done, row in rows {
+    invariant every at in done..rows.size { pivot <= lead(matrix(rows)[at]) }
     invariant every at in 0..done { span.is_remainder(values(rest), matrix(rows)[at]) }
     invariant every each in matrix(rows)[..done] {
       if span.at(each, lead(each)) > 0 { span.is_reduced(values(rest), each) }
@@ -211,7 +215,8 @@ fn reduced(take rest: Vector, rows: [Vector]) -> Vector {
 
     prove matrix(rows)[done] == values(row)
     spec taken = plus(values(old rest), -1, values(rest))
-    _times = vector.divide(edit rest, row, leading_axis(row))
+    pivot = leading_axis(row, start: pivot)
+    _times = vector.divide(edit rest, row, pivot)
     proof span.spans_sum(matrix(rows), taken, _times.value(), values(row))
     prove plus(taken, _times.value(), values(row)) == plus(values(old rest), -1, values(rest))
   }
@@ -278,7 +283,7 @@ fn normalize(edit rows: List<Vector>) {
 
     spec before = matrix(rows)
     prove before[at] == values(rows[at]) and matrix(rows[at + 1..]) == before[at + 1..]
-    var row = rows[at]
+    var row = replace(edit rows[at], [])
     if row[leading_axis(row)].negative { vector.negate(edit row) }
     prove values(row)[lead(before[at])] > 0
     rows[at] = reduced(row, rows[at + 1..])

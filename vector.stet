@@ -20,11 +20,14 @@ pub fn of(numbers: [i128]) -> Vector {
   numbers.map(n => Integer.from_i128(n))
 }
 
-// The first axis where the vector isn't 0, or its size if there's none.
-pub fn leading_axis(vector: [Integer]) -> Size {
+// The first axis where the vector isn't 0, or its size if there's none. It needn't look at the axes
+// before `start`, if those are known to be 0.
+pub fn leading_axis(vector: [Integer], start: Size = 0) -> Size {
+  proved require start <= lead(values(vector))
   claim result == lead(values(vector))
 
-  vector.find_where(n => not n.is_zero()) else vector.size
+  skipped = vector[start..].find_where(n => not n.is_zero()) else return vector.size
+  start + skipped
 }
 
 pub fn is_zero(vector: [Integer]) -> Bool {
