@@ -127,3 +127,21 @@ test "a supercell is the same network" (sample: Sample, sides: [Side; 6]) {
       == model.neighbors(graph, here).map(next => (next.node, next.cell)).sorted()
   }
 }
+
+test "a supercell's pieces have the dimension of the piece that they came from, and its copies" (
+  sample: Sample,
+  sides: [Side; 6],
+) {
+  graph = sample.graph()
+  larger = graph.supercell(sides[..graph.dimension].map(side => Int(side))).pieces()
+  for at, piece in graph.pieces() {
+    parts = larger.filter(part => graph.piece_of(part.nodes[0] % graph.node_count) == at)
+    expect not parts.is_empty() and parts.all(part => part.dimension() == piece.dimension())
+
+    // Copies that lie side by side, like a stack's sheets, may become pieces of their own too.
+    copies = parts.sum(part => part.copies.to_int() else panic("the offsets are small"))
+    expected = piece.copies.to_int() else panic("the offsets are small")
+    expect copies % expected == 0
+    if piece.dimension() == graph.dimension { expect copies == expected }
+  }
+}
