@@ -33,10 +33,10 @@ A *site* is one node in one cell. Nodes are numbered from 0, and there can be an
 | `pieces()`, `piece_of(node)` | Each piece's `nodes`, `directions`, `dimension()`, `shape()` and `copies`, and which piece has a node. |
 | `is_connected(from, to)` | Whether any path joins two sites. |
 | `shortest_path(from, to)` | A path with the fewest steps, or none. |
-| `route(from, to)` | Some path, as a few legs to repeat, or none. It suits sites that are too far apart to search. |
+| `route(from, to)` | Some path, as a few legs to repeat, or none. It suits sites that are too far apart to search, and can be vastly longer than the shortest. |
 | `neighbors(site)`, `follow(site, step)` | The sites that are one edge away, and where one step leads. |
 | `counts_by_distance(node, max_distance)` | How many sites are 0, 1, 2, … steps away (the coordination sequence). |
-| `patch(sizes)` | A finite block of cells, with the edges that leave it cut. |
+| `patch(sizes)` | A finite block of cells, with the edges that leave it cut. Its `site(number)` and `number_of(site)` are none outside the block. |
 | `supercell(sizes)` | The same network with that block as its cell, so that those edges wrap around. |
 | `with_node_moved(node, shift)`, `with_nodes_moved(shifts)` | The same network, with nodes counted as part of other cells. |
 
@@ -44,10 +44,12 @@ A piece's shape is `:clump`, `:chain`, `:sheet` or `:framework`, as it extends i
 
 Offsets and cells can be any Int. `copies`, `directions` and a leg's `times` can outgrow an Int, so they're `big.Integer`s, which print as numbers and have `to_int()`. Bad input fails with a `Problem` that says what's wrong.
 
-Making a graph takes about a second for a million nodes. After that, `is_connected` and `route` don't search, and take microseconds at any distance. `counts_by_distance` and `shortest_path` do search, at one to three million sites a second, and in a framework their work grows with the cube of the distance. Pass `max_sites` to `shortest_path` if the sites might be far apart.
+Making a graph takes about a second for a million nodes. Its work grows with the cube of the number of axes, as does that of `pieces` and `route`, so a grid of 1,000 axes takes each a few seconds. `is_connected` and `route` don't search, so distance costs them nothing. On a few axes they take microseconds, though a route through a very large cell or dozens of loops can take milliseconds.
+
+`counts_by_distance` and `shortest_path` do search, at one to three million sites a second, and in a framework their work grows with the cube of the distance. Pass `max_sites` to `shortest_path` if the sites might be far apart.
 
 ## What's proved
-These hold for every graph, with any offsets and any number of axes, as long as memory lasts.
+These hold for every graph, with any offsets and any number of axes, as long as memory lasts. If it runs out, the program ends.
 - **Pieces.** Each node is in just one piece, along with all of the nodes that it can reach and no others, and `piece_of` finds that piece. The shifts that take a copy onto itself are exactly the sums of whole multiples of its `directions`. Those are independent, and `dimension()` is how many there are. They're in Hermite normal form, so pieces that repeat alike have the same ones.
 - **Copies.** It takes exactly `copies` separate copies of a piece to put a given node in every cell of its line, plane or space.
 - **Connection.** `is_connected` is true exactly when some path joins the two sites.
@@ -55,8 +57,8 @@ These hold for every graph, with any offsets and any number of axes, as long as 
 - **Counts and neighbors.** `counts_by_distance` counts each site once, at its true distance, and misses none. `follow` returns where the step leads, and `neighbors` does that for each step from the site, once.
 - **Moves.** `with_node_moved` moves the node that you name and no other, and `with_nodes_moved` moves each by its own shift. Both leave `pieces()` exactly as it was, so no piece's dimension or copies change. That holds if you adjust the offsets yourself, too.
 - **Blocks.** A patch has one number for each site of its block. It has one link for each edge between two of those sites, which names that edge, and no other links. A supercell has a copy of each edge for each cell of its block, which leads to the same site as before.
-- **Refusals.** A call is refused if its counts, nodes, steps or lengths make no sense, or if the cell, offset or block that it would return is too large. Nothing else is refused, apart from a search that's given a `max_sites`. A graph keeps the edges that it was given.
-- **No panics.** No offset or cell is large enough to make a call overflow or panic. This leaves out running out of stack in the `big` package's recursive multiplication and division.
+- **Refusals.** A call is refused if its counts, nodes, steps or lengths make no sense, or if the cell, offset or block that it would return is too large. Nothing else is refused, apart from a search whose two sides together hold more than its `max_sites`. A graph keeps the edges that it was given.
+- **No panics.** No argument, however large, can make a call overflow or panic. This leaves out running out of stack in the `big` package's recursive multiplication and division.
 - **Ending.** Making a graph, `pieces`, `is_connected`, `route`, `counts_by_distance` and `shortest_path` can't run forever. That doesn't limit the time or memory that a search takes.
 
 walks.stet says what those claims mean by a path and a distance, span.stet what they mean by a sum and by copies, and numbering.stet how a block is numbered. The reasoning is in proofs/.
@@ -66,8 +68,8 @@ The proofs take the claims of `big` and of Stet's own library as given. `stet pr
 ## What's only tested
 - Which `Problem` a refusal gives, and its words.
 - The `shape()` that goes with each dimension.
-- Just when a search gives up at `max_sites`. It's proved to give up only once its two sides together hold more sites than that, and not to go on to a further distance if they do. How many sites it needs for a given path is only tested.
+- How many sites `shortest_path` needs. Neither side goes on to a further distance once it has more sites than lie within half of the path's length of either end.
 - What follows from a supercell's edges: that it has the same neighbors as the original, and how its pieces and copies compare.
-- Speed. test/large.stet checks and times cells of a million nodes.
+- Speed. test/large.stet checks and times cells of a million nodes, and other tests limit the work on hundreds of axes or loops.
 
-The tests also check the proved answers in ways that share nothing with the claims. They use known crystals, a plain search on up to six axes, determinants on up to three, and networks of up to nine axes and 300 nodes that are built around a known answer.
+The tests also check the proved answers in ways that share nothing with the claims. They use known crystals, a plain search on up to six axes, determinants on up to three, and networks of up to 300 nodes or 400 axes that are built around a known answer.
