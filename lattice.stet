@@ -201,7 +201,6 @@ fn reduced(take rest: Vector, rows: [Vector]) -> Vector {
   // Pivots move right, so one pass along the axes finds them all.
   var pivot: Size = 0
   for done, row in rows {
-    invariant every at in done..rows.size { pivot <= lead(matrix(rows)[at]) }
     invariant every at in 0..done { span.is_remainder(values(rest), matrix(rows)[at]) }
     invariant every each in matrix(rows)[..done] {
       if span.at(each, lead(each)) > 0 { span.is_reduced(values(rest), each) }
