@@ -36,6 +36,10 @@ test "sizes that make no sense are refused" {
   expect square().patch([1 << 24, 1 << 24]) fails :block_too_large
 }
 
+test "a block with more cells than an Int can count is refused, even with no edges" {
+  expect one_node(2, []).patch([4_294_967_296, 4_294_967_296]) fails :block_too_large
+}
+
 test "a patch of a graph with no edges costs nothing" {
   expect Graph(1, 0, []).patch([1 << 40]).site(0) is none
   expect Graph(1, 2, []).patch([1 << 40]).site_count == 1 << 41

@@ -41,6 +41,12 @@ test "a search stops at the caller's limit" {
   expect cubic().shortest_path(from, to, max_sites: -1) fails :bad_count(-1)
 }
 
+test "a search may pass the limit by one site's neighbors, and returns a path among them" {
+  (line, from) = (one_node(1, [[1]]), site(0, [0]))
+  expect line.shortest_path(from, site(0, [1]), max_sites: 0) == [Step { edge: 0 }]
+  expect line.shortest_path(from, site(0, [10]), max_sites: 0) fails :too_many_sites(0)
+}
+
 test "the limit counts the sites on both sides of the search" {
   // Nodes 0 and 4 are four steps apart, and each has 50 dead ends, so the search keeps every site.
   bridge = List.filled_by(4, node => edge(node, node + 1, []))

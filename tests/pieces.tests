@@ -38,6 +38,12 @@ test "each piece is described by itself" {
   expect graph.piece_of(4) fails :no_such_node(4)
 }
 
+test "a node with no edges is a clump of its own" {
+  graph = Graph(1, 3, [edge(2, 2, [2])])
+  expect summary(graph) == "1 clump, 1 clump, 2 chain"
+  expect graph.pieces().map(piece => piece.nodes) == [[0], [1], [2]]
+}
+
 test "there may be no nodes, no axes or more than three" {
   expect summary(Graph(3, 0, [])) == ""
   expect summary(one_node(0, [[]])) == "1 clump"
