@@ -1,10 +1,14 @@
 #!/bin/sh
-# Adds a clean copy of the package to a new program, as a user does first.
+# Follows README.md as a new user does: adds a clean copy of the package to a new program, and runs
+# the example there. The project's own proofs can pass while this doesn't.
 set -eu
 
 # It's outside the project, so that the program isn't taken for a part of it.
 folder=$(mktemp -d)
 trap 'rm -rf "$folder"' EXIT
+
+# A user has none of the proofs that this machine has cached.
+export STET_CACHE="$folder/cache"
 
 mkdir "$folder/periodic"
 for entry in *; do
@@ -18,11 +22,24 @@ cd "$folder"
 stet new program tool empty > /dev/null
 cd program
 
+readme=../periodic/README.md
+name=$(sed -n 's/.*`stet add DIR \([^`]*\)`.*/\1/p' "$readme")
+
 status=0
-stet add ../periodic you/periodic > ../report 2>&1 || status=$?
+stet add ../periodic "$name" > ../report 2>&1 || status=$?
 if [ "$status" -ne 0 ] || grep -Eq 'error|NOT PROVED|NOT READY' ../report \
   || ! grep -q '^add: passed' ../report; then
   cat ../report
   echo "Adding the package didn't pass cleanly. Its exit code was $status."
   exit 1
 fi
+
+awk '/^```/ { is_example = ($0 == "```stet"); next } is_example' "$readme" > src/main.stet
+stet build src/main.stet -o tmp/example
+tmp/example > ../printed
+diff - ../printed <<END
+sheet, 2 copies
+[1, 4, 8, 12]
+false
+4 steps
+END
