@@ -276,6 +276,8 @@ fn Block.cell(self, number: Int) -> List<Int> {
 }
 
 fn list_size(groups: Int, per_group: Int) -> Int fails Problem {
+  proved require groups >= 0, per_group >= 0
+
   if i128(groups) * per_group > Size.max_items() { fail :block_too_large }
   groups * per_group
 }

@@ -88,6 +88,7 @@ spec fn is_rising(numbers: [Int]) -> Bool {
 }
 
 fn describe(tree_of: [Int], repeats: [Repeats]) -> List<Piece> {
+  proved require every tree in tree_of { 0 <= tree < repeats.size }
   claim result.size == repeats.size
   claim every tree, piece in result { describes(piece, tree, tree_of, repeats[tree]) }
 
