@@ -1,7 +1,7 @@
 # periodic
 Answers questions about an endlessly repeating network, such as a crystal, a tiling or a simulation with wraparound edges. You give it one cell's nodes and edges. Each edge has the whole-number offset of the cell that it leads to, and can be followed both ways.
 
-Add it to a program with `stet add DIR you/periodic`, where DIR is this folder.
+Add it to a program with `stet add DIR you/periodic`, where DIR is this folder. That takes a few seconds, because it doesn't run the proofs, and so it mentions guards and loops that only they cover. To run them yourself, use `stet prove deps`, which takes about a minute.
 
 ```stet
 import you/periodic { Edge, Graph, Site }
@@ -70,6 +70,7 @@ The proofs take the claims of `big` and of Stet's own library as given. `stet pr
 - The `shape()` that goes with each dimension.
 - How many sites `shortest_path` needs. Neither side goes on to a further distance once it has more sites than lie within half of the path's length of either end.
 - What follows from a supercell's edges: that it has the same neighbors as the original, and how its pieces and copies compare.
+- That a new program can add the package and run the example above (test/install.sh).
 - Speed. test/large.stet checks and times cells of a million nodes, and other tests limit the work on hundreds of axes or loops.
 
 The tests also check the proved answers in ways that share nothing with the claims. They use known crystals, a plain search on up to six axes, determinants on up to three, and networks of up to 300 nodes or 400 axes that are built around a known answer.

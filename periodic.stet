@@ -2,9 +2,6 @@
 
 pub module
 
-// This covers every function of the package, and so any that a user can reach.
-must only panic explicitly
-
 part pieces, connections, moves, distances, paths, routes, patches
 part proofs/connections
 part proofs/distances
