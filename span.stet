@@ -86,7 +86,9 @@ pub spec fn is_cover(generators: [List<Int>], size: Int, points: [List<Int>]) ->
 pub spec fn has_index(generators: [List<Int>], size: Int, index: Int) -> Bool {
   opaque
   any points: Vectors {
-    points.all.size == index and is_cover(generators, size, points.all)
+    // The size comes last, or a trial run wrongly calls this false for an index that's larger than
+    // a real list can be. A spec type's lists have no limit.
+    is_cover(generators, size, points.all) and points.all.size == index
   }
 }
 
