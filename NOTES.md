@@ -9,13 +9,18 @@
 6. A cell or a question that makes no sense is refused with the reason, and never answered.
 7. No argument can make a call that I can reach overflow or panic.
 8. A new program can add the package as README.md says, and is told that it passed.
+9. Two sites have the same label exactly when some path joins them.
+10. The list of interlocked copies has each of them once and no other, so it's as long as the piece's number of copies.
+11. A copy that's taken out is that whole copy and nothing more: its sites and edges match the copy's one to one.
 
 ## Other rules
 - A graph may have no nodes, and its space may have no axes.
 - Following an edge backward subtracts its offset.
 - An edge that's given twice, or once from each end, is kept twice. It changes no piece, count or distance, but appears twice among neighbors and in patches.
-- A graph's counts, and a block's cells, sites and edges, can't be more than the 2^48 that a list holds. A block is at least one cell long on each axis.
+- A graph's counts, a block's cells, sites and edges, and a list of interlocked copies can't be more than the 2^48 that a list holds. A block is at least one cell long on each axis.
 - There are no default limits on size, so a question isn't refused for being too big for memory.
 - `max_sites` isn't exact. A search may pass it by one site's neighbors, and returns a path that it finds among them.
-- A step or a move is refused if the cell or the offset that it would return doesn't fit in an Int. A search may pass through such cells.
+- A step, a move, taking a copy out or converting a site is refused if a cell or an offset that it would return doesn't fit in an Int. Large numbers along the way refuse nothing, so a search may pass through such cells.
 - A route may double back, even from a site to itself. When several paths are shortest, any one of them may be returned.
+- A label doesn't depend on the edges' order or which way they're written. It doesn't say which graph it came from, and moving nodes can change it.
+- A site of another copy or piece converts to none, however far away it is. One that isn't in the original graph at all is refused.
