@@ -2,7 +2,7 @@
 
 pub module
 
-part pieces, connections, moves, distances, paths, routes, patches
+part pieces, connections, moves, distances, paths, routes, patches, labels
 part proofs/connections
 part proofs/distances
 part proofs/moves

@@ -104,6 +104,19 @@ pub fn is_connected(graph: Graph, from: Site, to: Site) -> Bool {
   nodes.has(to.node) and dimension_and_copies(joined, nodes) == dimension_and_copies(graph, nodes)
 }
 
+// On each direction's leading axis, the cell is at least 0 and less than the direction.
+pub fn is_standard(cell: [Integer], directions: [List<Integer>]) -> Bool {
+  directions.all(direction => {
+    axis = direction.find_where(n => not n.is_zero()) else panic("a direction isn't 0")
+    cell[axis].sign() >= 0 and cell[axis].compare(direction[axis]) < 0
+  })
+}
+
+// For numbers that are known to be small.
+pub fn ints(numbers: [Integer]) -> List<Int> {
+  numbers.map(n => n.to_int() else panic("{n} isn't small"))
+}
+
 // Where some steps lead, or none if one of them doesn't start where the last ended.
 pub fn end_of(graph: Graph, start: Site, steps: [Step]) -> Site? {
   var site = start

@@ -1,9 +1,14 @@
 // Well-known networks, and short ways to write others.
-import periodic { Edge, Graph, Site }
+import big { Integer }
+import periodic { Edge, Graph, Label, Site }
 
 pub fn edge(from: Int, to: Int, offset: [Int]) -> Edge { Edge { from, to, offset } }
 
 pub fn site(node: Int, cell: [Int]) -> Site { Site { node, cell } }
+
+pub fn label(piece: Int, anchor: [Int]) -> Label {
+  Label { piece, anchor: anchor.map(n => Integer.from_int(n)) }
+}
 
 // One node, joined to its own copy at each of these offsets.
 pub fn one_node(dimension: Int, offsets: [List<Int>]) -> Graph {
@@ -36,6 +41,29 @@ pub fn cuprite() -> Graph {
   }
 
   Graph(3, 6, edges)
+}
+
+pub fn bishop() -> Graph { one_node(2, [[1, 1], [1, -1]]) }
+
+// Node 0 is a chain, and the others are a molecule that the cell's walls cut apart.
+pub fn molecule_beside_chain() -> Graph {
+  Graph(3, 4, [edge(3, 1, [-1, 0, 0]), edge(0, 0, [0, 0, 1]), edge(2, 3, [0, 1, 0])])
+}
+
+pub fn slanted_chain() -> Graph { Graph(2, 2, [edge(0, 1, [1, 0]), edge(1, 0, [1, 4])]) }
+
+// It has 2^64 copies.
+pub fn wide_square() -> Graph { one_node(2, [[1 << 32, 0], [0, 1 << 32]]) }
+
+// A clump whose ends are further apart than an Int holds.
+pub fn long_molecule() -> Graph {
+  Graph(1, 3, [edge(0, 1, [Int.max_value()]), edge(1, 2, [Int.max_value()])])
+}
+
+// Its last edge is more of its last direction than an Int holds.
+pub fn far_reaching() -> Graph {
+  (low, high) = (Int.min_value(), Int.max_value())
+  one_node(3, [[1, 0, 1], [0, 1, 1], [0, 0, 2], [high, high, low]])
 }
 
 // These types keep generated networks small and crowded enough for a model to search.

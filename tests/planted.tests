@@ -97,6 +97,19 @@ test "a route joins far sites of one copy, and none leaves it" (seed: u64) {
   }
 }
 
+test "far sites of one copy share a label, and no site beside it does" (seed: u64) {
+  var rng = random.new(seed)
+  planted = any_planted(edit rng)
+  graph = planted.graph
+  (from, to) = (planted.any_site(1_000_000, edit rng), planted.any_site(1_000_000, edit rng))
+  expect graph.label_of(from) == graph.label_of(to)
+
+  for at, direction in planted.basis {
+    beside = site(to.node, plus(to.cell, direction))
+    expect (graph.label_of(from) == graph.label_of(beside)) == (planted.periods.get(at) == 1)
+  }
+}
+
 test "searches of a large cell agree with a plain one" (seed: u64) {
   var rng = random.new(seed)
   planted = plant(1 + rng.below(9), 200, edit rng)

@@ -1,0 +1,28 @@
+// Telling a piece's copies apart.
+part of periodic
+
+// Names one copy of a piece. Two sites have equal labels exactly when some path joins them.
+pub data Label {
+  // The piece's index in `pieces()`.
+  piece: Int,
+  // The standard cell of the piece's lowest node. That's its one cell in this copy which, on each
+  // direction's leading axis, is at least 0 and less than the direction.
+  anchor: List<Integer>,
+}
+
+// Returns the label of the copy that has this site. It doesn't search.
+pub fn Graph.label_of(self, site: Site) -> Label fails Problem {
+  @check_site(site)
+  piece = @forest.tree_of[site.node]
+  Label { piece, anchor: @standard_cell(site, @forest.roots[piece]) }
+}
+
+// The standard cell of a node of the site's piece, in the site's copy. The tree leads from the site
+// to one of the node's cells, and the others differ from that by the lattice.
+fn Graph.standard_cell(self, site: Site, node: Int) -> Vector {
+  reached = List.filled_by(@dimension, axis => {
+    site.cell[axis] - @homes[site.node][axis] + @homes[node][axis]
+  })
+
+  @repeats[@forest.tree_of[site.node]].lattice.remainder(vector.of(reached))
+}
