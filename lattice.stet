@@ -72,6 +72,19 @@ pub fn Lattice.has(self, take candidate: Vector) -> Bool {
   vector.is_zero(@remainder(candidate))
 }
 
+// Returns how many of each row add up to this vector, or none if it isn't in the lattice.
+pub fn Lattice.coordinates(self, take rest: Vector) -> Vector? {
+  proved require rest.size == @dimension
+
+  var counts = List<Integer>(), pivot: Size = 0
+  for row in @rows {
+    pivot = leading_axis(row, start: pivot)
+    counts.push(vector.divide(edit rest, row, pivot))
+  }
+
+  if vector.is_zero(rest) { counts } else { none }
+}
+
 // Grows the lattice to hold this vector. Returns false if it already did.
 pub fn Lattice.add(edit self, take added: Vector) -> ignorable Bool {
   require added.size == @dimension
@@ -97,16 +110,7 @@ pub fn Lattice.index(self) -> Integer {
 
   // That's the greatest common divisor of the basis's largest minors, which is also the volume of
   // the lattice that its columns generate.
-  var columns = Lattice(@rows.size)
-  spec all_columns = products.columns(matrix(@rows), @dimension)
-  for axis in 0..@dimension {
-    invariant same_span(matrix(columns.rows), all_columns[..axis])
-
-    column = @rows.map(row => row[axis])
-    prove values(column) == all_columns[axis]
-    columns.add(column)
-  }
-
+  columns = @columns()
   spec square = matrix(columns.rows)
   proof cover.volume_is_index(matrix(@rows), @dimension, square)
 
@@ -118,6 +122,43 @@ pub fn Lattice.index(self) -> Integer {
   }
 
   volume
+}
+
+// The lattice of every whole point in the line, plane or space that this one spans.
+pub fn Lattice.flat(self) -> Lattice {
+  // Writing each column in the basis of the columns' own lattice divides out all that they have in
+  // common. The rows that this makes span the same space, and their index is 1.
+  columns = @columns()
+  divided = List.filled_by(@dimension, axis => {
+    columns.coordinates(column(@rows, axis)) else panic("the columns generate their lattice")
+  })
+
+  var found = Lattice(@dimension)
+  for at in 0..columns.rows.size { found.add(column(divided, at)) }
+  found
+}
+
+// The lattice that the basis's columns generate.
+fn Lattice.columns(self) -> Lattice {
+  spec all_columns = products.columns(matrix(@rows), @dimension)
+
+  claim result.dimension == @rows.size, same_span(matrix(result.rows), all_columns)
+
+  var found = Lattice(@rows.size)
+  for axis in 0..@dimension {
+    invariant same_span(matrix(found.rows), all_columns[..axis])
+
+    found.add(column(@rows, axis))
+  }
+
+  found
+}
+
+fn column(rows: [Vector], axis: Int) -> Vector {
+  proved require every row in rows { 0 <= axis < row.size }
+  claim values(result) == products.column(matrix(rows), axis)
+
+  rows.map(row => row[axis])
 }
 
 // Returns how many times to take each generator so that they add up to `target`, or none if that

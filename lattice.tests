@@ -47,3 +47,25 @@ test "a combination says how many of each generator to take" {
   expect combination(generators, big_vector([4, 10])) == big_vector([7, -3])
   expect combination(generators, big_vector([4, 9])) is none
 }
+
+test "coordinates say how many of each row to take" {
+  lattice = lattice_of(3, [[1, 1, 0], [0, 2, 0]])
+  expect lattice.coordinates(big_vector([4, 0, 0])) == big_vector([4, -2])
+  expect lattice.coordinates(big_vector(each([4, 1, 0], [4, 0, 1]))) is none
+}
+
+test "the flat has every whole point of the lattice's own span" {
+  expect "{lattice_of(2, []).flat().rows}" == "[]"
+  expect "{lattice_of(2, [[4, 6]]).flat().rows}" == "[[2, 3]]"
+  expect "{lattice_of(2, [[1, 1], [1, -1]]).flat().rows}" == "[[1, 0], [0, 1]]"
+
+  // Neither row can be divided, but their sum can.
+  expect "{lattice_of(3, [[2, 0, 1], [0, 2, 1]]).flat().rows}" == "[[1, 1, 1], [0, 2, 1]]"
+}
+
+test "a lattice's flat holds it, is no wider and has no gaps" (vectors: [[Int; 4]; 3]) {
+  lattice = lattice_of(4, vectors.map(each => copy each[..]))
+  flat = lattice.flat()
+  expect lattice.rows.all(row => flat.has(row))
+  expect flat.rows.size == lattice.rows.size and flat.index().to_int() == 1
+}
