@@ -17,6 +17,21 @@ pub fn Graph.label_of(self, site: Site) -> Label fails Problem {
   Label { piece, anchor: @standard_cell(site, @forest.roots[piece]) }
 }
 
+// Returns the labels of the copies of this site's piece that run through the same line, plane or
+// space as its own, sorted by anchor. Its own is among them.
+pub fn Graph.interlocked_copies(self, site: Site) -> List<Label> fails Problem {
+  own = @label_of(site)
+  repeats = @repeats[own.piece].lattice
+  if repeats.index().compare(Integer.from_int(Size.max_items())) > 0 { fail :too_many_copies }
+
+  var labels = List<Label>()
+  for anchor in take translates.through(repeats, own.anchor) {
+    labels.push(Label { piece: own.piece, anchor })
+  }
+
+  labels
+}
+
 // The standard cell of a node of the site's piece, in the site's copy. The tree leads from the site
 // to one of the node's cells, and the others differ from that by the lattice.
 fn Graph.standard_cell(self, site: Site, node: Int) -> Vector {

@@ -22,6 +22,7 @@ import ./proofs/nearness
 import ./proofs/reach
 import ./proofs/tally
 import ./span
+import ./translates
 import ./vector { Vector }
 import ./walks { Point, Walk }
 
@@ -39,6 +40,7 @@ pub type Problem =
   | cell_out_of_range
   | too_many_sites(Int)
   | block_too_large
+  | too_many_copies
 
 pub data Mismatch { expected: Int, found: Int }
 
@@ -53,6 +55,7 @@ Problem is Shown {
       :cell_out_of_range => "a cell or an offset doesn't fit in an Int"
       :too_many_sites(limit) => "the search needs more than max_sites, which is {limit}"
       :block_too_large => "the block has more cells, nodes or edges than a list can hold"
+      :too_many_copies => "the piece has more copies than a list can hold"
     }
   }
 }

@@ -48,6 +48,13 @@ pub fn negate(edit vector: Vector) {
   proof span.multiple_is_ignored(before, -2, before, values(vector))
 }
 
+pub fn add(edit vector: Vector, times: Int, other: [Integer]) {
+  proved require vector.size == other.size
+
+  if times == 0 { return }
+  for at in 0..vector.size { vector[at] = vector[at].add(other[at].mul_int(times)) }
+}
+
 // Subtracts the multiple of `row` that leaves only a remainder on this axis, and returns how many
 // times that was. The remainder has the sign of `row[axis]`, which mustn't be 0.
 pub fn divide(edit vector: Vector, row: [Integer], axis: Size) -> Integer {

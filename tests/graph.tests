@@ -45,4 +45,5 @@ test "a problem says what's wrong" {
   expect "{Problem.too_many_sites(9)}" == "the search needs more than max_sites, which is 9"
   expect "{Problem.block_too_large}"
     == "the block has more cells, nodes or edges than a list can hold"
+  expect "{Problem.too_many_copies}" == "the piece has more copies than a list can hold"
 }

@@ -110,6 +110,21 @@ test "far sites of one copy share a label, and no site beside it does" (seed: u6
   }
 }
 
+test "the interlocked copies are those that were planted" (seed: u64) {
+  var rng = random.new(seed)
+  planted = plant(1 + rng.below(7), 7, edit rng)
+  (graph, start) = (planted.graph, planted.any_site(1_000_000, edit rng))
+
+  // There's one for each way to take less than a period of each direction.
+  var cells: List<List<Int>> = [start.cell]
+  for at, period in planted.periods {
+    cells = cells.flat_map(cell => List.filled_by(period, n => plus(cell, planted.basis[at], n)))
+  }
+
+  labels = cells.map(cell => graph.label_of(site(start.node, cell)))
+  expect graph.interlocked_copies(start) == labels.sorted_by(each => model.ints(each.anchor))
+}
+
 test "searches of a large cell agree with a plain one" (seed: u64) {
   var rng = random.new(seed)
   planted = plant(1 + rng.below(9), 200, edit rng)
@@ -149,11 +164,10 @@ test "a route is quick however many loops it took to find the directions" (seed:
   expect graph.route(from, to) is some(legs) and model.arrives(graph, from, to, legs)
 }
 
-// Each direction mixes an axis with a later one, and they come in any order. If any call's work
-// grows faster than the cube of the axes, this runs past the limit on a test's steps.
-test "each call that reduces directions is quick on hundreds of axes" {
-  axes = 400
-  var rng = random.new(each(1, 2))
+// Each direction mixes an axis with a later one, and they come in any order. Every hundredth axis
+// doubles the copies.
+fn mixed_laps(axes: Int, seed: u64) -> List<List<Int>> {
+  var rng = random.new(seed)
   var laps = List.filled(axes, List.filled(axes, 0))
   for axis, edit lap in laps {
     lap[axis + rng.below(axes - axis)] = rng.below(3) - 1
@@ -161,10 +175,25 @@ test "each call that reduces directions is quick on hundreds of axes" {
   }
 
   rng.shuffle(edit laps)
+  laps
+}
+
+// If any call's work grows faster than the cube of the axes, this runs past the limit on a test's
+// steps.
+test "each call that reduces directions is quick on hundreds of axes" {
+  axes = 400
+  laps = mixed_laps(axes, each(1, 2))
   graph = nets.one_node(axes, laps)
   [piece] = graph.pieces() else panic("there's one node")
   expect piece.dimension() == axes and piece.copies.to_int() == 16
 
   (from, to) = (site(0, laps[0]), site(0, plus(laps[1], laps[2], 1_000)))
   expect graph.route(from, to) is some(legs) and model.arrives(graph, from, to, legs)
+}
+
+test "listing copies is quick on hundreds of axes" {
+  laps = mixed_laps(400, 1)
+  graph = nets.one_node(400, laps)
+  labels = graph.interlocked_copies(site(0, laps[0]))
+  expect labels.size == 16 and labels.has(graph.label_of(site(0, List.filled(400, 7))))
 }
