@@ -15,6 +15,8 @@ pub type Forest {
   pub readonly branches: List<Branch?>,
   // All of the nodes, each after its parent.
   pub readonly order: List<Int>,
+  // For each tree, the index in `order` where its nodes start. They're all together there.
+  starts: List<Int>,
   // For each node, its index in `order`.
   pub readonly rank: ProofOnly<List<Int>>,
 }
@@ -104,7 +106,7 @@ pub fn Forest.new(exits: [List<Exit>]) -> Forest {
   claim every node, list in exits { stay_behind(list, result.tree_of[node], result.tree_of) }
 
   spec var rank = exits.map(_ => 0)
-  var roots = List<Int>(), order = List<Int>(), next = 0
+  var roots = List<Int>(), starts = List<Int>(), order = List<Int>(), next = 0
   var tree_of = List.filled(exits.size, unreached)
   var branches: List<Branch?> = List.filled(exits.size, none)
   for root in 0..exits.size {
@@ -116,6 +118,7 @@ pub fn Forest.new(exits: [List<Exit>]) -> Forest {
     if tree_of[root] != unreached { continue }
     tree = roots.size
     roots.push(root)
+    starts.push(order.size)
     tree_of[root] = tree
     spec rank = rank.with_item_at(root, order.size)
     order.push(root)
@@ -147,5 +150,13 @@ pub fn Forest.new(exits: [List<Exit>]) -> Forest {
     }
   }
 
-  Forest { roots, tree_of, branches, order, rank: proof_only(rank) }
+  Forest { roots, tree_of, branches, order, starts, rank: proof_only(rank) }
+}
+
+// Returns a tree's nodes in rising order, without looking at any others.
+pub fn Forest.nodes_in(self, tree: Int) -> List<Int> {
+  proved require 0 <= tree < @roots.size
+
+  end = @starts.get(tree + 1) else @order.size
+  @order[@starts[tree]..end].sorted()
 }

@@ -2,7 +2,7 @@
 
 pub module
 
-part pieces, connections, moves, distances, paths, routes, patches, labels
+part pieces, connections, moves, distances, paths, routes, patches, labels, copies
 part proofs/connections
 part proofs/distances
 part proofs/moves
@@ -14,7 +14,7 @@ part proofs/routes
 import big { Integer }
 import ./cell as unit { Exit }
 import ./forest { Forest }
-import ./lattice
+import ./lattice { Lattice }
 import ./loops { Loop, Repeats }
 import ./numbering
 import ./proofs/basis
@@ -180,3 +180,7 @@ spec fn fits_site(point: Point) -> Bool {
 }
 
 fn to_coordinate(wide: i128) -> Int fails Problem { Int.of(wide) else fail :cell_out_of_range }
+
+fn to_coordinates(numbers: [Integer]) -> List<Int> fails Problem {
+  numbers.map(n => n.to_int() else fail Problem.cell_out_of_range)
+}

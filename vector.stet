@@ -20,6 +20,8 @@ pub fn of(numbers: [i128]) -> Vector {
   numbers.map(n => Integer.from_i128(n))
 }
 
+pub fn of_ints(numbers: [Int]) -> Vector { numbers.map(n => Integer.from_int(n)) }
+
 // The first axis where the vector isn't 0, or its size if there's none. It needn't look at the axes
 // before `start`, if those are known to be 0.
 pub fn leading_axis(vector: [Integer], start: Size = 0) -> Size {

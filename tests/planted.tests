@@ -1,6 +1,5 @@
 // Large cells on many axes, built around an answer that's known beforehand. No model could search
 // them.
-import big { Integer }
 import periodic { Edge, Graph, Site }
 import random
 import ./model { plus }

@@ -1,0 +1,62 @@
+// Taking one copy of a piece out of the network.
+part of periodic
+
+// One copy of a piece, as a graph of its own. It keeps nothing of the original's other pieces.
+pub type TakenCopy {
+  // It has an axis for each of the piece's directions, and its cell 0 holds each node at its
+  // standard cell.
+  pub readonly graph: Graph,
+  // For each of its nodes and edges, the original's number. Both lists are in rising order.
+  pub readonly original_nodes: List<Int>,
+  pub readonly original_edges: List<Int>,
+}
+
+// Returns the copy that has this site. The work grows with its piece, and not with the others.
+pub fn Graph.take_out(self, site: Site) -> TakenCopy fails Problem {
+  @check_site(site)
+  tree = @forest.tree_of[site.node]
+  repeats = @repeats[tree].lattice
+  nodes = @forest.nodes_in(tree)
+  cells = nodes.map(node => @standard_cell(site, node))
+  original_edges = @edges_from(nodes)
+
+  var edges = List<Edge>()
+  for index in original_edges { edges.push(taken_edge(@edges[index], nodes, cells, repeats)) }
+
+  TakenCopy {
+    graph: Graph(repeats.rows.size, nodes.size, edges),
+    original_nodes: nodes,
+    original_edges,
+  }
+}
+
+// The edges that start at these nodes, in rising order.
+fn Graph.edges_from(self, nodes: [Int]) -> List<Int> {
+  var found = List<Int>()
+  for node in nodes {
+    for exit in @exits[node] {
+      if not exit.step.is_backward { found.push(exit.step.edge) }
+    }
+  }
+
+  found.sort()
+  found
+}
+
+// From its start's standard cell, the edge leads to a cell that's some whole directions away from
+// its end's. Those are its new offset.
+fn taken_edge(edge: Edge, nodes: [Int], cells: [Vector], repeats: Lattice) -> Edge fails Problem {
+  from = position_in(nodes, edge.from) else panic("the edge starts in the piece")
+  to = position_in(nodes, edge.to) else panic("no edge leaves a piece")
+
+  var gap = vector.of_ints(edge.offset)
+  vector.add(edit gap, 1, cells[from])
+  vector.add(edit gap, -1, cells[to])
+  offset = repeats.coordinates(gap) else panic("no edge leaves a copy")
+  Edge { from, to, offset: to_coordinates(offset) }
+}
+
+fn position_in(rising: [Int], number: Int) -> Int? {
+  at = rising.partition_point(each => each < number)
+  if rising.get(at) == number { at } else { none }
+}
