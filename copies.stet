@@ -9,6 +9,11 @@ pub type TakenCopy {
   // For each of its nodes and edges, the original's number. Both lists are in rising order.
   pub readonly original_nodes: List<Int>,
   pub readonly original_edges: List<Int>,
+  original_node_count: Size,
+  // Its rows are the piece's directions.
+  repeats: Lattice,
+  // For each of its nodes, the standard cell in the original.
+  cells: List<Vector>,
 }
 
 // Returns the copy that has this site. The work grows with its piece, and not with the others.
@@ -27,7 +32,31 @@ pub fn Graph.take_out(self, site: Site) -> TakenCopy fails Problem {
     graph: Graph(repeats.rows.size, nodes.size, edges),
     original_nodes: nodes,
     original_edges,
+    original_node_count: @node_count,
+    repeats,
+    cells,
   }
+}
+
+// Returns the original's site for one of the copy's. It doesn't search the network.
+pub fn TakenCopy.to_original(self, site: Site) -> Site fails Problem {
+  @graph.check_site(site)
+  var cell = @cells[site.node]
+  for axis, direction in @repeats.rows { vector.add(edit cell, site.cell[axis], direction) }
+  Site { node: @original_nodes[site.node], cell: to_coordinates(cell) }
+}
+
+// Returns the copy's site for one of the original's, or none if that's in another copy or piece. It
+// doesn't search the network.
+pub fn TakenCopy.from_original(self, site: Site) -> Site? fails Problem {
+  check_node(site.node, @original_node_count)
+  check_length(site.cell.size, @repeats.dimension)
+
+  node = try position_in(@original_nodes, site.node)
+  var gap = vector.of_ints(site.cell)
+  vector.add(edit gap, -1, @cells[node])
+  cell = try @repeats.coordinates(gap)
+  Site { node, cell: to_coordinates(cell) }
 }
 
 // The edges that start at these nodes, in rising order.

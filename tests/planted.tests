@@ -124,6 +124,25 @@ test "the interlocked copies are those that were planted" (seed: u64) {
   expect graph.interlocked_copies(start) == labels.sorted_by(each => model.ints(each.anchor))
 }
 
+test "far sites convert to their own copy and back, and none beside it does" (seed: u64) {
+  var rng = random.new(seed)
+  planted = any_planted(edit rng)
+  graph = planted.graph
+  taken = graph.take_out(planted.any_site(1_000_000, edit rng))
+  expect taken.graph.dimension == planted.periods.size
+
+  far = planted.any_site(1_000_000, edit rng)
+  inner = taken.from_original(far) else panic("it's in the same copy")
+  expect taken.to_original(inner) == far
+  expect model.neighbors(taken.graph, inner).map(each => taken.to_original(each))
+    == model.neighbors(graph, far)
+
+  for at, direction in planted.basis {
+    beside = site(far.node, plus(far.cell, direction))
+    expect (taken.from_original(beside) is not none) == (planted.periods.get(at) == 1)
+  }
+}
+
 test "searches of a large cell agree with a plain one" (seed: u64) {
   var rng = random.new(seed)
   planted = plant(1 + rng.below(9), 200, edit rng)
@@ -195,4 +214,10 @@ test "listing copies is quick on hundreds of axes" {
   graph = nets.one_node(400, laps)
   labels = graph.interlocked_copies(site(0, laps[0]))
   expect labels.size == 16 and labels.has(graph.label_of(site(0, List.filled(400, 7))))
+}
+
+test "taking a copy out is quick on hundreds of axes" {
+  laps = mixed_laps(300, 2)
+  taken = nets.one_node(300, laps).take_out(site(0, laps[0]))
+  expect taken.graph.edges.map(each => taken.to_original(site(0, each.offset)).cell) == laps
 }
