@@ -1,5 +1,5 @@
 // Looks at cuprite (Cu2O), a crystal that's made of two frameworks which never touch.
-import periodic { Edge, Graph, Site }
+import periodic { Edge, Graph, Label, Site }
 
 // Nodes 0 and 1 are the oxygen atoms at a cube's corner and center. Each of the four copper atoms
 // joins the center to one corner, which is node 0 of some cell.
@@ -50,4 +50,26 @@ fn main() {
   Console.print(
     "A block of 4 x 4 x 4 cells has {patch.site_count} atoms and {patch.links.size} bonds."
   )
+
+  var atoms_by_copy = Map<Label, Int>()
+  for number in 0..patch.site_count {
+    if patch.site(number) is some(site) { atoms_by_copy.increment(crystal.label_of(site)) }
+  }
+
+  for label in crystal.interlocked_copies(origin) {
+    Console.print("  {atoms_by_copy[label]} atoms are in the framework anchored at {label.anchor}")
+  }
+
+  corner = corner_of([1, 0, 0])
+  taken = crystal.take_out(corner)
+  Console.print("Taken out, the framework anchored at {crystal.label_of(corner).anchor} has:")
+  for piece in taken.graph.pieces() {
+    Console.print("  atoms {taken.original_nodes}, in {piece.copies} copy")
+  }
+
+  Console.print("  bonds with offsets {taken.graph.edges.map(edge => edge.offset)}")
+  Console.print("  its cell 0's corner in the crystal's {taken.to_original(origin).cell}")
+  if taken.from_original(corner) is some(site) {
+    Console.print("  the crystal's corner of {corner.cell} in its cell {site.cell}")
+  }
 }

@@ -19,5 +19,12 @@ test "the demo describes cuprite" {
       edges [1, 0, 4, 5], 1000000000 times
       edges [7, 6, 0, 1], 1000000000 times
     A block of 4 x 4 x 4 cells has 384 atoms and 428 bonds.
+      192 atoms are in the framework anchored at [0, 0, 0]
+      192 atoms are in the framework anchored at [0, 0, 1]
+    Taken out, the framework anchored at [0, 0, 1] has:
+      atoms [0, 1, 2, 3, 4, 5], in 1 copy
+      bonds with offsets [[0, 0, 0], [0, 0, 0], [0, 0, 0], [1, 1, -1], [0, 0, 0], [1, 0, 0], [0, 0, 0], [0, 1, 0]]
+      its cell 0's corner in the crystal's [0, 0, 1]
+      the crystal's corner of [1, 0, 0] in its cell [1, 0, -1]
     """
 }
