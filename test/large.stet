@@ -1,5 +1,6 @@
 // Asks each kind of question of a large input, checks the answer and prints how long it took.
-import periodic { Edge, Graph, Site }
+import big { Integer }
+import periodic { Edge, Graph, Label, Site }
 import random
 
 fn timed(name: Str, expected: Str, work: fn() -> Text fails periodic.Problem) {
@@ -28,6 +29,27 @@ fn tangle(dimension: Int, node_count: Int, edge_count: Int) -> Graph {
 fn summary(graph: Graph) -> Text {
   pieces = graph.pieces()
   "{pieces.size} of dimension {pieces[0].dimension()}"
+}
+
+// Takes out each molecule of a box, and returns how many have their sites where they should be.
+fn whole_molecules(count: Int) -> Int {
+  var edges = List<Edge>(), whole = 0
+  for m in 0..count {
+    edges.push(Edge { from: 3 * m, to: 3 * m + 1, offset: [1, 0, 0] })
+    edges.push(Edge { from: 3 * m, to: 3 * m + 2, offset: [0, -1, 0] })
+  }
+
+  box = Graph(3, 3 * count, edges)
+  cells: List<List<Int>> = [[0, 0, 0], [1, 0, 0], [0, -1, 0]]
+  for m in 0..count {
+    taken = box.take_out(Site { node: 3 * m, cell: [0, 0, 0] })
+    label = Label { piece: m, anchor: List.filled(3, Integer.from_int(0)) }
+    sites = List.filled_by(3, node => taken.to_original(Site { node, cell: [] }))
+    is_placed = sites == List.filled_by(3, at => Site { node: 3 * m + at, cell: cells[at] })
+    whole += Int(is_placed and sites.all(site => box.label_of(site) == label))
+  }
+
+  whole
 }
 
 fn main() {
@@ -59,4 +81,25 @@ fn main() {
     for _ in 0..10_000 { count += Int(small.route(origin, far) is not none) }
     "{count} found"
   })
+
+  timed("1,000,000 labels", "1000000 alike", () => {
+    var count = 0
+    label = small.label_of(origin)
+    for _ in 0..1_000_000 { count += Int(small.label_of(far) == label) }
+    "{count} alike"
+  })
+
+  timed("interlocked copies", "1000000 listed", () => {
+    offsets = [[100, 0, 0, 100 << 50], [0, 100, 0, -(100 << 40)], [0, 0, 100, 700]]
+    graph = Graph(4, 1, offsets.map(offset => Edge { from: 0, to: 0, offset }))
+    "{graph.interlocked_copies(Site { node: 0, cell: [-1, 2, -3, 4] }).size} listed"
+  })
+
+  timed("a copy of 1,024,000 nodes", "2048000 edges", () => {
+    "{small.supercell([80, 80, 80]).take_out(far).graph.edges.size} edges"
+  })
+
+  start = Clock.monotonic()
+  timed("100,000 molecules", "100000 whole", () => "{whole_molecules(100_000)} whole")
+  if Clock.monotonic() - start > 10s { panic("the molecules took over 10 seconds") }
 }
