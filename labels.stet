@@ -12,9 +12,45 @@ pub data Label {
 
 // Returns the label of the copy that has this site. It doesn't search.
 pub fn Graph.label_of(self, site: Site) -> Label fails Problem {
+  claim succeeds == @has_site(site)
+  claim if succeeds {
+    @pieces().get(result.piece) is some(piece)
+      and piece.nodes.has(site.node)
+      and @is_standard_for(site, lattice.matrix(piece.directions), Point {
+        node: piece.nodes[0],
+        cell: vector.values(result.anchor),
+      })
+  }
+
+  claim terminates
+  claim never panics except ["deep recursion"]
+
   @check_site(site)
-  piece = @forest.tree_of[site.node]
-  Label { piece, anchor: @standard_cell(site, @forest.roots[piece]) }
+  tree = @forest.tree_of[site.node]
+  proof piece_is_tree(self, tree)
+  Label { piece: tree, anchor: @standard_cell(site, @forest.roots[tree]) }
+}
+
+pub proof fn labels_tell_copies_apart(graph: Graph, a: Site, b: Site) {
+  require graph.has_site(a), graph.has_site(b)
+  claim (graph.label_of(a) == graph.label_of(b)) == walks.has_path(graph.edges, a, b)
+
+  (first, second) = (graph.label_of(a), graph.label_of(b))
+  vector.equals_by_values(first.anchor, second.anchor)
+  if first.piece == second.piece {
+    from = Point { node: graph.root_of(a.node), cell: vector.values(first.anchor) }
+    standard_cells_decide(graph, a, b, from, Point { ..from, cell: vector.values(second.anchor) })
+  } else {
+    walks.sites_are_points(graph.edges, a, b)
+    root_cells_decide(graph, walks.point_of(a), walks.point_of(b))
+  }
+}
+
+// The point is in the site's copy, and its cell is a standard one.
+spec fn Graph.is_standard_for(self, site: Site, directions: [List<Int>], point: Point) -> Bool {
+  @has_point(point)
+    and walks.connects(@edges, walks.point_of(site), point)
+    and span.is_standard(directions, point.cell)
 }
 
 // Returns the labels of the copies of this site's piece that run through the same line, plane or
@@ -35,9 +71,20 @@ pub fn Graph.interlocked_copies(self, site: Site) -> List<Label> fails Problem {
 // The standard cell of a node of the site's piece, in the site's copy. The tree leads from the site
 // to one of the node's cells, and the others differ from that by the lattice.
 fn Graph.standard_cell(self, site: Site, node: Int) -> Vector {
+  proved require @has_site(site), @forest.tree_of.get(node) == @forest.tree_of[site.node]
+  claim @is_standard_for(site, @basis_at(site.node), Point { node, cell: vector.values(result) })
+
   reached = List.filled_by(@dimension, axis => {
     site.cell[axis] - @homes[site.node][axis] + @homes[node][axis]
   })
 
-  @repeats[@forest.tree_of[site.node]].lattice.remainder(vector.of(reached))
+  cell = @repeats[@forest.tree_of[site.node]].lattice.remainder(vector.of(reached))
+  proof {
+    (start, end) = (walks.point_of(site), Point { node, cell: vector.values(cell) })
+    classes.symmetric(@basis_at(node), reached, end.cell)
+    classes.shifted(@basis_at(node), end.cell, reached, @root_cell(end), @root_cell(start))
+    root_cells_decide(self, start, end)
+  }
+
+  cell
 }

@@ -49,6 +49,7 @@ pub fn Lattice.remainder(self, take rest: Vector) -> Vector {
   proved require rest.size == @dimension
   claim result.size == @dimension
   claim every row in matrix(@rows) { span.is_remainder(values(result), row) }
+  claim span.is_standard(matrix(@rows), values(result))
   claim (lead(values(result)) == @dimension) == spans(matrix(@rows), values(old rest))
   claim is_congruent(values(result), values(old rest), matrix(@rows))
   claim spans(matrix(@rows), plus(values(old rest), -1, values(result)))

@@ -5,6 +5,7 @@ pub module
 part pieces, connections, moves, distances, paths, routes, patches, labels, copies
 part proofs/connections
 part proofs/distances
+part proofs/labels
 part proofs/moves
 part proofs/patches
 part proofs/paths
@@ -18,6 +19,7 @@ import ./lattice { Lattice }
 import ./loops { Loop, Repeats }
 import ./numbering
 import ./proofs/basis
+import ./proofs/classes
 import ./proofs/nearness
 import ./proofs/reach
 import ./proofs/tally
@@ -152,6 +154,10 @@ pub fn Graph.neighbors(self, site: Site) -> List<Site> fails Problem {
 
 spec fn Graph.has_site(self, site: Site) -> Bool {
   0 <= site.node < @node_count and site.cell.size == @dimension
+}
+
+spec fn Graph.has_point(self, point: Point) -> Bool {
+  0 <= point.node < @node_count and point.cell.size == @dimension
 }
 
 fn Graph.check_site(self, site: Site) fails Problem {

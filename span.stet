@@ -291,3 +291,17 @@ pub spec fn is_hermite(rows: [List<Int>]) -> Bool {
     at(row, lead(row)) > 0 and every i in 0..j { is_reduced(rows[i], row) }
   }
 }
+
+// The two vectors differ by a sum of whole multiples of the rows.
+pub spec fn differ_by(rows: [List<Int>], a: [Int], b: [Int]) -> Bool {
+  opaque
+
+  claim if result { a.size == b.size }
+
+  a.size == b.size and spans(rows, plus(a, -1, b))
+}
+
+// The cell is a standard one for these directions.
+pub spec fn is_standard(rows: [List<Int>], cell: [Int]) -> Bool {
+  every row in rows { is_reduced(cell, row) }
+}

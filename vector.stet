@@ -13,6 +13,14 @@ pub spec fn values(vector: [Integer]) -> [Int] {
   vector.map(n => n.value())
 }
 
+pub proof fn equals_by_values(a: [Integer], b: [Integer]) {
+  claim (a == b) == (values(a) == values(b))
+
+  if values(a) == values(b) {
+    prove every axis in 0..a.size { a[axis] == b[axis] } by { a[axis].equals_by_value(b[axis]) }
+  }
+}
+
 pub fn of(numbers: [i128]) -> Vector {
   claim result.size == numbers.size
   claim values(result) == numbers

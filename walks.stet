@@ -151,6 +151,18 @@ pub spec fn joins(edges: [Edge], from: Point, steps: [Step], to: Point) -> Bool 
     }
 }
 
+// Like `has_path`, between points.
+pub spec fn connects(edges: [Edge], from: Point, to: Point) -> Bool {
+  opaque
+  any walk: Walk { joins(edges, from, walk.steps, to) }
+}
+
+pub proof fn sites_are_points(edges: [Edge], from: Site, to: Site) {
+  claim has_path(edges, from, to) == connects(edges, point_of(from), point_of(to))
+
+  unfold connects(edges, point_of(from), point_of(to))
+}
+
 // Some path of at most this many steps joins the points.
 pub spec fn is_within(edges: [Edge], from: Point, to: Point, distance: Int) -> Bool {
   opaque

@@ -157,18 +157,28 @@ spec fn Graph.is_gap(self, from: Site, to: Site, gap: [Int]) -> Bool {
   }
 }
 
-proof fn gap_decides(graph: Graph, from: Site, to: Site, gap: [Int]) {
-  require graph.is_gap(from, to, gap)
-  claim walks.has_path(graph.edges, from, to)
-    == (graph.forest.tree_of[from.node] == graph.forest.tree_of[to.node]
-      and span.spans(graph.basis_at(from.node), gap))
+// Where the root is, after climbing the tree from this point.
+spec fn Graph.root_cell(self, point: Point) -> [Int] {
+  require 0 <= point.node < @node_count
 
-  is_in_lattice = graph.forest.tree_of[from.node] == graph.forest.tree_of[to.node]
-    and span.spans(graph.basis_at(from.node), gap)
+  span.plus(point.cell, -1, @homes[point.node])
+}
+
+proof fn root_cells_decide(graph: Graph, from: Point, to: Point) {
+  spec is_in_lattice = graph.forest.tree_of[from.node] == graph.forest.tree_of[to.node]
+    and span.differ_by(graph.basis_at(from.node), graph.root_cell(to), graph.root_cell(from))
+
+  require graph.has_point(from), graph.has_point(to)
+
+  claim walks.connects(graph.edges, from, to) == is_in_lattice
+
+  gap = span.plus(graph.root_cell(to), -1, graph.root_cell(from))
+  unfold walks.connects(graph.edges, from, to)
   prove every walk: Walk {
-    if walks.is_path(graph.edges, from, walk.steps, to) { is_in_lattice }
+    if walks.joins(graph.edges, from, walk.steps, to) { is_in_lattice }
   } by {
     walk_is_in_lattice(graph, from.node, walk.steps, to.node)
+    prove graph.closed_offset(from.node, walk.steps, to.node) == gap
   }
 
   if is_in_lattice {
@@ -181,4 +191,16 @@ proof fn gap_decides(graph: Graph, from: Site, to: Site, gap: [Int]) {
       span.plus(span.plus(up, 1, gap), 1, graph.homes[to.node]),
     )
   }
+}
+
+proof fn gap_decides(graph: Graph, from: Site, to: Site, gap: [Int]) {
+  require graph.is_gap(from, to, gap)
+  claim walks.has_path(graph.edges, from, to)
+    == (graph.forest.tree_of[from.node] == graph.forest.tree_of[to.node]
+      and span.spans(graph.basis_at(from.node), gap))
+
+  (start, end) = (walks.point_of(from), walks.point_of(to))
+  walks.sites_are_points(graph.edges, from, to)
+  root_cells_decide(graph, start, end)
+  prove gap == span.plus(graph.root_cell(end), -1, graph.root_cell(start))
 }
