@@ -3,6 +3,7 @@
 import big { Integer }
 import ./proofs/basis
 import ./proofs/cover
+import ./proofs/flats
 import ./proofs/products
 import ./proofs/tally
 import ./proofs/triangle
@@ -76,11 +77,42 @@ pub fn Lattice.has(self, take candidate: Vector) -> Bool {
 // Returns how many of each row add up to this vector, or none if it isn't in the lattice.
 pub fn Lattice.coordinates(self, take rest: Vector) -> Vector? {
   proved require rest.size == @dimension
+  claim (result is not none) == spans(matrix(@rows), values(old rest))
+  claim if result is some(counts) {
+    products.is_sum(matrix(@rows), values(counts), values(old rest))
+  }
 
+  spec (rows, start) = (matrix(@rows), values(rest))
   var counts = List<Integer>(), pivot: Size = 0
-  for row in @rows {
+  for done, row in @rows {
+    invariant rest.size == @dimension and counts.size == done
+    invariant pivot == if done == 0 { 0 } else { lead(rows[done - 1]) }
+    invariant every at in 0..done { span.is_remainder(values(rest), rows[at]) }
+    invariant products.is_sum(rows[..done], values(counts), plus(start, -1, values(rest)))
+
+    prove rows[done] == values(row)
+    spec (earlier, taken) = (values(counts), plus(start, -1, values(rest)))
     pivot = leading_axis(row, start: pivot)
     counts.push(vector.divide(edit rest, row, pivot))
+    proof {
+      times = counts[done].value()
+      products.sum_grows(rows, earlier, taken, times)
+      prove values(counts) == earlier + [times]
+      prove plus(taken, times, rows[done]) == plus(start, -1, values(rest))
+    }
+  }
+
+  proof {
+    taken = plus(start, -1, values(rest))
+    prove rows[..rows.size] == rows
+    products.sum_is_spanned(rows, values(counts), taken)
+    if spans(rows, start) {
+      span.spans_sum(rows, start, -1, taken)
+      prove plus(start, -1, taken) == values(rest)
+      span.spanned_remainder_is_zero(rows, values(rest), @dimension)
+    }
+
+    if lead(values(rest)) == @dimension { prove taken == start }
   }
 
   if vector.is_zero(rest) { counts } else { none }
@@ -111,7 +143,7 @@ pub fn Lattice.index(self) -> Integer {
 
   // That's the greatest common divisor of the basis's largest minors, which is also the volume of
   // the lattice that its columns generate.
-  columns = @columns()
+  columns = of_columns(@rows, @dimension)
   spec square = matrix(columns.rows)
   proof cover.volume_is_index(matrix(@rows), @dimension, square)
 
@@ -127,29 +159,45 @@ pub fn Lattice.index(self) -> Integer {
 
 // The lattice of every whole point in the line, plane or space that this one spans.
 pub fn Lattice.flat(self) -> Lattice {
+  claim result.dimension == @dimension
+  claim span.is_flat_of(matrix(result.rows), matrix(@rows), @dimension)
+
   // Writing each column in the basis of the columns' own lattice divides out all that they have in
   // common. The rows that this makes span the same space, and their index is 1.
-  columns = @columns()
-  divided = List.filled_by(@dimension, axis => {
-    columns.coordinates(column(@rows, axis)) else panic("the columns generate their lattice")
-  })
+  columns = of_columns(@rows, @dimension)
+  spec square = matrix(columns.rows)
+  var divided = List<Vector>()
+  for axis in 0..@dimension {
+    invariant divided.size == axis and every at, counts in divided {
+      products.is_sum(square, values(counts), products.column(matrix(@rows), at))
+    }
 
-  var found = Lattice(@dimension)
-  for at in 0..columns.rows.size { found.add(column(divided, at)) }
+    proof span.same_span_is_mutual(square, products.columns(matrix(@rows), @dimension))
+    prove spans(square, products.columns(matrix(@rows), @dimension)[axis])
+    counts = columns.coordinates(column(@rows, axis)) else panic("a column is in their lattice")
+    divided.push(counts)
+  }
+
+  found = of_columns(divided, columns.rows.size)
+  proof flats.quotient_is_flat(matrix(@rows), square, matrix(divided), matrix(found.rows))
   found
 }
 
-// The lattice that the basis's columns generate.
-fn Lattice.columns(self) -> Lattice {
-  spec all_columns = products.columns(matrix(@rows), @dimension)
+// The lattice that the columns of these rows generate.
+fn of_columns(rows: [Vector], width: Size) -> Lattice {
+  spec all_columns = products.columns(matrix(rows), width)
 
-  claim result.dimension == @rows.size, same_span(matrix(result.rows), all_columns)
+  proved require every row in rows { row.size == width }
+  claim result.dimension == rows.size, same_span(matrix(result.rows), all_columns)
 
-  var found = Lattice(@rows.size)
-  for axis in 0..@dimension {
+  var found = Lattice(rows.size)
+  for axis in 0..width {
+    invariant found.dimension == rows.size
     invariant same_span(matrix(found.rows), all_columns[..axis])
 
-    found.add(column(@rows, axis))
+    added = column(rows, axis)
+    prove values(added) == all_columns[axis]
+    found.add(added)
   }
 
   found

@@ -180,6 +180,20 @@ pub proof fn spans_itself(generators: [List<Int>]) {
   }
 }
 
+pub proof fn same_span_is_mutual(a: [List<Int>], b: [List<Int>]) {
+  require same_span(a, b)
+  claim spans_all(a, b) and spans_all(b, a)
+
+  (first, second) = (Vectors { all: a }, Vectors { all: b })
+  spans_itself(first.all)
+  spans_itself(second.all)
+}
+
+pub proof fn flat_by(generators: [List<Int>], vector: [Int], times: Whole) {
+  require times.value > 0, spans(generators, scaled(times.value, vector))
+  claim is_in_flat(generators, vector)
+}
+
 // Adding a multiple of a spanned vector can't move another into the span, or out of it.
 pub proof fn multiple_is_ignored(before: [Int], times: Int, row: [Int], after: [Int]) {
   require before.size == row.size, after == plus(before, times, row)
@@ -304,4 +318,11 @@ pub spec fn differ_by(rows: [List<Int>], a: [Int], b: [Int]) -> Bool {
 // The cell is a standard one for these directions.
 pub spec fn is_standard(rows: [List<Int>], cell: [Int]) -> Bool {
   every row in rows { is_reduced(cell, row) }
+}
+
+// The rows of `flat` span just the whole points of the other rows' line, plane or space.
+pub spec fn is_flat_of(flat: [List<Int>], rows: [List<Int>], size: Int) -> Bool {
+  every point: Counts {
+    if point.all.size == size { spans(flat, point.all) == is_in_flat(rows, point.all) }
+  }
 }

@@ -1,5 +1,7 @@
 // Why a lattice's rows are a basis, and why it has only one in Hermite normal form.
-import ../span { Counts, Whole, at, is_echelon, is_hermite, lead, plus, spans, spans_all }
+import ../span {
+  Counts, Whole, at, is_echelon, is_hermite, is_in_flat, lead, plus, scaled, spans, spans_all,
+}
 
 proof fn counts_are_zero(rows: [List<Int>], counts: [Int], zero: [Int]) {
   require is_echelon(rows, zero.size), every n in zero { n == 0 }
@@ -51,16 +53,22 @@ proof fn first_count(rows: [List<Int>], vector: [Int]) {
   }
 }
 
+// A sum that's 0 on the first row's leading axis has none of that row.
+proof fn rest_spans(rows: [List<Int>], vector: [Int]) {
+  require is_echelon(rows, vector.size), rows.size > 0, spans(rows, vector)
+  require vector[lead(rows[0])] == 0
+  claim spans(rows[1..], vector)
+
+  first_count(rows, vector)
+  prove plus(vector, 0, rows[0]) == vector
+}
+
 proof fn rests_are_spanned(a: [List<Int>], b: [List<Int>], size: Int) {
   require is_echelon(a, size), is_echelon(b, size), a.size > 0, b.size > 0, spans_all(a, b)
   require lead(a[0]) == lead(b[0])
   claim spans_all(a[1..], b[1..])
 
-  prove every row in b[1..] { spans(a[1..], row) } by {
-    first_count(a, row)
-    prove row[lead(a[0])] == 0
-    prove plus(row, 0, a[0]) == row
-  }
+  prove every row in b[1..] { spans(a[1..], row) } by { rest_spans(a, row) }
 }
 
 proof fn pivot_is_least(rows: [List<Int>], vector: [Int]) {
@@ -92,5 +100,50 @@ pub proof fn hermite_is_unique(a: [List<Int>], b: [List<Int>], size: Int) {
     prove every j in 1..a.size { span.is_remainder(difference, a[j]) }
 
     span.spanned_remainder_is_zero(a[1..], difference, size)
+  }
+}
+
+// Each row of `fine` leads on the same axis as that row of `coarse`, with no larger a step.
+pub spec fn is_finer(fine: [List<Int>], coarse: [List<Int>]) -> Bool {
+  fine.size == coarse.size and every i, row in fine {
+    lead(row) == lead(coarse[i]) and 0 < at(row, lead(row)) <= at(coarse[i], lead(row))
+  }
+}
+
+proof fn flat_leads_later(rows: [List<Int>], vector: [Int]) {
+  require is_echelon(rows, vector.size), is_in_flat(rows, vector), lead(vector) < vector.size
+  claim rows.size > 0 and lead(rows[0]) <= lead(vector)
+  claim if lead(rows[0]) < lead(vector) { is_in_flat(rows[1..], vector) }
+
+  prove every times: Whole {
+    if times.value > 0 and spans(rows, scaled(times.value, vector)) {
+      rows.size > 0
+        and lead(rows[0]) <= lead(vector)
+        and (lead(rows[0]) == lead(vector) or is_in_flat(rows[1..], vector))
+    }
+  } by {
+    multiple = scaled(times.value, vector)
+    prove multiple[lead(vector)] != 0
+    leads_later(rows, multiple)
+    if lead(rows[0]) < lead(vector) {
+      rest_spans(rows, multiple)
+      span.flat_by(rows[1..], vector, times)
+    }
+  }
+}
+
+pub proof fn flat_is_finer(flat: [List<Int>], rows: [List<Int>], size: Int) {
+  require is_echelon(flat, size), is_hermite(flat), is_echelon(rows, size), is_hermite(rows)
+  require spans_all(flat, rows), every row in flat { is_in_flat(rows, row) }
+  claim is_finer(flat, rows)
+  decreases flat.size
+
+  if rows.size > 0 { leads_later(flat, rows[0]) }
+  if flat.size > 0 {
+    flat_leads_later(rows, flat[0])
+    rests_are_spanned(flat, rows, size)
+    prove every row in flat[1..] { is_in_flat(rows[1..], row) } by { flat_leads_later(rows, row) }
+    flat_is_finer(flat[1..], rows[1..], size)
+    pivot_is_least(flat, rows[0])
   }
 }

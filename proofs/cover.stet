@@ -9,7 +9,7 @@ import ./products { column, columns, dot, is_multiple, is_sum }
 import ./triangle { digits, solution, volume }
 
 // The square's rows span the same lattice as the columns of `rows`.
-spec fn is_reduction(rows: [List<Int>], size: Int, square: [List<Int>]) -> Bool {
+pub spec fn is_reduction(rows: [List<Int>], size: Int, square: [List<Int>]) -> Bool {
   size >= 0
     and is_echelon(rows, size)
     and triangle.is_stepped(square, rows.size)
@@ -101,7 +101,7 @@ proof fn point_is_whole(rows: [List<Int>], size: Int, square: [List<Int>], numbe
   products.sum_is_spanned(rows, counts, scaled(volume(square), found))
 }
 
-proof fn cancel(factor: Int, a: Int, b: Int) {
+pub proof fn cancel(factor: Int, a: Int, b: Int) {
   require factor > 0, factor * a == factor * b
   claim a == b
 }
@@ -142,7 +142,7 @@ proof fn points_differ(
 }
 
 // The products with the square's rows of the vector that has `counts / times` of each row.
-spec fn name_of(square: [List<Int>], counts: [Int], times: Int) -> [Int] {
+pub spec fn name_of(square: [List<Int>], counts: [Int], times: Int) -> [Int] {
   opaque
 
   require times > 0
@@ -152,7 +152,7 @@ spec fn name_of(square: [List<Int>], counts: [Int], times: Int) -> [Int] {
   square.map(row => dot(counts, row) / times)
 }
 
-proof fn name_is_whole(
+pub proof fn name_is_whole(
   rows: [List<Int>],
   square: [List<Int>],
   vector: [Int],

@@ -196,3 +196,57 @@ pub proof fn zero_sum_is_empty(rows: [List<Int>], counts: [Int], vector: [Int]) 
     zero_sum_is_empty(rows[1..], counts[1..], plus(vector, -counts[0], rows[0]))
   }
 }
+
+proof fn dot_grows(a: [Int], b: [Int], x: Int, y: Int) {
+  require a.size == b.size
+  claim dot(a + [x], b + [y]) == dot(a, b) + x * y
+  decreases a.size
+
+  if a.size > 0 {
+    dot_grows(a[1..], b[1..], x, y)
+    prove (a + [x])[1..] == a[1..] + [x] and (b + [y])[1..] == b[1..] + [y]
+  }
+}
+
+// Takes some of the next row into a sum of the earlier ones.
+pub proof fn sum_grows(rows: [List<Int>], counts: [Int], vector: [Int], times: Int) {
+  spec next = counts.size
+
+  require next < rows.size, is_sum(rows[..next], counts, vector)
+
+  claim is_sum(rows[..next + 1], counts + [times], plus(vector, times, rows[next]))
+
+  prove every axis in 0..vector.size {
+    dot(counts + [times], column(rows[..next + 1], axis))
+      == vector[axis] + times * at(rows[next], axis)
+  } by {
+    dot_grows(counts, column(rows[..next], axis), times, at(rows[next], axis))
+    prove column(rows[..next + 1], axis) == column(rows[..next], axis) + [at(rows[next], axis)]
+  }
+}
+
+// The product with a sum of the rows follows from the product with each of them.
+pub proof fn dot_of_sum(
+  rows: [List<Int>],
+  counts: [Int],
+  vector: [Int],
+  other: [Int],
+  times: Int,
+  shares: [Int],
+) {
+  require is_sum(rows, counts, vector), other.size == vector.size, shares.size == rows.size
+  require every i, row in rows {
+    row.size == vector.size and dot(other, row) == times * shares[i]
+  }
+
+  claim dot(other, vector) == times * dot(shares, counts)
+  decreases rows.size
+
+  if rows.size == 0 {
+    dot_on_axis(other, vector, -1)
+  } else {
+    sum_splits(rows, counts, vector)
+    dot_of_sum(rows[1..], counts[1..], plus(vector, -counts[0], rows[0]), other, times, shares[1..])
+    dot_adds(vector, -counts[0], rows[0], other)
+  }
+}
