@@ -20,6 +20,7 @@ import ./loops { Loop, Repeats }
 import ./numbering
 import ./proofs/basis
 import ./proofs/classes
+import ./proofs/counting
 import ./proofs/nearness
 import ./proofs/reach
 import ./proofs/tally

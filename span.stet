@@ -326,3 +326,27 @@ pub spec fn is_flat_of(flat: [List<Int>], rows: [List<Int>], size: Int) -> Bool 
     if point.all.size == size { spans(flat, point.all) == is_in_flat(rows, point.all) }
   }
 }
+
+// The two vectors first differ on an axis below `limit`, and there `a` is less.
+pub spec fn is_before(a: [Int], b: [Int], limit: Int) -> Bool {
+  opaque
+  any axis in 0..limit {
+    at(a, axis) < at(b, axis) and every earlier in 0..axis { at(a, earlier) == at(b, earlier) }
+  }
+}
+
+// The cell is a standard one, in the line, plane or space through `start`.
+pub spec fn is_standard_near(rows: [List<Int>], start: [Int], cell: [Int]) -> Bool {
+  cell.size == start.size and is_standard(rows, cell) and is_in_flat(rows, plus(cell, -1, start))
+}
+
+// These are all such cells and no others, in strictly rising order.
+pub spec fn are_standard_near(rows: [List<Int>], start: [Int], cells: [List<Int>]) -> Bool {
+  (every cell in cells { is_standard_near(rows, start, cell) })
+    and (every cell: Counts {
+      if is_standard_near(rows, start, cell.all) { cells.has(cell.all) }
+    })
+    and every j in 0..cells.size {
+      every i in 0..j { is_before(cells[i], cells[j], start.size) }
+    }
+}

@@ -60,9 +60,18 @@ pub fn negate(edit vector: Vector) {
 
 pub fn add(edit vector: Vector, times: Int, other: [Integer]) {
   proved require vector.size == other.size
+  claim vector.size == old vector.size
+  claim values(vector) == plus(values(old vector), times, values(other))
 
   if times == 0 { return }
-  for at in 0..vector.size { vector[at] = vector[at].add(other[at].mul_int(times)) }
+  spec before = values(vector)
+  for at in 0..vector.size {
+    invariant vector.size == before.size
+    invariant every i in 0..at { vector[i].value() == before[i] + times * other[i].value() }
+    invariant every i in at..vector.size { vector[i].value() == before[i] }
+
+    vector[at] = vector[at].add(other[at].mul_int(times))
+  }
 }
 
 // Subtracts the multiple of `row` that leaves only a remainder on this axis, and returns how many

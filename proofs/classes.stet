@@ -1,5 +1,5 @@
 // A lattice sorts cells into classes, and each class has just one standard cell.
-import ../span { differ_by, is_echelon, is_standard, plus, spans }
+import ../span { Whole, at, differ_by, is_echelon, is_standard, lead, plus, spans }
 
 pub proof fn reflexive(rows: [List<Int>], a: [Int]) {
   claim differ_by(rows, a, a)
@@ -42,4 +42,34 @@ pub proof fn standard_is_unique(rows: [List<Int>], a: [Int], b: [Int]) {
   prove every row in rows { span.is_remainder(plus(a, -1, b), row) }
 
   span.spanned_remainder_is_zero(rows, plus(a, -1, b), a.size)
+}
+
+// The standard cell of this one's class.
+pub spec fn standard(rows: [List<Int>], cell: [Int]) -> [Int] {
+  claim result.size == cell.size
+  decreases rows.size
+
+  if rows.size == 0 { return cell }
+  axis = lead(rows[0])
+  standard(rows[1..], plus(cell, -at(cell, axis).floor_div(max(at(rows[0], axis), 1)), rows[0]))
+}
+
+pub proof fn standard_exists(rows: [List<Int>], cell: [Int]) {
+  require is_echelon(rows, cell.size), every row in rows { at(row, lead(row)) > 0 }
+  claim differ_by(rows, standard(rows, cell), cell), is_standard(rows, standard(rows, cell))
+  decreases rows.size
+
+  if rows.size == 0 {
+    reflexive(rows, cell)
+  } else {
+    axis = lead(rows[0])
+    times = cell[axis].floor_div(rows[0][axis])
+    (next, found) = (plus(cell, -times, rows[0]), standard(rows, cell))
+    standard_exists(rows[1..], next)
+    prove found == standard(rows[1..], next)
+    span.unused_axis(rows[1..], plus(found, -1, next), axis)
+    prove span.is_reduced(found, rows[0])
+    prove plus(plus(found, -1, cell), times, rows[0]) == plus(found, -1, next)
+    span.spans_by(rows, plus(found, -1, cell), Whole { value: times })
+  }
 }

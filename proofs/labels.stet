@@ -56,3 +56,16 @@ proof fn piece_is_tree(graph: Graph, tree: Int) {
 
   tree_is_piece(graph, tree, graph.pieces()[tree])
 }
+
+proof fn index_is_copies(graph: Graph, tree: Int, index: Int) {
+  spec repeats = graph.repeats[tree].lattice
+
+  require 0 <= tree < graph.repeats.size
+  require span.has_index(lattice.matrix(repeats.rows), repeats.dimension, index)
+
+  claim graph.pieces().get(tree) is some(piece) and piece.copies.value() == index
+
+  piece_is_tree(graph, tree)
+  copies = graph.pieces()[tree].copies.value()
+  counting.index_is_unique(lattice.matrix(repeats.rows), repeats.dimension, index, copies)
+}
