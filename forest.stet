@@ -24,6 +24,7 @@ pub type Forest {
   claim every tree in @tree_of { tree != unreached }
   claim is_growing(@roots, @tree_of, @branches, @order, @rank)
   claim are_lowest(@roots, @tree_of)
+  claim @starts.size == @roots.size, are_starts(@starts, @tree_of, @order)
 
 // The nodes that have been reached form trees, and `order` lists each once, after its parent.
 spec fn is_growing(
@@ -65,6 +66,15 @@ spec fn are_lowest(roots: [Int], tree_of: [Int]) -> Bool {
     }
 }
 
+// Before each tree's start, `order` has just the nodes of earlier trees.
+spec fn are_starts(starts: [Int], tree_of: [Int], order: [Int]) -> Bool {
+  every tree, start in starts {
+    0 <= start <= order.size and every at, node in order {
+      0 <= node < tree_of.size and (tree_of[node] < tree) == (at < start)
+    }
+  }
+}
+
 // Each branch is one of its parent's exits.
 spec fn are_exits(branches: [Branch?], exits: [List<Exit>]) -> Bool {
   every node, each in branches {
@@ -94,6 +104,12 @@ pub spec fn Forest.is_for(self, edges: [Edge]) -> Bool {
     }
 }
 
+pub spec fn is_rising(numbers: [Int]) -> Bool {
+  every j in 0..numbers.size {
+    every i in 0..j { numbers[i] < numbers[j] }
+  }
+}
+
 const unreached = -1
 
 // Searches breadth first, which keeps the way to each root short.
@@ -113,6 +129,7 @@ pub fn Forest.new(exits: [List<Exit>]) -> Forest {
     invariant tree_of.size == exits.size and next == order.size
     invariant is_growing(roots, tree_of, branches, order, rank), are_exits(branches, exits)
     invariant are_lowest(roots, tree_of), every each in roots { each < root }
+    invariant starts.size == roots.size, are_starts(starts, tree_of, order)
     invariant every node in order { stay_behind(exits[node], tree_of[node], tree_of) }
 
     if tree_of[root] != unreached { continue }
@@ -126,6 +143,7 @@ pub fn Forest.new(exits: [List<Exit>]) -> Forest {
     while next < order.size {
       invariant every at in next..order.size { tree_of[order[at]] == tree }
       invariant every node in 0..root + 1 { tree_of[node] != unreached }
+      invariant are_starts(starts, tree_of, order)
       decreases tree_of.count(each => each == unreached) + order.size - next
 
       spec most_nodes = tree_of.count(each => each == unreached) + order.size
@@ -135,7 +153,7 @@ pub fn Forest.new(exits: [List<Exit>]) -> Forest {
         invariant is_growing(roots, tree_of, branches, order, rank), are_exits(branches, exits)
         invariant every at in 0..next { stay_behind(exits[order[at]], tree_of[order[at]], tree_of) }
         invariant every at in next..order.size { tree_of[order[at]] == tree }
-        invariant are_lowest(roots, tree_of)
+        invariant are_lowest(roots, tree_of), are_starts(starts, tree_of, order)
         invariant stay_behind(exits[parent][..done], tree, tree_of)
         invariant tree_of.count(each => each == unreached) + order.size == most_nodes
 
@@ -156,7 +174,15 @@ pub fn Forest.new(exits: [List<Exit>]) -> Forest {
 // Returns a tree's nodes in rising order, without looking at any others.
 pub fn Forest.nodes_in(self, tree: Int) -> List<Int> {
   proved require 0 <= tree < @roots.size
+  claim is_rising(result), every node: Int { result.has(node) == (@tree_of.get(node) == tree) }
 
   end = @starts.get(tree + 1) else @order.size
+  prove @starts[tree] <= @rank[@roots[tree]] < end
+  spec reached = @order[@starts[tree]..end]
+  prove every node, each in @tree_of {
+    if each == tree { reached.get(@rank[node] - @starts[tree]) == node }
+  }
+
+  prove reached.all_distinct(node => node)
   @order[@starts[tree]..end].sorted()
 }

@@ -4,6 +4,7 @@ pub module
 
 part pieces, connections, moves, distances, paths, routes, patches, labels, copies
 part proofs/connections
+part proofs/copies
 part proofs/distances
 part proofs/labels
 part proofs/moves
@@ -14,7 +15,7 @@ part proofs/routes
 
 import big { Integer }
 import ./cell as unit { Exit }
-import ./forest { Forest }
+import ./forest { Forest, is_rising }
 import ./lattice { Lattice }
 import ./loops { Loop, Repeats }
 import ./numbering
@@ -22,6 +23,7 @@ import ./proofs/basis
 import ./proofs/classes
 import ./proofs/counting
 import ./proofs/nearness
+import ./proofs/products
 import ./proofs/reach
 import ./proofs/tally
 import ./span
@@ -189,5 +191,10 @@ spec fn fits_site(point: Point) -> Bool {
 fn to_coordinate(wide: i128) -> Int fails Problem { Int.of(wide) else fail :cell_out_of_range }
 
 fn to_coordinates(numbers: [Integer]) -> List<Int> fails Problem {
-  numbers.map(n => n.to_int() else fail Problem.cell_out_of_range)
+  claim succeeds == every n in vector.values(numbers) { fits_int(n) }
+  claim if succeeds { result == vector.values(numbers) }
+
+  var found = List<Int>()
+  for n in numbers { found.push(n.to_int() else fail :cell_out_of_range) }
+  found
 }

@@ -81,12 +81,6 @@ spec fn Graph.repeats_by(self, node: Int, directions: [List<Int>]) -> Bool {
   }
 }
 
-spec fn is_rising(numbers: [Int]) -> Bool {
-  every j in 0..numbers.size {
-    every i in 0..j { numbers[i] < numbers[j] }
-  }
-}
-
 fn describe(tree_of: [Int], repeats: [Repeats]) -> List<Piece> {
   proved require every tree in tree_of { 0 <= tree < repeats.size }
   claim result.size == repeats.size

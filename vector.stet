@@ -28,7 +28,11 @@ pub fn of(numbers: [i128]) -> Vector {
   numbers.map(n => Integer.from_i128(n))
 }
 
-pub fn of_ints(numbers: [Int]) -> Vector { numbers.map(n => Integer.from_int(n)) }
+pub fn of_ints(numbers: [Int]) -> Vector {
+  claim values(result) == numbers
+
+  numbers.map(n => Integer.from_int(n))
+}
 
 // The first axis where the vector isn't 0, or its size if there's none. It needn't look at the axes
 // before `start`, if those are known to be 0.

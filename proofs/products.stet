@@ -250,3 +250,32 @@ pub proof fn dot_of_sum(
     dot_adds(vector, -counts[0], rows[0], other)
   }
 }
+
+// The cell, moved along each row as often as its count says.
+pub spec fn moved(cell: [Int], rows: [List<Int>], counts: [Int]) -> [Int] {
+  opaque
+
+  claim result.size == cell.size
+  claim every axis, n in cell { result[axis] == n + dot(counts, column(rows, axis)) }
+
+  range_list(0, cell.size).map(axis => cell[axis] + dot(counts, column(rows, axis)))
+}
+
+pub proof fn moved_is_sum(cell: [Int], rows: [List<Int>], counts: [Int], end: [Int]) {
+  require counts.size == rows.size, end.size == cell.size
+  claim (moved(cell, rows, counts) == end) == is_sum(rows, counts, plus(end, -1, cell))
+}
+
+// Rows in echelon form make each sum in just one way.
+pub proof fn sum_is_unique(rows: [List<Int>], a: [Int], b: [Int], vector: [Int]) {
+  require is_echelon(rows, vector.size), is_sum(rows, a, vector), is_sum(rows, b, vector)
+  claim a == b
+
+  prove every axis in 0..vector.size { dot(plus(a, -1, b), column(rows, axis)) == 0 } by {
+    dot_adds(a, -1, b, column(rows, axis))
+    prove vector[axis] == dot(a, column(rows, axis))
+  }
+
+  zero_sum_is_empty(rows, plus(a, -1, b), span.zero(vector.size))
+  prove every i in 0..a.size { plus(a, -1, b)[i] == 0 }
+}
