@@ -62,10 +62,12 @@ pub fn Graph.interlocked_copies(self, site: Site) -> List<Label> fails Problem {
     are_interlocked(@pieces()[@piece_of(site.node)], @label_of(site), result)
   }
 
+  claim if succeeds { result.has(@label_of(site)) }
   claim terminates
   claim never panics except ["deep recursion"]
 
   Label { piece: tree, anchor: own } = @label_of(site)
+  spec own_label = Label { piece: tree, anchor: own }
   repeats = @repeats[tree].lattice
   count = repeats.index()
   spec (rows, start) = (lattice.matrix(repeats.rows), vector.values(own))
@@ -87,6 +89,7 @@ pub fn Graph.interlocked_copies(self, site: Site) -> List<Label> fails Problem {
   }
 
   prove anchors_of(labels) == cells
+  proof own_is_listed(rows, own_label, labels)
   labels
 }
 

@@ -69,3 +69,22 @@ proof fn index_is_copies(graph: Graph, tree: Int, index: Int) {
   copies = graph.pieces()[tree].copies.value()
   counting.index_is_unique(lattice.matrix(repeats.rows), repeats.dimension, index, copies)
 }
+
+proof fn own_is_listed(rows: [List<Int>], own: Label, labels: [Label]) {
+  spec start = span.Counts { all: vector.values(own.anchor) }
+
+  require span.is_standard(rows, start.all),
+    span.are_standard_near(rows, start.all, anchors_of(labels))
+  require every label in labels { label.piece == own.piece }
+
+  claim labels.has(own)
+
+  nothing = span.plus(start.all, -1, start.all)
+  span.spans_zero(rows, span.scaled(1, nothing))
+  span.flat_by(rows, nothing, span.Whole { value: 1 })
+  prove anchors_of(labels).has(start.all)
+  if anchors_of(labels).find(start.all) is some(at) {
+    vector.equals_by_values(labels[at].anchor, own.anchor)
+    prove labels[at] == own
+  }
+}
