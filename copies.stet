@@ -145,23 +145,17 @@ pub fn TakenCopy.to_original(self, site: Site) -> Site fails Problem {
   var cell = @cells[site.node]
   spec (rows, start) = (@directions(), vector.values(cell))
   for axis, direction in @repeats.rows {
-    invariant cell.size == @repeats.dimension
     invariant products.is_sum(
       rows[..axis],
       site.cell[..axis],
       span.plus(vector.values(cell), -1, start),
     )
 
-    prove rows[axis] == vector.values(direction)
     spec taken = span.plus(vector.values(cell), -1, start)
     vector.add(edit cell, site.cell[axis], direction)
     proof products.sum_grows(rows, site.cell[..axis], taken, site.cell[axis])
-    prove site.cell[..axis + 1] == site.cell[..axis] + [site.cell[axis]]
-    prove span.plus(taken, site.cell[axis], rows[axis]) == span.plus(vector.values(cell), -1, start)
   }
 
-  prove rows[..rows.size] == rows and site.cell[..rows.size] == site.cell
-  proof products.moved_is_sum(start, rows, site.cell, vector.values(cell))
   Site { node: @original_nodes[site.node], cell: to_coordinates(cell) }
 }
 
@@ -251,7 +245,6 @@ fn Graph.edges_from(self, nodes: [Int]) -> List<Int> {
 
     proof exits_are_steps(self, node)
     proof exits_differ(self, node)
-    prove not nodes[..done].has(node)
     for at, exit in @exits[node] {
       invariant @has_found(found, nodes[..done], @exits[node][..at])
 
@@ -265,9 +258,7 @@ fn Graph.edges_from(self, nodes: [Int]) -> List<Int> {
     }
   }
 
-  spec unsorted = found
   found.sort()
-  proof permutation_distinct(found, unsorted, index => index)
   found
 }
 

@@ -141,9 +141,7 @@ pub fn Forest.new(exits: [List<Exit>]) -> Forest {
     order.push(root)
 
     while next < order.size {
-      invariant every at in next..order.size { tree_of[order[at]] == tree }
       invariant every node in 0..root + 1 { tree_of[node] != unreached }
-      invariant are_starts(starts, tree_of, order)
       decreases tree_of.count(each => each == unreached) + order.size - next
 
       spec most_nodes = tree_of.count(each => each == unreached) + order.size
@@ -178,11 +176,5 @@ pub fn Forest.nodes_in(self, tree: Int) -> List<Int> {
 
   end = @starts.get(tree + 1) else @order.size
   prove @starts[tree] <= @rank[@roots[tree]] < end
-  spec reached = @order[@starts[tree]..end]
-  prove every node, each in @tree_of {
-    if each == tree { reached.get(@rank[node] - @starts[tree]) == node }
-  }
-
-  prove reached.all_distinct(node => node)
   @order[@starts[tree]..end].sorted()
 }

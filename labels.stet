@@ -27,7 +27,6 @@ pub fn Graph.label_of(self, site: Site) -> Label fails Problem {
 
   @check_site(site)
   tree = @forest.tree_of[site.node]
-  proof piece_is_tree(self, tree)
   Label { piece: tree, anchor: @standard_cell(site, @forest.roots[tree]) }
 }
 

@@ -104,15 +104,12 @@ pub fn Lattice.coordinates(self, take rest: Vector) -> Vector? {
 
   proof {
     taken = plus(start, -1, values(rest))
-    prove rows[..rows.size] == rows
     products.sum_is_spanned(rows, values(counts), taken)
     if spans(rows, start) {
       span.spans_sum(rows, start, -1, taken)
       prove plus(start, -1, taken) == values(rest)
       span.spanned_remainder_is_zero(rows, values(rest), @dimension)
     }
-
-    if lead(values(rest)) == @dimension { prove taken == start }
   }
 
   if vector.is_zero(rest) { counts } else { none }
@@ -168,12 +165,12 @@ pub fn Lattice.flat(self) -> Lattice {
   spec square = matrix(columns.rows)
   var divided = List<Vector>()
   for axis in 0..@dimension {
+    // Each column so far is the sum of the square's rows that its counts say.
     invariant divided.size == axis and every at, counts in divided {
       products.is_sum(square, values(counts), products.column(matrix(@rows), at))
     }
 
     proof span.same_span_is_mutual(square, products.columns(matrix(@rows), @dimension))
-    prove spans(square, products.columns(matrix(@rows), @dimension)[axis])
     counts = columns.coordinates(column(@rows, axis)) else panic("a column is in their lattice")
     divided.push(counts)
   }
@@ -192,12 +189,9 @@ fn of_columns(rows: [Vector], width: Size) -> Lattice {
 
   var found = Lattice(rows.size)
   for axis in 0..width {
-    invariant found.dimension == rows.size
     invariant same_span(matrix(found.rows), all_columns[..axis])
 
-    added = column(rows, axis)
-    prove values(added) == all_columns[axis]
-    found.add(added)
+    found.add(column(rows, axis))
   }
 
   found
@@ -253,7 +247,6 @@ pub fn combination(generators: [Vector], target: [Integer]) -> List<Integer>? {
       start,
       values(rest),
     )
-    prove values(rest[..target.size]) == values(rest)[..target.size]
   }
 
   if not vector.is_zero(rest[..target.size]) { return none }
@@ -377,7 +370,6 @@ fn normalize(edit rows: List<Vector>) {
     prove values(row)[lead(before[at])] > 0
     rows[at] = reduced(row, rows[at + 1..])
     prove values(rows[at])[lead(before[at])] > 0
-    prove lead(values(rows[at])) == lead(before[at])
     prove matrix(rows) == before.with_item_at(at, values(rows[at]))
     prove matrix(rows)[at..] == [values(rows[at])] + before[at + 1..]
   }

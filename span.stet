@@ -186,7 +186,6 @@ pub proof fn same_span_is_mutual(a: [List<Int>], b: [List<Int>]) {
 
   (first, second) = (Vectors { all: a }, Vectors { all: b })
   spans_itself(first.all)
-  spans_itself(second.all)
 }
 
 pub proof fn flat_by(generators: [List<Int>], vector: [Int], times: Whole) {

@@ -23,7 +23,6 @@ pub fn through(repeats: Lattice, take start: Vector) -> List<Vector> {
   proof runs.begin(task)
 
   var points: List<Vector> = [start], axis: Size = 0
-  prove matrix(points) == [task.start]
   for level, step in flat.rows {
     invariant task.is_stage(level, [], matrix(points))
     invariant axis == if level == 0 { 0 } else { lead(task.flat[level - 1]) }
@@ -33,7 +32,6 @@ pub fn through(repeats: Lattice, take start: Vector) -> List<Vector> {
     limit = repeats.rows[level][axis]
     spec waiting = matrix(points)
     var next = List<Vector>()
-    prove matrix(next) == [] and waiting[0..] == waiting
     for _at, point in take points {
       invariant task.is_stage(level, matrix(next), waiting[_at..])
 
@@ -46,7 +44,6 @@ pub fn through(repeats: Lattice, take start: Vector) -> List<Vector> {
       prove matrix(next) == done + added and waiting[_at..][1..] == waiting[_at + 1..]
     }
 
-    prove waiting[waiting.size..] == []
     proof runs.next_level(task, level, matrix(next))
     points = next
   }

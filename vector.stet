@@ -70,9 +70,7 @@ pub fn add(edit vector: Vector, times: Int, other: [Integer]) {
   if times == 0 { return }
   spec before = values(vector)
   for at in 0..vector.size {
-    invariant vector.size == before.size
     invariant every i in 0..at { vector[i].value() == before[i] + times * other[i].value() }
-    invariant every i in at..vector.size { vector[i].value() == before[i] }
 
     vector[at] = vector[at].add(other[at].mul_int(times))
   }

@@ -159,8 +159,6 @@ pub spec fn connects(edges: [Edge], from: Point, to: Point) -> Bool {
 
 pub proof fn sites_are_points(edges: [Edge], from: Site, to: Site) {
   claim has_path(edges, from, to) == connects(edges, point_of(from), point_of(to))
-
-  unfold connects(edges, point_of(from), point_of(to))
 }
 
 // Some path of at most this many steps joins the points.

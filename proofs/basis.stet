@@ -60,7 +60,6 @@ proof fn rest_spans(rows: [List<Int>], vector: [Int]) {
   claim spans(rows[1..], vector)
 
   first_count(rows, vector)
-  prove plus(vector, 0, rows[0]) == vector
 }
 
 proof fn rests_are_spanned(a: [List<Int>], b: [List<Int>], size: Int) {
@@ -88,7 +87,6 @@ pub proof fn hermite_is_unique(a: [List<Int>], b: [List<Int>], size: Int) {
   claim a == b
   decreases a.size
 
-  if b.size > 0 { leads_later(a, b[0]) }
   if a.size > 0 {
     rests_are_spanned(a, b, size)
     hermite_is_unique(a[1..], b[1..], size)
@@ -123,12 +121,8 @@ proof fn flat_leads_later(rows: [List<Int>], vector: [Int]) {
     }
   } by {
     multiple = scaled(times.value, vector)
-    prove multiple[lead(vector)] != 0
     leads_later(rows, multiple)
-    if lead(rows[0]) < lead(vector) {
-      rest_spans(rows, multiple)
-      span.flat_by(rows[1..], vector, times)
-    }
+    if lead(rows[0]) < lead(vector) { rest_spans(rows, multiple) }
   }
 }
 
@@ -142,7 +136,6 @@ pub proof fn flat_is_finer(flat: [List<Int>], rows: [List<Int>], size: Int) {
   if flat.size > 0 {
     flat_leads_later(rows, flat[0])
     rests_are_spanned(flat, rows, size)
-    prove every row in flat[1..] { is_in_flat(rows[1..], row) } by { flat_leads_later(rows, row) }
     flat_is_finer(flat[1..], rows[1..], size)
     pivot_is_least(flat, rows[0])
   }

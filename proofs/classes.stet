@@ -13,7 +13,6 @@ pub proof fn symmetric(rows: [List<Int>], a: [Int], b: [Int]) {
 
   gap = plus(a, -1, b)
   span.spans_sum(rows, gap, -2, gap)
-  prove plus(gap, -2, gap) == plus(b, -1, a)
 }
 
 pub proof fn transitive(rows: [List<Int>], a: [Int], b: [Int], c: [Int]) {
@@ -21,15 +20,12 @@ pub proof fn transitive(rows: [List<Int>], a: [Int], b: [Int], c: [Int]) {
   claim differ_by(rows, a, c)
 
   span.spans_sum(rows, plus(a, -1, b), 1, plus(b, -1, c))
-  prove plus(plus(a, -1, b), 1, plus(b, -1, c)) == plus(a, -1, c)
 }
 
 pub proof fn shifted(rows: [List<Int>], a: [Int], b: [Int], c: [Int], d: [Int]) {
   require a.size == b.size, c.size == a.size, d.size == a.size
   require every axis in 0..a.size { a[axis] - b[axis] == c[axis] - d[axis] }
   claim differ_by(rows, a, b) == differ_by(rows, c, d)
-
-  prove plus(a, -1, b) == plus(c, -1, d)
 }
 
 pub proof fn standard_is_unique(rows: [List<Int>], a: [Int], b: [Int]) {
@@ -38,8 +34,6 @@ pub proof fn standard_is_unique(rows: [List<Int>], a: [Int], b: [Int]) {
     is_standard(rows, a),
     is_standard(rows, b)
   claim a == b
-
-  prove every row in rows { span.is_remainder(plus(a, -1, b), row) }
 
   span.spanned_remainder_is_zero(rows, plus(a, -1, b), a.size)
 }
@@ -59,17 +53,12 @@ pub proof fn standard_exists(rows: [List<Int>], cell: [Int]) {
   claim differ_by(rows, standard(rows, cell), cell), is_standard(rows, standard(rows, cell))
   decreases rows.size
 
-  if rows.size == 0 {
-    reflexive(rows, cell)
-  } else {
+  if rows.size > 0 {
     axis = lead(rows[0])
     times = cell[axis].floor_div(rows[0][axis])
     (next, found) = (plus(cell, -times, rows[0]), standard(rows, cell))
     standard_exists(rows[1..], next)
-    prove found == standard(rows[1..], next)
     span.unused_axis(rows[1..], plus(found, -1, next), axis)
-    prove span.is_reduced(found, rows[0])
-    prove plus(plus(found, -1, cell), times, rows[0]) == plus(found, -1, next)
     span.spans_by(rows, plus(found, -1, cell), Whole { value: times })
   }
 }

@@ -200,7 +200,6 @@ proof fn gap_decides(graph: Graph, from: Site, to: Site, gap: [Int]) {
       and span.spans(graph.basis_at(from.node), gap))
 
   (start, end) = (walks.point_of(from), walks.point_of(to))
-  walks.sites_are_points(graph.edges, from, to)
   root_cells_decide(graph, start, end)
   prove gap == span.plus(graph.root_cell(end), -1, graph.root_cell(start))
 }

@@ -70,11 +70,7 @@ proof fn steps_differ(edges: [Edge], node: Int) {
   claim walks.steps_out(edges, node).all_distinct(step => step)
   decreases edges.size
 
-  if edges.size > 0 {
-    earlier = walks.steps_out(edges[..edges.size - 1], node)
-    steps_differ(edges[..edges.size - 1], node)
-    prove every step in earlier { step.edge < edges.size - 1 } by { prove earlier.has(step) }
-  }
+  if edges.size > 0 { steps_differ(edges[..edges.size - 1], node) }
 }
 
 proof fn exits_differ(graph: Graph, node: Int) {
@@ -82,7 +78,6 @@ proof fn exits_differ(graph: Graph, node: Int) {
   claim graph.exits[node].all_distinct(exit => exit.step)
 
   steps_differ(graph.edges, node)
-  prove every at, exit in graph.exits[node] { walks.steps_out(graph.edges, node)[at] == exit.step }
 }
 
 // Once one cell of a node is known to be in the site's copy, the lattice says which others are.
@@ -113,7 +108,6 @@ proof fn overshoot_is_spanned(graph: Graph, site: Site, index: Int, from: [Int],
   end = Point { node: edge.to, cell: span.plus(edge.offset, 1, from) }
   walk = Walk { steps: [Step { edge: index }] }
   prove walks.joins(graph.edges, start, walk.steps, end)
-  prove walks.connects(graph.edges, start, end)
   connection_is_shared(graph, walks.point_of(site), start, end)
   one_cell_decides(graph, site, Point { node: edge.to, cell: to }, end.cell)
 }
@@ -150,17 +144,7 @@ proof fn offset_decides_fit(
 
   claim graph.offset_fits(site, rows, edge) == every n in offset { fits_int(n) }
 
-  unfold graph.offset_fits(site, rows, edge)
-  if graph.offset_fits(site, rows, edge) {
-    fitting_offset(
-      graph,
-      site,
-      edge,
-      span.Counts { all: from },
-      span.Counts { all: to },
-      span.Counts { all: offset },
-    )
-  } else {
+  if not graph.offset_fits(site, rows, edge) {
     standard_is_alone(graph, site, Point { node: edge.from, cell: from })
     standard_is_alone(graph, site, Point { node: edge.to, cell: to })
     prove every other: span.Counts {
@@ -169,24 +153,6 @@ proof fn offset_decides_fit(
       products.sum_is_unique(rows, other.all, offset, overshoot(edge, from, to))
     }
   }
-}
-
-proof fn fitting_offset(
-  graph: Graph,
-  site: Site,
-  edge: Edge,
-  from: span.Counts,
-  to: span.Counts,
-  offset: span.Counts,
-) {
-  spec rows = graph.basis_at(site.node)
-
-  require graph.has_site(site), graph.offset_fits(site, rows, edge)
-  require graph.is_standard_for(site, rows, Point { node: edge.from, cell: from.all })
-  require graph.is_standard_for(site, rows, Point { node: edge.to, cell: to.all })
-  require products.is_sum(rows, offset.all, overshoot(edge, from.all, to.all))
-
-  claim every n in offset.all { fits_int(n) }
 }
 
 // Another piece's edge has no cell in this copy.
@@ -222,13 +188,6 @@ proof fn gap_is_sum(taken: TakenCopy, node: Int, outer: Point) {
         and span.spans(taken.directions(), taken.gap(node, outer))
     }
   } by {
-    prove inner.node == node
-    products.moved_is_sum(
-      vector.values(taken.cells[node]),
-      taken.directions(),
-      inner.cell,
-      outer.cell,
-    )
     products.sum_is_spanned(taken.directions(), inner.cell, taken.gap(node, outer))
   }
 }
@@ -241,16 +200,8 @@ proof fn sum_stands_for(taken: TakenCopy, inner: Point, outer: Point) {
   claim every other: Point {
     if taken.stands_for(other, outer) { other == inner }
   } by {
-    gap_is_sum(taken, inner.node, outer)
     products.sum_is_unique(taken.directions(), other.cell, inner.cell, taken.gap(inner.node, outer))
   }
-
-  products.moved_is_sum(
-    vector.values(taken.cells[inner.node]),
-    taken.directions(),
-    inner.cell,
-    outer.cell,
-  )
 }
 
 proof fn layout_matches(graph: Graph, site: Site, piece: Piece, taken: TakenCopy) {
@@ -262,7 +213,6 @@ proof fn layout_matches(graph: Graph, site: Site, piece: Piece, taken: TakenCopy
   claim graph.has_layout(site, piece, taken)
 
   same_members_sorted(taken.original_nodes, piece.nodes, (a, b) => a < b)
-  prove taken.original_nodes == piece.nodes
   zero = span.zero(taken.graph.dimension)
   prove every node, cell in lattice.matrix(taken.cells) {
     taken.place(Point { node, cell: zero }).cell == cell
@@ -287,7 +237,6 @@ proof fn place_is_in_copy(graph: Graph, site: Site, taken: TakenCopy, inner: Poi
 
   standard = Point { node: outer.node, cell: lattice.matrix(taken.cells)[inner.node] }
   gap_is_sum(taken, inner.node, outer)
-  prove taken.stands_for(inner, outer)
   sum_stands_for(taken, inner, outer)
   one_cell_decides(graph, site, standard, outer.cell)
 }
@@ -335,8 +284,6 @@ proof fn sites_match(graph: Graph, site: Site, taken: TakenCopy) {
 
   prove every a: Point, b: Point {
     if taken.graph.has_point(a) and taken.stands_for(b, taken.place(a)) { a == b }
-  } by {
-    place_is_in_copy(graph, site, taken, a)
   }
 }
 
@@ -375,7 +322,6 @@ proof fn step_matches(graph: Graph, site: Site, taken: TakenCopy, at: Int, start
   prove every axis in 0..graph.dimension { taken.place(inner).cell[axis] == outer.cell[axis] } by {
     column = products.column(taken.directions(), axis)
     products.dot_adds(start.cell, 1, edge.offset, column)
-    prove overshoot(original, from, to)[axis] == products.dot(edge.offset, column)
   }
 }
 

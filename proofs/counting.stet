@@ -17,10 +17,6 @@ proof fn cover_is_no_larger(rows: [List<Int>], size: Int, a: [List<Int>], b: [Li
   require is_cover(rows, size, a), is_cover(rows, size, b)
   claim a.size <= b.size
 
-  prove every point in a { 0 <= place_in(rows, b, point) < b.size } by {
-    prove is_in_flat(rows, Counts { all: point }.all)
-  }
-
   prove every j in 0..a.size {
     every i in 0..j { place_in(rows, b, a[i]) != place_in(rows, b, a[j]) }
   } by {
@@ -38,7 +34,6 @@ proof fn cover_has_index(rows: [List<Int>], size: Int, points: [List<Int>], inde
   require is_cover(rows, size, points), span.has_index(rows, size, index)
   claim points.size == index
 
-  unfold span.has_index(rows, size, index)
   prove every other: Vectors {
     if is_cover(rows, size, other.all) { other.all.size == points.size }
   } by {
@@ -51,7 +46,6 @@ pub proof fn index_is_unique(rows: [List<Int>], size: Int, a: Int, b: Int) {
   require span.has_index(rows, size, a), span.has_index(rows, size, b)
   claim a == b
 
-  unfold span.has_index(rows, size, a)
   prove every points: Vectors {
     if is_cover(rows, size, points.all) { points.all.size == b }
   } by {
@@ -69,7 +63,6 @@ proof fn flat_has_class(rows: [List<Int>], a: [Int], b: [Int]) {
   } by {
     span.spans_sum(rows, scaled(times.value, b), times.value, plus(a, -1, b))
     prove plus(scaled(times.value, b), times.value, plus(a, -1, b)) == scaled(times.value, a)
-    span.flat_by(rows, a, times)
   }
 }
 
@@ -94,10 +87,6 @@ proof fn some_cell_is_near(rows: [List<Int>], start: [Int], cells: [List<Int>], 
   classes.shifted(rows, found.all, goal, plus(found.all, -1, start), offset)
   flat_has_class(rows, plus(found.all, -1, start), offset)
   classes.symmetric(rows, plus(found.all, -1, start), offset)
-  prove cells.has(found.all)
-  if cells.find(found.all) is some(i) {
-    prove spans(rows, plus(offset, -1, offsets_from(start, cells)[i]))
-  }
 }
 
 pub proof fn cells_are_counted(rows: [List<Int>], start: [Int], cells: [List<Int>], index: Int) {
@@ -111,8 +100,6 @@ pub proof fn cells_are_counted(rows: [List<Int>], start: [Int], cells: [List<Int
   } by {
     classes.shifted(rows, cells[i], cells[j], offsets[i], offsets[j])
     if differ_by(rows, cells[i], cells[j]) { classes.standard_is_unique(rows, cells[i], cells[j]) }
-    prove span.is_before(cells[i], cells[j], start.size)
-    prove cells[i] != cells[j]
   }
 
   prove every other: Counts {

@@ -101,7 +101,7 @@ proof fn point_is_whole(rows: [List<Int>], size: Int, square: [List<Int>], numbe
   products.sum_is_spanned(rows, counts, scaled(volume(square), found))
 }
 
-pub proof fn cancel(factor: Int, a: Int, b: Int) {
+proof fn cancel(factor: Int, a: Int, b: Int) {
   require factor > 0, factor * a == factor * b
   claim a == b
 }

@@ -52,7 +52,6 @@ proof fn spanned_is_in_flat(
     triangle.solution_solves(square, rows.size, name.all)
     name_is_coordinates(rows, square, divided, counts, volume(square), name.all)
     products.sum_is_spanned(rows, counts, scaled(volume(square), point))
-    span.flat_by(rows, point, Whole { value: volume(square) })
   }
 }
 
@@ -76,10 +75,6 @@ proof fn flat_is_spanned(
     name = cover.name_of(square, counts.all, times.value)
     cover.name_is_whole(rows, square, point, counts.all, times.value)
     name_is_coordinates(rows, square, divided, counts.all, times.value, name)
-    prove every axis, n in point { n == dot(name, column(quotient, axis)) } by {
-      prove scaled(times.value, point)[axis] == dot(counts.all, column(rows, axis))
-      cover.cancel(times.value, n, dot(name, column(quotient, axis)))
-    }
 
     products.sum_is_spanned(quotient, name, point)
   }
@@ -107,7 +102,6 @@ pub proof fn quotient_is_flat(
 
   claim span.is_flat_of(flat, rows, size)
 
-  span.same_span_is_mutual(square, columns(rows, size))
   span.same_span_is_mutual(flat, quotient)
   prove every point: Counts {
     if point.all.size == size { spans(flat, point.all) == is_in_flat(rows, point.all) }
@@ -117,9 +111,6 @@ pub proof fn quotient_is_flat(
       spanned_is_in_flat(rows, square, divided, point.all)
     }
 
-    if is_in_flat(rows, point.all) {
-      flat_is_spanned(rows, square, divided, point.all)
-      span.spans_through(flat, quotient, point.all)
-    }
+    if is_in_flat(rows, point.all) { flat_is_spanned(rows, square, divided, point.all) }
   }
 }

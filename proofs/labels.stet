@@ -25,7 +25,6 @@ proof fn cells_decide(graph: Graph, a: Point, b: Point) {
   claim walks.connects(graph.edges, a, b) == span.differ_by(graph.basis_at(a.node), b.cell, a.cell)
 
   root_cells_decide(graph, a, b)
-  classes.shifted(graph.basis_at(a.node), b.cell, a.cell, graph.root_cell(b), graph.root_cell(a))
 }
 
 proof fn standard_cells_decide(graph: Graph, a: Site, b: Site, from: Point, to: Point) {
@@ -43,7 +42,6 @@ proof fn standard_cells_decide(graph: Graph, a: Site, b: Site, from: Point, to: 
   cells_decide(graph, to, from)
   if walks.connects(graph.edges, from, end) { connection_is_shared(graph, from, end, to) }
   if walks.connects(graph.edges, end, from) {
-    connection_is_shared(graph, end, from, to)
     classes.standard_is_unique(graph.basis_at(a.node), from.cell, to.cell)
   }
 }
@@ -53,8 +51,6 @@ proof fn piece_is_tree(graph: Graph, tree: Int) {
   claim graph.pieces().size == graph.repeats.size
   claim describes(graph.pieces()[tree], tree, graph.forest.tree_of, graph.repeats[tree])
   claim graph.pieces()[tree].nodes[0] == graph.forest.roots[tree]
-
-  tree_is_piece(graph, tree, graph.pieces()[tree])
 }
 
 proof fn index_is_copies(graph: Graph, tree: Int, index: Int) {
@@ -65,7 +61,6 @@ proof fn index_is_copies(graph: Graph, tree: Int, index: Int) {
 
   claim graph.pieces().get(tree) is some(piece) and piece.copies.value() == index
 
-  piece_is_tree(graph, tree)
   copies = graph.pieces()[tree].copies.value()
   counting.index_is_unique(lattice.matrix(repeats.rows), repeats.dimension, index, copies)
 }
@@ -81,10 +76,7 @@ proof fn own_is_listed(rows: [List<Int>], own: Label, labels: [Label]) {
 
   nothing = span.plus(start.all, -1, start.all)
   span.spans_zero(rows, span.scaled(1, nothing))
-  span.flat_by(rows, nothing, span.Whole { value: 1 })
-  prove anchors_of(labels).has(start.all)
   if anchors_of(labels).find(start.all) is some(at) {
     vector.equals_by_values(labels[at].anchor, own.anchor)
-    prove labels[at] == own
   }
 }

@@ -191,7 +191,6 @@ pub proof fn zero_sum_is_empty(rows: [List<Int>], counts: [Int], vector: [Int]) 
 
   if rows.size > 0 {
     dot_on_axis(counts, column(rows, lead(rows[0])), 0)
-    prove vector[lead(rows[0])] == 0
     prove counts[0] == 0
     zero_sum_is_empty(rows[1..], counts[1..], plus(vector, -counts[0], rows[0]))
   }
@@ -202,10 +201,7 @@ proof fn dot_grows(a: [Int], b: [Int], x: Int, y: Int) {
   claim dot(a + [x], b + [y]) == dot(a, b) + x * y
   decreases a.size
 
-  if a.size > 0 {
-    dot_grows(a[1..], b[1..], x, y)
-    prove (a + [x])[1..] == a[1..] + [x] and (b + [y])[1..] == b[1..] + [y]
-  }
+  if a.size > 0 { dot_grows(a[1..], b[1..], x, y) }
 }
 
 // Takes some of the next row into a sum of the earlier ones.
@@ -221,7 +217,6 @@ pub proof fn sum_grows(rows: [List<Int>], counts: [Int], vector: [Int], times: I
       == vector[axis] + times * at(rows[next], axis)
   } by {
     dot_grows(counts, column(rows[..next], axis), times, at(rows[next], axis))
-    prove column(rows[..next + 1], axis) == column(rows[..next], axis) + [at(rows[next], axis)]
   }
 }
 
@@ -242,9 +237,7 @@ pub proof fn dot_of_sum(
   claim dot(other, vector) == times * dot(shares, counts)
   decreases rows.size
 
-  if rows.size == 0 {
-    dot_on_axis(other, vector, -1)
-  } else {
+  if rows.size > 0 {
     sum_splits(rows, counts, vector)
     dot_of_sum(rows[1..], counts[1..], plus(vector, -counts[0], rows[0]), other, times, shares[1..])
     dot_adds(vector, -counts[0], rows[0], other)
@@ -261,11 +254,6 @@ pub spec fn moved(cell: [Int], rows: [List<Int>], counts: [Int]) -> [Int] {
   range_list(0, cell.size).map(axis => cell[axis] + dot(counts, column(rows, axis)))
 }
 
-pub proof fn moved_is_sum(cell: [Int], rows: [List<Int>], counts: [Int], end: [Int]) {
-  require counts.size == rows.size, end.size == cell.size
-  claim (moved(cell, rows, counts) == end) == is_sum(rows, counts, plus(end, -1, cell))
-}
-
 // Rows in echelon form make each sum in just one way.
 pub proof fn sum_is_unique(rows: [List<Int>], a: [Int], b: [Int], vector: [Int]) {
   require is_echelon(rows, vector.size), is_sum(rows, a, vector), is_sum(rows, b, vector)
@@ -273,9 +261,7 @@ pub proof fn sum_is_unique(rows: [List<Int>], a: [Int], b: [Int], vector: [Int])
 
   prove every axis in 0..vector.size { dot(plus(a, -1, b), column(rows, axis)) == 0 } by {
     dot_adds(a, -1, b, column(rows, axis))
-    prove vector[axis] == dot(a, column(rows, axis))
   }
 
   zero_sum_is_empty(rows, plus(a, -1, b), span.zero(vector.size))
-  prove every i in 0..a.size { plus(a, -1, b)[i] == 0 }
 }

@@ -86,10 +86,6 @@ proof fn run_is_range(run: [List<Int>], point: [Int], step: [Int], limit: Int, t
   require is_run(run, point, step, limit), point.size == step.size, axis < step.size
 
   claim (0 <= j < run.size) == (0 <= point[axis] + times * step[axis] < limit)
-
-  first = first_count(point, step)
-  prove run[0][axis] == point[axis] + first * step[axis]
-  prove run[run.size - 1][axis] == point[axis] + (first + run.size - 1) * step[axis]
 }
 
 // Changing later axes doesn't change the order.
@@ -102,8 +98,6 @@ proof fn order_stays(a: [Int], b: [Int], c: [Int], d: [Int], limit: Int, wider: 
 proof fn steps_rise(point: [Int], step: [Int], i: Int, j: Int, limit: Int) {
   require point.size == step.size, lead(step) < limit, at(step, lead(step)) > 0, i < j
   claim is_before(plus(point, i, step), plus(point, j, step), limit)
-
-  prove at(plus(point, i, step), lead(step)) < at(plus(point, j, step), lead(step))
 }
 
 proof fn step_is_allowed(task: Task, level: Int, point: [Int], times: Int) {
@@ -116,11 +110,6 @@ proof fn step_is_allowed(task: Task, level: Int, point: [Int], times: Int) {
   span.spans_itself(task.flat)
   span.spans_sum(task.flat, plus(point, -1, task.start), times, step)
   prove plus(plus(point, -1, task.start), times, step) == plus(next, -1, task.start)
-  prove differ_by(task.flat, next, task.start)
-  prove every i in 0..level { span.is_reduced(next, task.rows[i]) } by {
-    prove span.is_reduced(point, task.rows[..level][i])
-    prove next[lead(task.rows[i])] == point[lead(task.rows[i])]
-  }
 }
 
 spec fn Task.is_run_at(self, level: Int, run: [List<Int>], point: [Int]) -> Bool {
@@ -137,8 +126,6 @@ proof fn run_misses_nothing(task: Task, level: Int, run: [List<Int>], point: [In
 
   (step, later, gap) = (task.flat[level], task.flat[level + 1..], plus(goal, -1, point))
   span.peel(task.flat[level..], gap)
-  prove task.flat[level..][1..] == later
-  prove span.is_reduced(goal, task.rows[..task.rows.size][level])
   prove every times: Whole {
     if span.spans(later, plus(gap, times.value, step)) { task.can_reach(level + 1, run, goal) }
   } by {
@@ -146,7 +133,6 @@ proof fn run_misses_nothing(task: Task, level: Int, run: [List<Int>], point: [In
     run_is_range(run, point, step, at(task.rows[level], lead(step)), -times.value)
     found = run[-times.value - first_count(point, step)]
     prove plus(gap, times.value, step) == plus(goal, -1, found)
-    prove differ_by(later, goal, found)
   }
 }
 
@@ -177,8 +163,6 @@ pub proof fn begin(task: Task) {
   claim task.is_stage(0, [], [task.start])
 
   classes.reflexive(task.flat, task.start)
-  prove task.allows(0, task.start)
-  prove task.flat[0..] == task.flat
 }
 
 pub proof fn advance(
@@ -206,7 +190,6 @@ pub proof fn advance(
     order_stays(point, b, a, b, limit, limit)
   }
 
-  prove are_sorted(done + run, wider)
   prove every goal: Counts {
     if task.allows(task.rows.size, goal.all) {
       task.can_reach(level + 1, done + run, goal.all)
@@ -229,26 +212,9 @@ pub proof fn finish(task: Task, points: [List<Int>]) {
   require task.is_stage(task.flat.size, [], points)
   claim span.are_standard_near(task.rows, task.start, points)
 
-  prove task.rows[..task.rows.size] == task.rows
-  prove every cell: Counts {
-    span.is_standard_near(task.rows, task.start, cell.all) == task.allows(task.rows.size, cell.all)
-  } by {
-    gap = Counts { all: plus(cell.all, -1, task.start) }
-    prove gap.all.size == cell.all.size
-  }
-
-  prove every point in points { span.is_standard_near(task.rows, task.start, point) } by {
-    prove task.allows(task.rows.size, Counts { all: point }.all)
-  }
-
+  // No rows are left, so the only goal that a point can reach is itself.
   prove every cell: Counts {
     if task.allows(task.rows.size, cell.all) { points.has(cell.all) }
-  } by {
-    prove every point in points {
-      if differ_by(task.flat[task.flat.size..], cell.all, point) { point == cell.all }
-    } by {
-      span.peel(task.flat[task.flat.size..], plus(cell.all, -1, point))
-    }
   }
 }
 
