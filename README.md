@@ -32,6 +32,9 @@ A *site* is one node in one cell. Nodes are numbered from 0, and there can be an
 | `Graph(dimension, node_count, edges)` | The network. It never changes afterward. |
 | `pieces()`, `piece_of(node)` | Each piece's `nodes`, `directions`, `dimension()`, `shape()` and `copies`, and which piece has a node. |
 | `is_connected(from, to)` | Whether any path joins two sites. |
+| `label_of(site)` | The `Label` of the site's copy: its `piece` and an `anchor` cell. Labels can be compared, printed and used as keys. |
+| `interlocked_copies(site)` | The labels of the piece's copies in the same line, plane or space as the site's, sorted by anchor. |
+| `take_out(site)` | The site's copy, as a `TakenCopy`. |
 | `shortest_path(from, to)` | A path with the fewest steps, or none. |
 | `route(from, to)` | Some path, as a few legs to repeat, or none. It suits sites that are too far apart to search, and can be vastly longer than the shortest. |
 | `neighbors(site)`, `follow(site, step)` | The sites that are one edge away, and where one step leads. |
@@ -42,9 +45,22 @@ A *site* is one node in one cell. Nodes are numbered from 0, and there can be an
 
 A piece's shape is `:clump`, `:chain`, `:sheet` or `:framework`, as it extends in 0, 1, 2 or more directions. Its `copies` are the separate ones that run through the same line, plane or space of cells. So a stack of sheets has 1, and a chain that skips every other cell has 2. There are no coordinates, so the package can't tell whether copies are really knotted together.
 
-Offsets and cells can be any Int. `copies`, `directions` and a leg's `times` can outgrow an Int, so they're `big.Integer`s, which print as numbers and have `to_int()`. Bad input fails with a `Problem` that says what's wrong.
+A direction's *leading axis* is the first on which it isn't 0. In each copy, a node has just one *standard cell*: the one that, on each direction's leading axis, is at least 0 and less than that direction. In a clump it's the node's only cell. A label's anchor is the standard cell of the piece's lowest node.
 
-Making a graph takes about a second for a million nodes. Its work grows with the cube of the number of axes, as does that of `pieces` and `route`, so a grid of 1,000 axes takes each a few seconds. `is_connected` and `route` don't search, so distance costs them nothing. On a few axes they take microseconds, though a route through a very large cell or dozens of loops can take milliseconds.
+A `TakenCopy` lets you study one sheet alone, or put together a molecule that the cell's walls cut apart.
+
+| Part | What it is |
+|-|-|
+| `graph` | An ordinary graph, with an axis for each of the piece's directions, so a clump has none. Its cell 0 holds each node at its standard cell, and one cell along an axis is one of that direction further on in the original. |
+| `original_nodes`, `original_edges` | The original's number for each of its nodes and edges. They keep their order, and each edge is the same way round. |
+| `to_original(site)` | The original's site for one of its own. |
+| `from_original(site)` | Its own site for one of the original's, or none if that's in another copy or piece. |
+
+Offsets and cells can be any Int. `copies`, `directions`, an `anchor` and a leg's `times` can outgrow an Int, so they're `big.Integer`s, which print as numbers and have `to_int()`. Bad input fails with a `Problem` that says what's wrong.
+
+Making a graph takes about a second for a million nodes. Its work grows with the cube of the number of axes, as does that of `pieces`, `route` and `take_out`, so a grid of 1,000 axes takes each a few seconds. `is_connected` and `route` don't search, so distance costs them nothing. On a few axes they take microseconds, though a route through a very large cell or dozens of loops can take milliseconds.
+
+Labels and conversions don't search either, and each costs about as much as `is_connected`. `interlocked_copies` costs about three times what `pieces` spends on that piece, and then about as much as a label for each copy. If there are more than a list's 2^48, it fails with `:too_many_copies` before it makes any. `take_out` only looks at its own piece, and takes microseconds for a small molecule.
 
 `counts_by_distance` and `shortest_path` do search, at one to three million sites a second, and in a framework their work grows with the cube of the distance. Pass `max_sites` to `shortest_path` if the sites might be far apart.
 
@@ -53,24 +69,28 @@ These hold for every graph, with any offsets and any number of axes, as long as 
 - **Pieces.** Each node is in just one piece, along with all of the nodes that it can reach and no others, and `piece_of` finds that piece. The shifts that take a copy onto itself are exactly the sums of whole multiples of its `directions`. Those are independent, and `dimension()` is how many there are. They're in Hermite normal form, so pieces that repeat alike have the same ones.
 - **Copies.** It takes exactly `copies` separate copies of a piece to put a given node in every cell of its line, plane or space.
 - **Connection.** `is_connected` is true exactly when some path joins the two sites.
+- **Labels.** Two sites have the same label exactly when some path joins them. A label names the site's piece, and its anchor is the standard cell of that piece's lowest node, in the site's own copy.
+- **Interlocked copies.** The list has a label of the site's piece for each standard cell in the line, plane or space through the site's anchor, and no others. They're in rising order with none twice, the site's own is among them, and there are exactly `copies`.
+- **Taking a copy out.** Its sites match, one to one, those that a path joins to the given site. Its edges are its piece's, each once and in order, and following one from any cell leads to the same site as in the original. Its nodes, axes and cell 0 are as described above. Both conversions follow that matching, and `from_original` is none exactly for a site outside it.
 - **Paths.** `shortest_path` and `route` return none exactly when no path joins the sites. A path that they return follows real edges from one node to the other, and its offsets add up to the displacement between the cells. No path has fewer steps than `shortest_path`'s.
 - **Counts and neighbors.** `counts_by_distance` counts each site once, at its true distance, and misses none. `follow` returns where the step leads, and `neighbors` does that for each step from the site, once.
 - **Moves.** `with_node_moved` moves the node that you name and no other, and `with_nodes_moved` moves each by its own shift. Both leave `pieces()` exactly as it was, so no piece's dimension or copies change. That holds if you adjust the offsets yourself, too.
 - **Blocks.** A patch has one number for each site of its block. It has one link for each edge between two of those sites, which names that edge, and no other links. A supercell has a copy of each edge for each cell of its block, which leads to the same site as before.
-- **Refusals.** A call is refused if its counts, nodes, steps or lengths make no sense, or if the cell, offset or block that it would return is too large. Nothing else is refused, apart from a search whose two sides together hold more than its `max_sites`. A graph keeps the edges that it was given.
+- **Refusals.** A call is refused if its counts, nodes, steps or lengths make no sense, or if a cell, offset, block or list of copies that it would return is too large. Nothing else is refused, apart from a search whose two sides together hold more than its `max_sites`. A graph keeps the edges that it was given.
 - **No panics.** No argument, however large, can make a call overflow or panic. This leaves out running out of stack in the `big` package's recursive multiplication and division.
-- **Ending.** Making a graph, `pieces`, `is_connected`, `route`, `counts_by_distance` and `shortest_path` can't run forever. That doesn't limit the time or memory that a search takes.
+- **Ending.** Making a graph, `pieces`, `is_connected`, `route`, `counts_by_distance`, `shortest_path`, labeling, listing or taking out copies, and converting sites can't run forever. That doesn't limit the time or memory that a search takes.
 
-walks.stet says what those claims mean by a path and a distance, span.stet what they mean by a sum and by copies, and numbering.stet how a block is numbered. The reasoning is in proofs/.
+walks.stet says what those claims mean by a path and a distance, span.stet what they mean by a sum, a standard cell and copies, and numbering.stet how a block is numbered. The reasoning is in proofs/, where products.stet also says what the claims in copies.stet mean by moving along directions.
 
-The proofs take the claims of `big` and of Stet's own library as given. `stet prove` also says that it assumes `by_tree` returns. That's a call that making the graph has already made.
+The proofs take the claims of `big` and of Stet's own library as given. `stet prove` also says that it assumes `by_tree`, `pieces` and `label_of` return. The first is a call that making the graph has already made. The others are calls that claims make, and are covered by No panics and Ending.
 
 ## What's only tested
 - Which `Problem` a refusal gives, and its words.
 - The `shape()` that goes with each dimension.
 - How many sites `shortest_path` needs. Neither side goes on to a further distance once it has more sites than lie within half of the path's length of either end.
 - What follows from a supercell's edges: that it has the same neighbors as the original, and how its pieces and copies compare.
+- What follows from a label's and a copy's definitions: that reordering or reversing edges changes no label, and that a copy that's taken out is one piece with 1 copy, and has the original's counts by distance.
 - That a new program can add the package and run the example above (test/install.sh).
-- Speed. test/large.stet checks and times cells of a million nodes, and other tests limit the work on hundreds of axes or loops.
+- Speed. test/large.stet checks and times cells of a million nodes, a list of a million copies and a box of 100,000 molecules, and other tests limit the work on hundreds of axes or loops.
 
 The tests also check the proved answers in ways that share nothing with the claims. They use known crystals, a plain search on up to six axes, determinants on up to three, and networks of up to 300 nodes or 400 axes that are built around a known answer.
