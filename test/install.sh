@@ -43,3 +43,10 @@ sheet, 2 copies
 false
 4 steps
 END
+
+mkdir tests
+for file in printing.tests nets.tests; do
+  sed "s|^import periodic|import $name|" "../periodic/tests/$file" > "tests/$file"
+done
+
+stet test tests
