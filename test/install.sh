@@ -1,6 +1,6 @@
 #!/bin/sh
 # Follows README.md as a new user does: adds a clean copy of the package to a new program, and runs
-# the example there. The project's own proofs can pass while this doesn't.
+# the example, the tour and the tests there. The project's own checks can pass while this doesn't.
 set -eu
 
 # It's outside the project, so that the program isn't taken for a part of it.
@@ -44,9 +44,11 @@ false
 4 steps
 END
 
-mkdir tests
-for file in printing.tests nets.tests; do
-  sed "s|^import periodic|import $name|" "../periodic/tests/$file" > "tests/$file"
+# Stet lets a package do more with its own types than its users can, even where it imports itself by
+# name. So a test only shows what a user can do once it has passed here.
+mkdir tests demo
+for file in ../periodic/tests/*.tests ../periodic/demo/*; do
+  sed "s|^import periodic|import $name|" "$file" > "${file#../periodic/}"
 done
 
-stet test tests
+stet test tests demo
