@@ -12,6 +12,8 @@
 9. Two sites have the same label exactly when some path joins them.
 10. The list of interlocked copies has each of them once and no other, so it's as long as the piece's number of copies.
 11. A copy that's taken out is that whole copy and nothing more: its sites and edges match the copy's one to one.
+12. Whatever README.md says that a program can do with the package, a program that has added it can do.
+13. A printed label, site, edge, piece or leg shows all of its parts exactly, so two that differ never print alike.
 
 ## Other rules
 - A graph may have no nodes, and its space may have no axes.

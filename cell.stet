@@ -5,8 +5,26 @@ import ./walks
 // followed in both directions.
 pub data Edge { from: Int, to: Int, offset: List<Int> }
 
+// A user's program can't print a package's record by its parts if it holds a list, so each such
+// record has a line like this. It returns a Text, since a LogLine would quote a long number.
+Edge is Shown {
+  fn text(self) -> Text {
+    claim never panics
+
+    "Edge \{ from: {@from}, to: {@to}, offset: {@offset} }"
+  }
+}
+
 // A placed node, which is one node in one cell.
 pub data Site { node: Int, cell: List<Int> }
+
+Site is Shown {
+  fn text(self) -> Text {
+    claim never panics
+
+    "Site \{ node: {@node}, cell: {@cell} }"
+  }
+}
 
 // One move along the edge that has this index. A backward step goes from the edge's `to` to its
 // `from`, and subtracts its offset.

@@ -10,6 +10,14 @@ pub data Label {
   anchor: List<Integer>,
 }
 
+Label is Shown {
+  fn text(self) -> Text {
+    claim never panics except ["deep recursion"]
+
+    "Label \{ piece: {@piece}, anchor: {@anchor} }"
+  }
+}
+
 // Returns the label of the copy that has this site. It doesn't search.
 pub fn Graph.label_of(self, site: Site) -> Label fails Problem {
   claim succeeds == @has_site(site)

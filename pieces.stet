@@ -16,6 +16,14 @@ pub data Piece {
   copies: Integer,
 }
 
+Piece is Shown {
+  fn text(self) -> Text {
+    claim never panics except ["deep recursion"]
+
+    "Piece \{ nodes: {@nodes}, directions: {@directions}, copies: {@copies} }"
+  }
+}
+
 // The number of independent directions in which each copy goes on forever.
 pub fn Piece.dimension(self) -> Size { @directions.size }
 

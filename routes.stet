@@ -4,6 +4,14 @@ part of periodic
 // Some steps to take `times` times over. There's at least one step, and `times` is at least 1.
 pub data Leg { steps: List<Step>, times: Integer }
 
+Leg is Shown {
+  fn text(self) -> Text {
+    claim never panics except ["deep recursion"]
+
+    "Leg \{ steps: {@steps}, times: {@times} }"
+  }
+}
+
 // The legs follow on from each other, and only a loop is repeated.
 spec fn are_joined(edges: [Edge], from: Int, legs: [Leg], to: Int) -> Bool {
   last = legs.last() else return from == to
