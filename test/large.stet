@@ -95,6 +95,14 @@ fn main() {
     "{graph.interlocked_copies(Site { node: 0, cell: [-1, 2, -3, 4] }).size} listed"
   })
 
+  // A label takes 30 bytes and its piece's digits, and 2 more for a separator or the brackets.
+  timed("1,000,000 printed labels", "37888890 bytes", () => {
+    graph = Graph(1, 1_000_000, [])
+    labels = List.filled_by(1_000_000, node => graph.label_of(Site { node, cell: [7] }))
+    printed = "{labels}"
+    "{printed.size} bytes"
+  })
+
   timed("a copy of 1,024,000 nodes", "2048000 edges", () => {
     "{small.supercell([80, 80, 80]).take_out(far).graph.edges.size} edges"
   })
