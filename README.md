@@ -58,6 +58,8 @@ A `TakenCopy` lets you study one sheet alone, or put together a molecule that th
 
 Offsets and cells can be any Int. `copies`, `directions`, an `anchor` and a leg's `times` can outgrow an Int, so they're `big.Integer`s, which print as numbers and have `to_int()`. Bad input fails with a `Problem` that says what's wrong.
 
+A label, site, edge, piece, leg, step or link prints as its name and all of its parts, as in `Label { piece: 0, anchor: [0, 1] }`, alone or inside a list or a map. Numbers print in full. `Log.line` and `Console.line` put the first five in quotes and cut them off at 1,000 bytes, as they do any text, so use `Console.print` for a long one. A graph, a patch and a `TakenCopy` don't print.
+
 Making a graph takes about a second for a million nodes. Its work grows with the cube of the number of axes, as does that of `pieces`, `route` and `take_out`, so a grid of 1,000 axes takes each a few seconds. `is_connected` and `route` don't search, so distance costs them nothing. On a few axes they take microseconds, though a route through a very large cell or dozens of loops can take milliseconds.
 
 Labels and conversions don't search either, and each costs about as much as `is_connected`. `interlocked_copies` costs about three times what `pieces` spends on that piece, and then about as much as a label for each copy. If there are more than a list's 2^48, it fails with `:too_many_copies` before it makes any. `take_out` only looks at its own piece, and takes microseconds for a small molecule.
@@ -90,7 +92,8 @@ The proofs take the claims of `big` and of Stet's own library as given. `stet pr
 - How many sites `shortest_path` needs. Neither side goes on to a further distance once it has more sites than lie within half of the path's length of either end.
 - What follows from a supercell's edges: that it has the same neighbors as the original, and how its pieces and copies compare.
 - What follows from a label's and a copy's definitions: that reordering or reversing edges changes no label, and that a copy that's taken out is one piece with 1 copy, and has the original's counts by distance.
-- That a new program can add the package and run the example above (test/install.sh).
+- How values print, and that two which differ never print alike.
+- That a new program can add the package and use it as this page says. test/install.sh runs the example above, the tour and everything in tests/ in such a program.
 - Speed. test/large.stet checks and times cells of a million nodes, a list of a million copies and a box of 100,000 molecules, and other tests limit the work on hundreds of axes or loops.
 
 The tests also check the proved answers in ways that share nothing with the claims. They use known crystals, a plain search on up to six axes, determinants on up to three, and networks of up to 300 nodes or 400 axes that are built around a known answer.
