@@ -1,5 +1,8 @@
 # Notes
 
+## Open questions
+- **What if a patch reaches past the largest Int?** A corner may be large, so a patch's last cell may be one that no site can name. Such a patch is refused whole, like a step into such a cell. Cutting it short would change its count and links, and keeping it would leave numbers that have no site.
+
 ## Rules that must always hold
 1. Moving a node into a different cell, with its offsets adjusted, never changes a piece's dimension or number of copies.
 2. Two placed nodes are called connected exactly when some path joins them, and the answer always comes, however far apart they are.
@@ -14,12 +17,15 @@
 11. A copy that's taken out is that whole copy and nothing more: its sites and edges match the copy's one to one.
 12. Whatever README.md says that a program can do with the package, a program that has added it can do.
 13. A printed label, site, edge, piece or leg shows all of its parts exactly, so two that differ never print alike.
+14. Each site of a patch has just one number, and turning that number into a site gives the same site back.
+15. A patch whose corner is cell 0 answers exactly as one that's asked for by its sizes alone.
 
 ## Other rules
 - A graph may have no nodes, and its space may have no axes.
 - Following an edge backward subtracts its offset.
 - An edge that's given twice, or once from each end, is kept twice. It changes no piece, count or distance, but appears twice among neighbors and in patches.
 - A graph's counts, a block's cells, sites and edges, and a list of interlocked copies can't be more than the 2^48 that a list holds. A block is at least one cell long on each axis.
+- A patch's corner is checked for its length first, then its sizes are checked, and then that its last cell fits in an Int. That holds even for a graph with no nodes.
 - There are no default limits on size, so a question isn't refused for being too big for memory.
 - `max_sites` isn't exact. A search may pass it by one site's neighbors, and returns a path that it finds among them.
 - A step, a move, taking a copy out or converting a site is refused if a cell or an offset that it would return doesn't fit in an Int. Large numbers along the way refuse nothing, so a search may pass through such cells.
