@@ -4,10 +4,16 @@ part of periodic
 // Joins two sites of a patch, by their numbers. It's a copy of the graph's edge with this index.
 pub data Link { from: Int, to: Int, edge: Int }
 
-// A finite part of a network. Its sites are numbered from 0, cell by cell with the last axis
-// changing fastest, and by node within a cell.
-pub type Patch { block: Block, pub readonly site_count: Int, pub readonly links: List<Link> }
-  claim @site_count == @block.site_count
+// A finite part of a network. Its sites are numbered from 0 at its corner, cell by cell with the
+// last axis changing fastest, and by node within a cell.
+pub type Patch {
+  // The network's cell where the block's cell 0 is placed.
+  corner: List<Int>,
+  block: Block,
+  pub readonly site_count: Int,
+  pub readonly links: List<Link>,
+}
+  claim @site_count == @block.site_count, fits_block(@corner, @block.sizes)
 
 // The cells from 0 up to, but not including, a size on each axis.
 type Block { sizes: List<Int>, node_count: Int, site_count: Int, edge_count: Int }
@@ -20,10 +26,27 @@ type Block { sizes: List<Int>, node_count: Int, site_count: Int, edge_count: Int
 pub fn Graph.patch(self, sizes: [Int]) -> Patch fails Problem {
   claim succeeds == @has_block(sizes)
   claim if succeeds { result.block.sizes == sizes and result.block.is_for(self) }
-  claim if succeeds { @has_links(sizes, result.links) }
+  claim if succeeds {
+    result.corner.all(n => n == 0) and @has_links(sizes, result.links)
+  }
+
   claim never panics
 
+  @patch_at(List.filled(@dimension, 0), sizes)
+}
+
+// Like `patch`, for the block whose lowest cell is `corner`. Its sites are in their true cells, and
+// its links are the same wherever it is.
+pub fn Graph.patch_at(self, corner: [Int], sizes: [Int]) -> Patch fails Problem {
+  claim succeeds == (@has_block(sizes) and fits_block(corner, sizes))
+  claim if succeeds { result.block.sizes == sizes and result.block.is_for(self) }
+  claim if succeeds { result.corner == corner and @has_links(sizes, result.links) }
+  claim never panics
+
+  check_length(corner.size, @dimension)
   block = Block(self, sizes)
+  for axis, size in sizes { _ = to_coordinate(i128(corner[axis]) + size - 1) }
+
   var links = List<Link>()
   spec var done = 0
   @each_edge_in(block, (link, offset) => {
@@ -36,7 +59,17 @@ pub fn Graph.patch(self, sizes: [Int]) -> Patch fails Problem {
   prove done == block.edge_count
   proof links_are_all(self, sizes, links)
 
-  Patch { block, site_count: block.site_count, links }
+  Patch { corner, block, site_count: block.site_count, links }
+}
+
+// The corner has a number for each axis, and the block's last cell fits in an Int.
+spec fn fits_block(corner: [Int], sizes: [Int]) -> Bool {
+  corner.size == sizes.size and every axis, size in sizes { fits_int(corner[axis] + size - 1) }
+}
+
+// Where a site of the network is, counting its cell from the patch's corner.
+spec fn Patch.in_block(self, point: Point) -> Point {
+  Point { node: point.node, cell: span.plus(point.cell, -1, @corner) }
 }
 
 // Each edge between two sites of the block has one link, and there are no others.
@@ -130,7 +163,7 @@ spec fn Graph.is_copy(self, sizes: [Int], number: Int, from: Int, to: Int, offse
 pub fn Patch.site(self, number: Int) -> Site? {
   claim (result is not none) == (0 <= number < @site_count)
   claim if result is some(site) {
-    walks.point_of(site) == numbering.site_at(@block.sizes, @block.node_count, number)
+    @in_block(walks.point_of(site)) == numbering.site_at(@block.sizes, @block.node_count, number)
   }
 
   // No two numbers name the same site.
@@ -139,16 +172,18 @@ pub fn Patch.site(self, number: Int) -> Site? {
 
   if not (0 <= number < @site_count) { return none }
   proof numbering.site_number_comes_back(@block.sizes, @block.node_count, number)
-  Site { node: number % @block.node_count, cell: @block.cell(number / @block.node_count) }
+  var cell = @block.cell(number / @block.node_count)
+  for axis, start in @corner { cell[axis] += start }
+  Site { node: number % @block.node_count, cell }
 }
 
 // Returns a site's number, or none if its cell is outside the patch.
 pub fn Patch.number_of(self, site: Site) -> Int? fails Problem {
-  spec point = walks.point_of(site)
+  spec point = @in_block(walks.point_of(site))
 
   claim succeeds == (0 <= site.node < @block.node_count and site.cell.size == @block.sizes.size)
   claim if succeeds {
-    (result is not none) == numbering.has_cell(@block.sizes, site.cell)
+    (result is not none) == numbering.has_cell(@block.sizes, point.cell)
   }
 
   claim if succeeds and result is some(number) {
@@ -164,11 +199,13 @@ pub fn Patch.number_of(self, site: Site) -> Int? fails Problem {
 
   var cell_number = 0
   for axis, size in @block.sizes {
-    invariant cell_number == numbering.cell_number(@block.sizes[..axis], site.cell[..axis])
+    invariant cell_number == numbering.cell_number(@block.sizes[..axis], point.cell[..axis])
 
-    if not (0 <= site.cell[axis] < size) { return none }
-    proof numbering.next_axis_fits(@block.sizes, site.cell[..axis], site.cell[axis])
-    cell_number = cell_number * size + site.cell[axis]
+    // A cell that's further from the corner than an Int holds is outside any patch.
+    at = site.cell[axis].checked_sub(@corner[axis]) else return none
+    if not (0 <= at < size) { return none }
+    proof numbering.next_axis_fits(@block.sizes, point.cell[..axis], at)
+    cell_number = cell_number * size + at
   }
 
   proof numbering.site_comes_back(@block.sizes, @block.node_count, point)
