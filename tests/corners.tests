@@ -1,6 +1,7 @@
 // Patches that start at a corner of the user's choice.
-import periodic { Graph, Link, Mismatch, Patch, Site }
-import ./nets { bishop, edge, label, one_node, site, square }
+import periodic { Graph, Link, Mismatch, Patch, Site, Step }
+import ./model
+import ./nets { Sample, Side, Spot, bishop, edge, label, one_node, site, square }
 
 fn links_of(patch: Patch) -> List<(Int, Int, Int)> {
   patch.links.map(link => (link.from, link.to, link.edge))
@@ -93,4 +94,58 @@ test "the corner's length is checked first, then the sizes, and then the last ce
 
   expect square().patch_at([high, high], [3, 0]) fails :bad_count(0)
   expect square().patch_at([high, high], [high, high]) fails :block_too_large
+}
+
+test "a patch has the model's sites, and the links of one at cell 0" (
+  sample: Sample,
+  corners: [Int; 6],
+  sides: [Side; 6],
+) {
+  graph = sample.graph()
+  (corner, sizes) = (corners[..graph.dimension], sides[..graph.dimension].map(side => Int(side)))
+  if model.block_sites(graph, corner, sizes) is some(sites) {
+    patch = graph.patch_at(corner, sizes)
+    expect sites_of(patch) == sites and patch.links == graph.patch(sizes).links
+    for number, here in sites { expect patch.number_of(here) == number }
+    for link in patch.links {
+      expect model.end_of(graph, sites[link.from], [Step { edge: link.edge }]) == sites[link.to]
+    }
+  } else {
+    expect graph.patch_at(corner, sizes) fails :cell_out_of_range
+  }
+}
+
+test "just the model's sites have numbers" (
+  sample: Sample,
+  at: Spot,
+  sides: [Side; 6],
+  spot: Spot,
+) {
+  graph = sample.graph()
+  (corner, sizes) = (sample.site(at).cell, sides[..graph.dimension].map(side => Int(side)))
+  sites = model.block_sites(graph, corner, sizes) else panic("the corner is near cell 0")
+  expect graph.patch_at(corner, sizes).number_of(sample.site(spot)) == sites.find(sample.site(spot))
+}
+
+test "corners and sites at the ends of an Int's range agree with the model" {
+  (low, high) = (Int.min_value(), Int.max_value())
+  ends = [low, low + 1, low + 2, low + 3, -2, -1, 0, 1, high - 3, high - 2, high - 1, high]
+  (chain, corner, size) = (one_node(1, [[1]]), each(ends), each(1..=3))
+  if model.block_sites(chain, [corner], [size]) is some(sites) {
+    patch = chain.patch_at([corner], [size])
+    expect sites_of(patch) == sites
+    for at in ends {
+      expect patch.number_of(site(0, [at])) == sites.find(site(0, [at]))
+    }
+  } else {
+    expect chain.patch_at([corner], [size]) fails :cell_out_of_range
+  }
+}
+
+test "a corner of cell 0 changes no answer" (sample: Sample, sides: [Side; 6], spot: Spot) {
+  graph = sample.graph()
+  sizes = sides[..graph.dimension].map(side => Int(side))
+  (placed, plain) = (graph.patch_at(List.filled(graph.dimension, 0), sizes), graph.patch(sizes))
+  expect sites_of(placed) == sites_of(plain) and placed.links == plain.links
+  expect placed.number_of(sample.site(spot)) == plain.number_of(sample.site(spot))
 }

@@ -21,6 +21,21 @@ pub fn neighbors(graph: Graph, site: Site) -> List<Site> {
   found
 }
 
+// A block's sites in the order that they're numbered, or none if a cell doesn't fit in an Int.
+pub fn block_sites(graph: Graph, corner: [Int], sizes: [Int]) -> List<Site>? {
+  var cells: List<List<Int>> = [[]]
+  for axis, size in sizes {
+    var longer = List<List<Int>>()
+    for cell in cells {
+      for step in 0..size { longer.push(cell + [try corner[axis].checked_add(step)]) }
+    }
+
+    cells = longer
+  }
+
+  cells.flat_map(cell => List.filled_by(graph.node_count, node => Site { node, cell }))
+}
+
 // The distance to every site that's at most `limit` steps away.
 pub fn distances(graph: Graph, start: Site, limit: Int) -> Map<Site, Int> {
   var found = Map.of_pairs([(start, 0)]), at = 0

@@ -70,6 +70,7 @@ pub fn far_reaching() -> Graph {
 pub type Few = Int where 0 <= it <= 3
 pub type Axes = Int where 0 <= it <= 6
 pub type Near = Int where -2 <= it <= 2
+pub type Side = Int where 1 <= it <= 3
 pub data Spot { node: Few, cell: [Near; 6] }
 pub data Sample { dimension: Axes, last_node: Few, edges: List<(Few, Spot)> } where edges.size <= 6
 

@@ -1,8 +1,6 @@
 import periodic { Graph, Link, Step }
 import ./model
-import ./nets { Sample, cubic, cuprite, edge, honeycomb, one_node, site, square }
-
-type Side = Int where 1 <= it <= 3
+import ./nets { Sample, Side, cubic, cuprite, edge, honeycomb, one_node, site, square }
 
 test "a patch cuts the edges that leave it" {
   patch = one_node(1, [[1], [-2], [3]]).patch([3])
