@@ -41,11 +41,20 @@ pub fn Graph.patch_at(self, corner: [Int], sizes: [Int]) -> Patch fails Problem 
   claim succeeds == (@has_block(sizes) and fits_block(corner, sizes))
   claim if succeeds { result.block.sizes == sizes and result.block.is_for(self) }
   claim if succeeds { result.corner == corner and @has_links(sizes, result.links) }
+  claim if succeeds { result.links == @links_in(result.block) }
   claim never panics
 
   check_length(corner.size, @dimension)
   block = Block(self, sizes)
   for axis, size in sizes { _ = to_coordinate(i128(corner[axis]) + size - 1) }
+  Patch { corner, block, site_count: block.site_count, links: @links_in(block) }
+}
+
+fn Graph.links_in(self, block: Block) -> List<Link> {
+  spec sizes = block.sizes
+
+  proved require @has_block(sizes), block.is_for(self)
+  claim @has_links(sizes, result)
 
   var links = List<Link>()
   spec var done = 0
@@ -59,7 +68,7 @@ pub fn Graph.patch_at(self, corner: [Int], sizes: [Int]) -> Patch fails Problem 
   prove done == block.edge_count
   proof links_are_all(self, sizes, links)
 
-  Patch { corner, block, site_count: block.site_count, links }
+  links
 }
 
 // The corner has a number for each axis, and the block's last cell fits in an Int.
@@ -210,6 +219,47 @@ pub fn Patch.number_of(self, site: Site) -> Int? fails Problem {
 
   proof numbering.site_comes_back(@block.sizes, @block.node_count, point)
   cell_number * @block.node_count + site.node
+}
+
+// A site that has a number is the site of that number, and of no other.
+pub proof fn patch_sites_come_back(patch: Patch, site: Site, number: Int) {
+  require 0 <= site.node < patch.block.node_count, site.cell.size == patch.corner.size
+  claim (patch.number_of(site) == number) == (patch.site(number) == site)
+}
+
+// A site has a number just when its true cell is in the block, on every axis.
+pub proof fn patch_has_its_cells(graph: Graph, corner: [Int], sizes: [Int], site: Site) {
+  require graph.has_block(sizes), fits_block(corner, sizes), graph.has_site(site)
+  claim (graph.patch_at(corner, sizes).number_of(site) is not none)
+    == every axis, at in site.cell { corner[axis] <= at < corner[axis] + sizes[axis] }
+}
+
+// There's a link just where its edge leads from one of the patch's sites to another, in their true
+// cells.
+pub proof fn patch_links_are_edges(graph: Graph, patch: Patch, link: Link) {
+  spec step = Step { edge: link.edge }
+
+  require patch.block.is_for(graph), graph.has_links(patch.block.sizes, patch.links)
+
+  claim patch.links.has(link)
+    == (patch.site(link.from) is some(from)
+      and patch.site(link.to) is some(to)
+      and walks.can_take(graph.edges, from.node, step)
+      and walks.after(graph.edges, walks.point_of(from), step) == walks.point_of(to))
+
+  link_is_listed(graph, patch.block.sizes, patch.links, link)
+  unfold graph.is_link(patch.block.sizes, link)
+  if patch.site(link.from) is some(from) and patch.site(link.to) is some(to) {
+    corner_keeps_steps(graph, patch, walks.point_of(from), step, walks.point_of(to))
+  }
+}
+
+// Wherever a patch is, it has the same count and links. At cell 0, it's the same in every way.
+pub proof fn corner_only_moves_sites(graph: Graph, corner: [Int], sizes: [Int]) {
+  require graph.has_block(sizes), fits_block(corner, sizes)
+  claim graph.patch_at(corner, sizes).site_count == graph.patch(sizes).site_count
+  claim graph.patch_at(corner, sizes).links == graph.patch(sizes).links
+  claim if corner.all(n => n == 0) { identical(graph.patch_at(corner, sizes), graph.patch(sizes)) }
 }
 
 // Visits each edge that starts in the block. One that leaves it is wrapped around to the far side,

@@ -147,3 +147,30 @@ proof fn links_are_all(graph: Graph, sizes: [Int], links: [Link]) {
     edge_has_link(graph, sizes, links, start, edge)
   }
 }
+
+proof fn link_is_listed(graph: Graph, sizes: [Int], links: [Link], link: Link) {
+  require sizes.size == graph.dimension, graph.has_links(sizes, links)
+  claim links.has(link) == graph.is_link(sizes, link)
+
+  unfold graph.is_link(sizes, link)
+  if graph.is_link(sizes, link) {
+    numbering.site_number_comes_back(sizes, graph.node_count, link.from)
+    numbering.site_number_comes_back(sizes, graph.node_count, link.to)
+    prove graph.stays_inside(
+      sizes,
+      numbering.site_at(sizes, graph.node_count, link.from),
+      link.edge,
+    )
+    prove every other in links {
+      if other.from == link.from and other.edge == link.edge { other == link }
+    } by {
+      unfold graph.is_link(sizes, other)
+      numbering.site_number_comes_back(sizes, graph.node_count, other.to)
+    }
+  }
+}
+
+proof fn corner_keeps_steps(graph: Graph, patch: Patch, from: Point, step: Step, to: Point) {
+  claim (walks.after(graph.edges, from, step) == to)
+    == (walks.after(graph.edges, patch.in_block(from), step) == patch.in_block(to))
+}
