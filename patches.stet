@@ -248,7 +248,6 @@ pub proof fn patch_links_are_edges(graph: Graph, patch: Patch, link: Link) {
       and walks.after(graph.edges, walks.point_of(from), step) == walks.point_of(to))
 
   link_is_listed(graph, patch.block.sizes, patch.links, link)
-  unfold graph.is_link(patch.block.sizes, link)
   if patch.site(link.from) is some(from) and patch.site(link.to) is some(to) {
     corner_keeps_steps(graph, patch, walks.point_of(from), step, walks.point_of(to))
   }

@@ -152,7 +152,6 @@ proof fn link_is_listed(graph: Graph, sizes: [Int], links: [Link], link: Link) {
   require sizes.size == graph.dimension, graph.has_links(sizes, links)
   claim links.has(link) == graph.is_link(sizes, link)
 
-  unfold graph.is_link(sizes, link)
   if graph.is_link(sizes, link) {
     numbering.site_number_comes_back(sizes, graph.node_count, link.from)
     numbering.site_number_comes_back(sizes, graph.node_count, link.to)
@@ -164,7 +163,6 @@ proof fn link_is_listed(graph: Graph, sizes: [Int], links: [Link], link: Link) {
     prove every other in links {
       if other.from == link.from and other.edge == link.edge { other == link }
     } by {
-      unfold graph.is_link(sizes, other)
       numbering.site_number_comes_back(sizes, graph.node_count, other.to)
     }
   }
