@@ -64,6 +64,21 @@ fn main() {
   timed("30 tangled axes", "1 of dimension 30", () => summary(tangle(30, 1, 60)))
   timed("patch", "3970000 links", () => "{small.patch([100, 100, 100]).links.size} links")
 
+  corner = [Int.min_value(), -50, Int.max_value() - 99]
+  timed("patch at a far corner", "3970000 links", () => {
+    "{small.patch_at(corner, [100, 100, 100]).links.size} links"
+  })
+
+  timed("a far patch and its sites", "2000000 came back", () => {
+    patch = small.patch_at(corner, [100, 100, 100])
+    var count = 0
+    for number in 0..patch.site_count {
+      if patch.site(number) is some(site) { count += Int(patch.number_of(site) == number) }
+    }
+
+    "{count} came back"
+  })
+
   // Diamond has 2 + floor(5 n^2 / 2) sites at distance n.
   timed("200 shells", "6717101 sites", () => "{small.counts_by_distance(0, 200).sum()} sites")
   timed("shortest path", "200 steps", () => {
