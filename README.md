@@ -39,13 +39,16 @@ A *site* is one node in one cell. Nodes are numbered from 0, and there can be an
 | `route(from, to)` | Some path, as a few legs to repeat, or none. It suits sites that are too far apart to search, and can be vastly longer than the shortest. |
 | `neighbors(site)`, `follow(site, step)` | The sites that are one edge away, and where one step leads. |
 | `counts_by_distance(node, max_distance)` | How many sites are 0, 1, 2, … steps away (the coordination sequence). |
-| `patch(sizes)` | A finite block of cells, with the edges that leave it cut. Its `site(number)` and `number_of(site)` are none outside the block. |
-| `supercell(sizes)` | The same network with that block as its cell, so that those edges wrap around. |
+| `patch(sizes)` | A finite block of cells that starts at cell 0, with the edges that leave it cut. Its `site(number)` and `number_of(site)` are none outside the block. |
+| `patch_at(corner, sizes)` | A patch that starts at the cell `corner`. |
+| `supercell(sizes)` | The same network with the block of `patch(sizes)` as its cell, so that those edges wrap around. |
 | `with_node_moved(node, shift)`, `with_nodes_moved(shifts)` | The same network, with nodes counted as part of other cells. |
 
 A piece's shape is `:clump`, `:chain`, `:sheet` or `:framework`, as it extends in 0, 1, 2 or more directions. Its `copies` are the separate ones that run through the same line, plane or space of cells. So a stack of sheets has 1, and a chain that skips every other cell has 2. There are no coordinates, so the package can't tell whether copies are really knotted together.
 
 A direction's *leading axis* is the first on which it isn't 0. In each copy, a node has just one *standard cell*: the one that, on each direction's leading axis, is at least 0 and less than that direction. In a clump it's the node's only cell. A label's anchor is the standard cell of the piece's lowest node.
+
+On each axis, a patch has the cells from its corner's number up to, but not including, that number plus the size. So `patch_at([-2, -2], [5, 5])` has the cells from -2 to 2. Its sites are numbered from 0 at the corner, cell by cell with the last axis changing fastest, and by node within a cell. `site` returns a site in its true cell of the network and `number_of` takes one, so you can label it or find a path to it as it stands. The corner doesn't change a patch's `site_count`, its `links` or how long it takes. A patch whose last cell doesn't fit in an Int fails with `:cell_out_of_range`.
 
 A `TakenCopy` lets you study one sheet alone, or put together a molecule that the cell's walls cut apart.
 
@@ -77,7 +80,7 @@ These hold for every graph, with any offsets and any number of axes, as long as 
 - **Paths.** `shortest_path` and `route` return none exactly when no path joins the sites. A path that they return follows real edges from one node to the other, and its offsets add up to the displacement between the cells. No path has fewer steps than `shortest_path`'s.
 - **Counts and neighbors.** `counts_by_distance` counts each site once, at its true distance, and misses none. `follow` returns where the step leads, and `neighbors` does that for each step from the site, once.
 - **Moves.** `with_node_moved` moves the node that you name and no other, and `with_nodes_moved` moves each by its own shift. Both leave `pieces()` exactly as it was, so no piece's dimension or copies change. That holds if you adjust the offsets yourself, too.
-- **Blocks.** A patch has one number for each site of its block. It has one link for each edge between two of those sites, which names that edge, and no other links. A supercell has a copy of each edge for each cell of its block, which leads to the same site as before.
+- **Blocks.** A patch has one number for each site of its block, wherever its corner is, and that number gives the same site back, in its true cell. It has one link for each edge between two of those sites, which names that edge, and no other links. The corner changes neither its count of sites, its links nor their order, and a corner of cell 0 gives the same patch as the sizes alone. A supercell has a copy of each edge for each cell of its block, which leads to the same site as before.
 - **Refusals.** A call is refused if its counts, nodes, steps or lengths make no sense, or if a cell, offset, block or list of copies that it would return is too large. Nothing else is refused, apart from a search whose two sides together hold more than its `max_sites`. A graph keeps the edges that it was given.
 - **No panics.** No argument, however large, can make a call overflow or panic. This leaves out running out of stack in the `big` package's recursive multiplication and division.
 - **Ending.** Making a graph, `pieces`, `is_connected`, `route`, `counts_by_distance`, `shortest_path`, labeling, listing or taking out copies, and converting sites can't run forever. That doesn't limit the time or memory that a search takes.
@@ -88,12 +91,13 @@ The proofs take the claims of `big` and of Stet's own library as given. `stet pr
 
 ## What's only tested
 - Which `Problem` a refusal gives, and its words.
+- The order that a patch's links come in.
 - The `shape()` that goes with each dimension.
 - How many sites `shortest_path` needs. Neither side goes on to a further distance once it has more sites than lie within half of the path's length of either end.
 - What follows from a supercell's edges: that it has the same neighbors as the original, and how its pieces and copies compare.
 - What follows from a label's and a copy's definitions: that reordering or reversing edges changes no label, and that a copy that's taken out is one piece with 1 copy, and has the original's counts by distance.
 - How values print, and that two which differ never print alike.
 - That a new program can add the package and use it as this page says. test/install.sh runs the example above, the tour and everything in tests/ in such a program.
-- Speed. test/large.stet checks and times cells of a million nodes, a list of a million copies and a box of 100,000 molecules, and other tests limit the work on hundreds of axes or loops.
+- Speed. test/large.stet checks and times cells of a million nodes, patches of a million cells, a list of a million copies and a box of 100,000 molecules, and other tests limit the work on hundreds of axes or loops.
 
 The tests also check the proved answers in ways that share nothing with the claims. They use known crystals, a plain search on up to six axes, determinants on up to three, and networks of up to 300 nodes or 400 axes that are built around a known answer.
