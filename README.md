@@ -71,23 +71,24 @@ Labels and conversions don't search either, and each costs about as much as `is_
 
 ## What's proved
 These hold for every graph, with any offsets and any number of axes, as long as memory lasts. If it runs out, the program ends.
-- **Pieces.** Each node is in just one piece, along with all of the nodes that it can reach and no others, and `piece_of` finds that piece. The shifts that take a copy onto itself are exactly the sums of whole multiples of its `directions`. Those are independent, and `dimension()` is how many there are. They're in Hermite normal form, so pieces that repeat alike have the same ones.
-- **Copies.** It takes exactly `copies` separate copies of a piece to put a given node in every cell of its line, plane or space.
+- **Pieces.** Each node is in just one piece, along with all of the nodes that it can reach and no others, and `piece_of` finds that piece. A path joins a node to itself in another cell exactly when the offset between the cells is a sum of whole multiples of the piece's `directions`. Those are independent, and `dimension()` is how many there are. They're in Hermite normal form, so pieces that repeat alike have the same ones.
+- **Copies.** Take one node in every cell of its piece's line, plane or space. Those sites belong to exactly `copies` separate copies.
 - **Connection.** `is_connected` is true exactly when some path joins the two sites.
 - **Labels.** Two sites have the same label exactly when some path joins them. A label names the site's piece, and its anchor is the standard cell of that piece's lowest node, in the site's own copy.
-- **Interlocked copies.** The list has a label of the site's piece for each standard cell in the line, plane or space through the site's anchor, and no others. They're in rising order with none twice, the site's own is among them, and there are exactly `copies`.
+- **Interlocked copies.** The list has the label of each copy of the site's piece that's in the same line, plane or space as the site's own, and no others. They're sorted by anchor with none twice, the site's own is among them, and there are exactly `copies`.
 - **Taking a copy out.** Its sites match, one to one, those that a path joins to the given site. Its edges are its piece's, each once and in order, and following one from any cell leads to the same site as in the original. Its nodes, axes and cell 0 are as described above. Both conversions follow that matching, and `from_original` is none exactly for a site outside it.
 - **Paths.** `shortest_path` and `route` return none exactly when no path joins the sites. A path that they return follows real edges from one node to the other, and its offsets add up to the displacement between the cells. No path has fewer steps than `shortest_path`'s.
 - **Counts and neighbors.** `counts_by_distance` counts each site once, at its true distance, and misses none. `follow` returns where the step leads, and `neighbors` does that for each step from the site, once.
-- **Moves.** `with_node_moved` moves the node that you name and no other, and `with_nodes_moved` moves each by its own shift. Both leave `pieces()` exactly as it was, so no piece's dimension or copies change. That holds if you adjust the offsets yourself, too.
-- **Blocks.** A patch has one number for each site of its block, wherever its corner is, and that number gives the same site back, in its true cell. It has one link for each edge between two of those sites, which names that edge, and no other links. The corner changes neither its count of sites, its links nor their order, and a corner of cell 0 gives the same patch as the sizes alone. A supercell has a copy of each edge for each cell of its block, which leads to the same site as before.
-- **Refusals.** A call is refused if its counts, nodes, steps or lengths make no sense, or if a cell, offset, block or list of copies that it would return is too large. Nothing else is refused, apart from a search whose two sides together hold more than its `max_sites`. A graph keeps the edges that it was given.
+- **Moves.** `with_node_moved` moves the node that you name and no other, and `with_nodes_moved` moves each by its own shift. The shift is *subtracted*: what was the node in cell `shift` is now the node in cell 0. Both calls leave `pieces()` exactly as it was, so no piece's dimension or copies change. That holds if you adjust the offsets yourself, too. A move can change labels, so ask for them again afterward.
+- **Patches.** A patch has one number for each site of its block, wherever its corner is, and that number gives the same site back, in its true cell. It has one link for each edge between two of those sites, which names that edge, and no other links. Its count of sites and its list of links are the same at every corner, and a corner of cell 0 gives the same patch as the sizes alone.
+- **Supercells.** A supercell has each edge once for each cell of its block, and that edge leads to the same site as in the original.
+- **Refusals.** A call is refused if its counts, nodes, steps or lengths make no sense, or if a cell, offset, block or list of copies that it would return is too large. Nothing else is refused, apart from a search whose two sides together hold more than its `max_sites`. How soon a search stops once it passes that limit isn't proved. A graph keeps the edges that it was given.
 - **No panics.** No argument, however large, can make a call overflow or panic. This leaves out running out of stack in the `big` package's recursive multiplication and division.
-- **Ending.** Making a graph, `pieces`, `is_connected`, `route`, `counts_by_distance`, `shortest_path`, labeling, listing or taking out copies, and converting sites can't run forever. That doesn't limit the time or memory that a search takes.
+- **Ending.** Making a graph, `pieces`, `is_connected`, `route`, `counts_by_distance`, `shortest_path`, labeling, listing or taking out copies, and converting sites can't run forever. That doesn't limit the time or memory that they take, so a search for a far site can still use up your memory.
 
 walks.stet says what those claims mean by a path and a distance, span.stet what they mean by a sum, a standard cell and copies, and numbering.stet how a block is numbered. The reasoning is in proofs/, where products.stet also says what the claims in copies.stet mean by moving along directions.
 
-The proofs take the claims of `big` and of Stet's own library as given. `stet prove` also says that it assumes `by_tree`, `pieces` and `label_of` return. The first is a call that making the graph has already made. The others are calls that claims make, and are covered by No panics and Ending.
+The proofs take the claims of `big` and of Stet's own library as given. `stet prove` also reports that it assumes `by_tree`, `pieces` and `label_of` return, since claims call them. No panics and Ending cover all three, as `by_tree` is a part of making a graph.
 
 ## What's only tested
 - Which `Problem` a refusal gives, and its words.
