@@ -1,0 +1,106 @@
+// The saved forms here are those that the package wrote at fa115e7, so users have files of them.
+import bytes { Bytes }
+import codec
+import json { Json }
+import periodic { Edge, Graph, Label, Leg, Piece, Site }
+import ./nets { bishop, one_node, site }
+
+// These stand for a user's own records.
+data Cell is Json, Bytes { edges: List<Edge> }
+data Place is Json, Bytes { site: Site }
+data Marked is Json, Bytes { label: Label }
+data Survey is Json, Bytes { pieces: List<Piece> }
+data Route is Json, Bytes { legs: List<Leg> }
+data Coloring is Json, Bytes { colors: Map<Label, Int> }
+
+fn expect_saved_as<T: Json + Bytes<bytes.Anywhere> + Equal + Owned>(
+  record: T,
+  text: Str,
+  hex: Str,
+) {
+  expect json.encode(record) == text
+  expect json.decode<T>(text) == record
+  expect codec.hex(bytes.encode(record)) == hex
+  expect codec.from_hex(hex) is some(saved) and bytes.try_decode<T>(saved) == record
+}
+
+test "a cell loads from JSON" {
+  cell = json.decode<Cell>(`{"edges": [{"from": 0, "to": 0, "offset": [2]}]}`)
+  expect "{Graph(1, 1, cell.edges).pieces()[0].copies}" == "2"
+}
+
+test "edges save and load" {
+  expect_saved_as(
+    Cell { edges: bishop().edges },
+    `{"edges":[{"from":0,"to":0,"offset":[1,1]},{"from":0,"to":0,"offset":[1,-1]}]}`,
+    "81cbb1a203610ab81502c700004201010000ec0201ff",
+  )
+}
+
+test "a site saves and loads" {
+  expect_saved_as(
+    Place { site: site(0, [-3, 0]) },
+    `{"site":{"node":0,"cell":[-3,0]}}`,
+    "81dfd98269f4ccffec02fd0000",
+  )
+}
+
+test "a site with no axes saves and loads" {
+  (place, text) = (Place { site: site(1, []) }, `{"site":{"node":1,"cell":[]}}`)
+  expect json.encode(place) == text and json.decode<Place>(text) == place
+}
+
+test "a label whose anchor outgrows an Int saves and loads" {
+  expect_saved_as(
+    Marked { label: nets.long_molecule().label_of(site(2, [-2])) },
+    `{"label":{"piece":0,"anchor":["-18446744073709551616"]}}`,
+    "816ae182400659880061552d3138343436373434303733373039353531363136",
+  )
+}
+
+test "pieces save and load" {
+  expect_saved_as(
+    Survey { pieces: bishop().pieces() },
+    `{"pieces":[{"nodes":[0],"directions":[["1","1"],["0","2"]],"copies":"2"}]}`,
+    "81df30a10324708bbe14c1413262624131413162413041324100",
+  )
+}
+
+test "a route's legs save and load" {
+  legs = one_node(1, [[1]]).route(site(0, [0]), site(0, [5])) else panic("a chain is connected")
+  expect_saved_as(
+    Route { legs },
+    `{"legs":[{"steps":[{"edge":0,"is_backward":false}],"times":"5"}]}`,
+    "81412fa102019dddb3a102bc7dca8e00004135",
+  )
+}
+
+test "a map that's loaded still finds its labels" {
+  board = bishop()
+  coloring = Coloring { colors: Map.of_pairs([(board.label_of(site(0, [-3, 0])), 3)]) }
+  text = `{"colors":[[{"piece":0,"anchor":["0","1"]},3]]}`
+  expect json.encode(coloring) == text
+
+  loaded = json.decode<Coloring>(text)
+  expect loaded == coloring
+  expect loaded.colors.get(board.label_of(site(0, [4, 1]))) == 3
+  expect not loaded.colors.has(board.label_of(site(0, [4, 0])))
+}
+
+test "an edge doesn't load without an offset of Ints" {
+  expect json.decode<Cell>(`{"edges": [{"from": 0, "to": 0}]}`) fails json.Error {
+    path: "edges[0].offset",
+    ..,
+  }
+
+  offset = each("[0.5]", "[9223372036854775808]")
+  expect json.decode<Cell>(
+    `{"edges": [{"from": 0, "to": 0, "offset": ` + offset + "}]}"
+  ) fails json.Error { path: "edges[0].offset[0]", .. }
+}
+
+test "an edge to a node that isn't there loads, and the graph refuses it" {
+  cell = json.decode<Cell>(`{"edges": [{"from": 0, "to": 5, "offset": [2]}]}`)
+  expect Graph(1, 1, cell.edges) fails :no_such_node(5)
+  expect "{periodic.Problem.no_such_node(5)}" == "there's no node 5"
+}
