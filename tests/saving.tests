@@ -1,9 +1,12 @@
 // The saved forms here are those that the package wrote at fa115e7, so users have files of them.
+import big { Integer }
 import bytes { Bytes }
 import codec
 import json { Json }
-import periodic { Edge, Graph, Label, Leg, Piece, Site }
+import periodic { Edge, Graph, Label, Leg, Link, Piece, Site, Step }
 import ./nets { bishop, one_node, site }
+
+trait Binary = Bytes<bytes.Anywhere>
 
 // These stand for a user's own records.
 data Cell is Json, Bytes { edges: List<Edge> }
@@ -13,11 +16,7 @@ data Survey is Json, Bytes { pieces: List<Piece> }
 data Route is Json, Bytes { legs: List<Leg> }
 data Coloring is Json, Bytes { colors: Map<Label, Int> }
 
-fn expect_saved_as<T: Json + Bytes<bytes.Anywhere> + Equal + Owned>(
-  record: T,
-  text: Str,
-  hex: Str,
-) {
+fn expect_saved_as<T: Json + Binary + Equal + Owned>(record: T, text: Str, hex: Str) {
   expect json.encode(record) == text
   expect json.decode<T>(text) == record
   expect codec.hex(bytes.encode(record)) == hex
@@ -103,4 +102,85 @@ test "an edge to a node that isn't there loads, and the graph refuses it" {
   cell = json.decode<Cell>(`{"edges": [{"from": 0, "to": 5, "offset": [2]}]}`)
   expect Graph(1, 1, cell.edges) fails :no_such_node(5)
   expect "{periodic.Problem.no_such_node(5)}" == "there's no node 5"
+}
+
+// This is the model. It's how the values were declared at fa115e7, as plain records that Stet
+// writes by their parts. It mustn't follow a change to the package, since users' files don't.
+data PlainEdge { from: Int, to: Int, offset: List<Int> }
+data PlainSite { node: Int, cell: List<Int> }
+data PlainLabel { piece: Int, anchor: List<Integer> }
+data PlainPiece { nodes: List<Int>, directions: List<List<Integer>>, copies: Integer }
+data PlainLeg { steps: List<PlainStep>, times: Integer }
+data PlainStep { edge: Int, is_backward: Bool = false }
+data PlainLink { from: Int, to: Int, edge: Int }
+
+type Choice<T> = nothing | chosen(T)
+
+// A user's record that has values in each kind of place. Bytes write a list of records as a table.
+data Holder<T: Key + Owned> {
+  one: T,
+  list: List<T>,
+  keys: Map<T, Int>,
+  values: Map<Text, T>,
+  set: Set<T>,
+  optional: T?,
+  choice: Choice<T>,
+}
+
+fn holding<T: Key + Copy + Owned>(one: T, list: [T]) -> Holder<T> {
+  Holder {
+    one,
+    list,
+    keys: Map.of(list, value => (value, 3)),
+    values: Map.of(list, value => ("last", value)),
+    set: Set.of(list),
+    optional: list.last().map(value => copy value),
+    choice: if list.is_empty() { :nothing } else { :chosen(one) },
+  }
+}
+
+Holder<T: Json + Key + Owned> is Json
+Holder<T: Bytes<For> + Key + Owned> is Bytes
+
+// The package's values are written as the model's are, and what the model wrote loads as them.
+fn expect_as_model<M: Json + Binary + Key + Copy + Owned, T: Json + Binary + Key + Copy + Owned>(
+  one: M,
+  list: [M],
+  convert: fn(M) -> T,
+) {
+  model = holding(one, list)
+  record = holding(convert(one), list.map(value => convert(value)))
+  expect_saved_as(record, json.encode(model), codec.hex(bytes.encode(model)))
+}
+
+fn step(model: PlainStep) -> Step { Step { edge: model.edge, is_backward: model.is_backward } }
+
+test "any edges save as the model's do" (one: PlainEdge, list: List<PlainEdge>) {
+  expect_as_model(one, list, model => nets.edge(model.from, model.to, model.offset))
+}
+
+test "any sites save as the model's do" (one: PlainSite, list: List<PlainSite>) {
+  expect_as_model(one, list, model => site(model.node, model.cell))
+}
+
+test "any labels save as the model's do" (one: PlainLabel, list: List<PlainLabel>) {
+  expect_as_model(one, list, model => Label { piece: model.piece, anchor: model.anchor })
+}
+
+test "any pieces save as the model's do" (one: PlainPiece, list: List<PlainPiece>) {
+  expect_as_model(one, list, model => {
+    Piece { nodes: model.nodes, directions: model.directions, copies: model.copies }
+  })
+}
+
+test "any legs save as the model's do" (one: PlainLeg, list: List<PlainLeg>) {
+  expect_as_model(one, list, model => Leg { steps: model.steps.map(step), times: model.times })
+}
+
+test "any steps save as the model's do" (one: PlainStep, list: List<PlainStep>) {
+  expect_as_model(one, list, step)
+}
+
+test "any links save as the model's do" (one: PlainLink, list: List<PlainLink>) {
+  expect_as_model(one, list, model => Link { from: model.from, to: model.to, edge: model.edge })
 }
