@@ -19,6 +19,8 @@
 13. A printed label, site, edge, piece or leg shows all of its parts exactly, so two that differ never print alike.
 14. Each site of a patch has just one number, and turning that number into a site gives the same site back.
 15. A patch whose corner is cell 0 answers exactly as one that's asked for by its sizes alone.
+16. An edge, site, label, piece, leg, step or link that my program saves loads back as an equal value, however large its numbers are.
+17. What my program saved with the package at fa115e7 still loads, as the same values.
 
 ## Other rules
 - A graph may have no nodes, and its space may have no axes.

@@ -1,12 +1,15 @@
 // The contents of the one cell that repeats, and the ways out of each of its nodes.
+import bytes { Bytes }
+import json { Json }
 import ./walks
 
 // Joins node `from` in any cell to node `to` in the cell that's `offset` further on. It can be
 // followed in both directions.
-pub data Edge { from: Int, to: Int, offset: List<Int> }
+pub data Edge is Json, Bytes { from: Int, to: Int, offset: List<Int> }
 
 // A user's program can't print a package's record by its parts if it holds a list, so each such
 // record has a line like this. It returns a Text, since a LogLine would quote a long number.
+// A record that has one can only be saved in the formats that it names.
 Edge is Shown {
   fn text(self) -> Text {
     claim never panics
@@ -16,7 +19,7 @@ Edge is Shown {
 }
 
 // A placed node, which is one node in one cell.
-pub data Site { node: Int, cell: List<Int> }
+pub data Site is Json, Bytes { node: Int, cell: List<Int> }
 
 Site is Shown {
   fn text(self) -> Text {

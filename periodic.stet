@@ -14,6 +14,8 @@ part proofs/pieces
 part proofs/routes
 
 import big { Integer }
+import bytes { Bytes }
+import json { Json }
 import ./cell as unit { Exit }
 import ./forest { Forest, is_rising }
 import ./lattice { Lattice }
