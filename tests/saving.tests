@@ -65,6 +65,14 @@ test "pieces save and load" {
   )
 }
 
+test "a piece whose copies have thousands of digits saves and loads" {
+  offsets = List.filled_by(270, i => List.filled_by(270, j => Int(i == j) << 62))
+  survey = Survey { pieces: one_node(270, offsets).pieces() }
+  expect "{survey.pieces[0].copies}".size == 5_040
+  expect bytes.try_decode<Survey>(bytes.encode(survey)) == survey
+  expect json.decode<Survey>(json.encode(survey)) == survey
+}
+
 test "a route's legs save and load" {
   legs = one_node(1, [[1]]).route(site(0, [0]), site(0, [5])) else panic("a chain is connected")
   expect_saved_as(
