@@ -161,6 +161,14 @@ fn expect_as_model<M: Json + Binary + Key + Copy + Owned, T: Json + Binary + Key
   expect_saved_as(record, json.encode(model), codec.hex(bytes.encode(model)))
 }
 
+fn label(model: PlainLabel) -> Label { Label { piece: model.piece, anchor: model.anchor } }
+
+fn piece(model: PlainPiece) -> Piece {
+  Piece { nodes: model.nodes, directions: model.directions, copies: model.copies }
+}
+
+fn leg(model: PlainLeg) -> Leg { Leg { steps: model.steps.map(step), times: model.times } }
+
 fn step(model: PlainStep) -> Step { Step { edge: model.edge, is_backward: model.is_backward } }
 
 test "any edges save as the model's do" (one: PlainEdge, list: List<PlainEdge>) {
@@ -172,17 +180,15 @@ test "any sites save as the model's do" (one: PlainSite, list: List<PlainSite>) 
 }
 
 test "any labels save as the model's do" (one: PlainLabel, list: List<PlainLabel>) {
-  expect_as_model(one, list, model => Label { piece: model.piece, anchor: model.anchor })
+  expect_as_model(one, list, label)
 }
 
 test "any pieces save as the model's do" (one: PlainPiece, list: List<PlainPiece>) {
-  expect_as_model(one, list, model => {
-    Piece { nodes: model.nodes, directions: model.directions, copies: model.copies }
-  })
+  expect_as_model(one, list, piece)
 }
 
 test "any legs save as the model's do" (one: PlainLeg, list: List<PlainLeg>) {
-  expect_as_model(one, list, model => Leg { steps: model.steps.map(step), times: model.times })
+  expect_as_model(one, list, leg)
 }
 
 test "any steps save as the model's do" (one: PlainStep, list: List<PlainStep>) {
@@ -191,4 +197,51 @@ test "any steps save as the model's do" (one: PlainStep, list: List<PlainStep>) 
 
 test "any links save as the model's do" (one: PlainLink, list: List<PlainLink>) {
   expect_as_model(one, list, model => Link { from: model.from, to: model.to, edge: model.edge })
+}
+
+test "a number of any length saves as the model's does, in every part that can hold one" {
+  digits = each(1, 19, 20, big.max_decimal_digits, big.max_decimal_digits + 1, 30_000)
+  n = Integer.from_int(10).pow(digits).sub_int(7).mul_int(each(1, -1))
+  labels = [PlainLabel { piece: 0, anchor: [n, n.neg()] }]
+  pieces = [PlainPiece { nodes: [0], directions: [[n.neg()], [n]], copies: n }]
+  legs = [PlainLeg { steps: [PlainStep { edge: 0 }], times: n }]
+  expect_as_model(labels[0], labels, label)
+  expect_as_model(pieces[0], pieces, piece)
+  expect_as_model(legs[0], legs, leg)
+}
+
+data Lone<T: Owned> { one: T }
+
+Lone<T: Json + Owned> is Json
+
+// Returns the JSON of what was loaded, or why it didn't load.
+fn reloaded<T: Json + Owned>(text: Str) -> Text {
+  json.encode(json.decode<Lone<T>>(text) catch e { return "{e}" })
+}
+
+test "a number that's written by hand loads or is refused as the model's is" {
+  n = each(
+    `5`,
+    `-5`,
+    "9".repeat(30),
+    `"+5"`,
+    `"-0"`,
+    `"007"`,
+    `""`,
+    `"x"`,
+    `0.5`,
+    `1e3`,
+    `null`,
+    `[1]`,
+  )
+  labeled = `{"one":{"anchor":[` + n + `],"piece":0}}`
+  counted = `{"one":{"nodes":[],"directions":[],"note":0,"copies":` + n + "}}"
+  directed = `{"one":{"nodes":[],"copies":1,"directions":[[` + n + "]]}}"
+  repeated = `{"one":{"steps":[{"edge":1}],"times":` + n + "}}"
+
+  // Each text is also tried as the other two types, for which it has parts missing.
+  text = each(labeled, counted, directed, repeated)
+  expect reloaded<Label>(text) == reloaded<PlainLabel>(text)
+  expect reloaded<Piece>(text) == reloaded<PlainPiece>(text)
+  expect reloaded<Leg>(text) == reloaded<PlainLeg>(text)
 }
