@@ -2,6 +2,7 @@
 
 ## Open questions
 - **What if a patch reaches past the largest Int?** A corner may be large, so a patch's last cell may be one that no site can name. Such a patch is refused whole, like a step into such a cell. Cutting it short would change its count and links, and keeping it would leave numbers that have no site.
+- **Must a label, piece or leg also share a JSON object with my own members?** Reading numbers of over 5,000 digits (rule 16) takes a reader of the package's own. Stet won't put such a type in a `format.Flat`, or directly in a case of a variant whose line has a `tag`. A program that did so at fa115e7 doesn't build, and needs a record of its own with the same parts to load those files, which falls short of rule 17. Rule 16 wins for now, since the ticket only names records, lists and keys. The other ways out are to accept the limit in JSON, or to give `anchor`, `directions`, `copies` and `times` types of their own, which would stop some of today's programs from building.
 
 ## Rules that must always hold
 1. Moving a node into a different cell, with its offsets adjusted, never changes a piece's dimension or number of copies.

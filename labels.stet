@@ -2,7 +2,7 @@
 part of periodic
 
 // Names one copy of a piece. Two sites have equal labels exactly when some path joins them.
-pub data Label is Json, Bytes {
+pub data Label is Bytes {
   // The piece's index in `pieces()`.
   piece: Int,
   // The standard cell of the piece's lowest node. That's its one cell in this copy which, on each

@@ -2,7 +2,7 @@
 
 pub module
 
-part pieces, connections, moves, distances, paths, routes, patches, labels, copies
+part pieces, connections, moves, distances, paths, routes, patches, labels, copies, saving
 part proofs/connections
 part proofs/copies
 part proofs/distances
@@ -15,6 +15,7 @@ part proofs/routes
 
 import big { Integer }
 import bytes { Bytes }
+import format { Levels, Reader }
 import json { Json }
 import ./cell as unit { Exit }
 import ./forest { Forest, is_rising }

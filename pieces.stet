@@ -5,7 +5,7 @@ pub type Shape = clump | chain | sheet | framework
 
 // Some of a cell's nodes that are joined to each other, and to none of the rest. In the endless
 // network it appears as one or more separate copies, which differ only by a shift.
-pub data Piece is Json, Bytes {
+pub data Piece is Bytes {
   // These are in rising order.
   nodes: List<Int>,
   // The shifts that take a copy onto itself are the sums of whole multiples of these. They're in

@@ -2,7 +2,7 @@
 part of periodic
 
 // Some steps to take `times` times over. There's at least one step, and `times` is at least 1.
-pub data Leg is Json, Bytes { steps: List<Step>, times: Integer }
+pub data Leg is Bytes { steps: List<Step>, times: Integer }
 
 Leg is Shown {
   fn text(self) -> Text {
