@@ -1,7 +1,17 @@
 // Asks each kind of question of a large input, checks the answer and prints how long it took.
 import big { Integer }
-import periodic { Edge, Graph, Label, Site }
+import bytes { Bytes }
+import json { Json }
+import periodic { Edge, Graph, Label, Leg, Piece, Site }
 import random
+
+data Kept is Json, Bytes {
+  edges: List<Edge> = [],
+  sites: List<Site> = [],
+  labels: List<Label> = [],
+  pieces: List<Piece> = [],
+  legs: List<Leg> = [],
+}
 
 fn timed(name: Str, expected: Str, work: fn() -> Text fails periodic.Problem) {
   start = Clock.monotonic()
@@ -50,6 +60,11 @@ fn whole_molecules(count: Int) -> Int {
   }
 
   whole
+}
+
+fn time_saving(name: Str, kept: Kept) {
+  timed("{name}, as JSON", "true", () => "{json.try_decode<Kept>(json.encode(kept)) == kept}")
+  timed("{name}, as bytes", "true", () => "{bytes.try_decode<Kept>(bytes.encode(kept)) == kept}")
 }
 
 fn main() {
@@ -116,6 +131,19 @@ fn main() {
     labels = List.filled_by(1_000_000, node => graph.label_of(Site { node, cell: [7] }))
     printed = "{labels}"
     "{printed.size} bytes"
+  })
+
+  lone = Graph(3, 1_000_000, [])
+  sites = List.filled_by(1_000_000, node => Site { ..far, node })
+  time_saving("1,000,000 saved edges", Kept { edges: tangle(3, 100_000, 1_000_000).edges })
+  time_saving("1,000,000 saved sites", Kept { sites })
+  time_saving("1,000,000 saved labels", Kept { labels: sites.map(site => lone.label_of(site)) })
+  time_saving("1,000,000 saved pieces", Kept { pieces: lone.pieces() })
+
+  leg = Leg { steps: [], times: Integer.from_int(7) }
+  time_saving("1,000,000 saved legs", Kept { legs: List.filled(1_000_000, leg) })
+  time_saving("1,000,000 saved digits", Kept {
+    legs: [Leg { ..leg, times: Integer.from_int(10).pow(1_000_000).sub_int(7) }],
   })
 
   timed("a copy of 1,024,000 nodes", "2048000 edges", () => {
