@@ -69,6 +69,29 @@ Labels and conversions don't search either, and each costs about as much as `is_
 
 `counts_by_distance` and `shortest_path` do search, at one to three million sites a second, and in a framework their work grows with the cube of the distance. Pass `max_sites` to `shortest_path` if the sites might be far apart.
 
+## Saving and loading
+An edge, site, label, piece, leg, step or link can be a part of a record of your own that you save as JSON or as bytes, alone, in a list or as a map's key. This loads a cell.
+
+```stet
+import json { Json }
+import you/periodic { Edge, Graph }
+
+data Cell is Json { edges: List<Edge> }
+
+fn main() {
+  cell = json.decode<Cell>(`{"edges": [{"from": 0, "to": 0, "offset": [2]}]}`)
+  Console.print("{Graph(1, 1, cell.edges).pieces()[0].copies}")  // 2
+}
+```
+
+To load it from a file, add `import io`, pass `io.read("cell.json")` in place of the text, and allow that in your package.stet with `may read cell.json`. Save it with `json.encode(cell)`. For bytes, add `import bytes { Bytes }`, write `is Bytes`, and call `bytes.encode` and `bytes.try_decode<Cell>`.
+
+Each value is written as its parts, by their names, and loads back equal however large its numbers are. In JSON a `big.Integer` is in quotes, as in `{"piece":0,"anchor":["0","1"]}`. Loading only checks that the parts are there and have the right types, so it's `Graph` that refuses an edge to a node that isn't there.
+
+A graph, a patch and a `TakenCopy` can't be saved. Save what you made them from, such as a graph's `dimension`, `node_count` and `edges`.
+
+A label, a piece and a leg have a JSON reader of their own, since Stet's stops at 5,000 digits. So they can't go in a `format.Flat`, or directly in a case of a variant whose line has a `tag`. Put a record around them there. If your program recorded its JSON (`is_saved = true`) with an earlier version of the package, Stet asks you once to confirm with `stet accept` that they're read the same, and they are.
+
 ## What's proved
 These hold for every graph, with any offsets and any number of axes, as long as memory lasts. If it runs out, the program ends.
 - **Pieces.** Each node is in just one piece, along with all of the nodes that it can reach and no others, and `piece_of` finds that piece. A path joins a node to itself in another cell exactly when the offset between the cells is a sum of whole multiples of the piece's `directions`. Those are independent, and `dimension()` is how many there are. They're in Hermite normal form, so pieces that repeat alike have the same ones.
@@ -98,7 +121,8 @@ The proofs take the claims of `big` and of Stet's own library as given. `stet pr
 - What follows from a supercell's edges: that it has the same neighbors as the original, and how its pieces and copies compare.
 - What follows from a label's and a copy's definitions: that reordering or reversing edges changes no label, and that a copy that's taken out is one piece with 1 copy, and has the original's counts by distance.
 - How values print, and that two which differ never print alike.
-- That a new program can add the package and use it as this page says. test/install.sh runs the example above, the tour and everything in tests/ in such a program.
-- Speed. test/large.stet checks and times cells of a million nodes, patches of a million cells, a list of a million copies and a box of 100,000 molecules, and other tests limit the work on hundreds of axes or loops.
+- Saving and loading: that values load back equal, that they're written as they were in earlier versions, and that a graph, a patch and a `TakenCopy` can't be saved.
+- That a new program can add the package and use it as this page says. test/install.sh runs the examples above, the tour and everything in tests/ in such a program.
+- Speed. test/large.stet checks and times cells of a million nodes, patches of a million cells, a list of a million copies, a million saved values and a box of 100,000 molecules, and other tests limit the work on hundreds of axes or loops.
 
 The tests also check the proved answers in ways that share nothing with the claims. They use known crystals, a plain search on up to six axes, determinants on up to three, and networks of up to 300 nodes or 400 axes that are built around a known answer.

@@ -1,6 +1,6 @@
 #!/bin/sh
 # Follows README.md as a new user does: adds a clean copy of the package to a new program, and runs
-# the example, the tour and the tests there. The project's own checks can pass while this doesn't.
+# the examples, the tour and the tests there. The project's own checks can pass while this doesn't.
 set -eu
 
 # It's outside the project, so that the program isn't taken for a part of it.
@@ -34,15 +34,23 @@ if [ "$status" -ne 0 ] || grep -Eq 'error|NOT PROVED|NOT READY' ../report \
   exit 1
 fi
 
-awk '/^```/ { is_example = ($0 == "```stet"); next } is_example' "$readme" > src/main.stet
-stet build src/main.stet -o tmp/example
-tmp/example > ../printed
-diff - ../printed <<END
+# Builds and runs the example that has this number, and expects it to print the standard input.
+check_example() {
+  awk -v wanted="$1" '/^```/ { is_example = ($0 == "```stet" && ++count == wanted); next } is_example' \
+    "$readme" > src/main.stet
+  stet build src/main.stet -o tmp/example < /dev/null
+  tmp/example > ../printed < /dev/null
+  diff - ../printed
+}
+
+check_example 1 <<END
 sheet, 2 copies
 [1, 4, 8, 12]
 false
 4 steps
 END
+
+echo 2 | check_example 2
 
 # Stet lets a package do more with its own types than its users can, even where it imports itself by
 # name. So a test only shows what a user can do once it has passed here.
