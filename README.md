@@ -1,7 +1,7 @@
 # periodic
 Answers questions about an endlessly repeating network, such as a crystal, a tiling or a simulation with wraparound edges. You give it one cell's nodes and edges. Each edge has the whole-number offset of the cell that it leads to, and can be followed both ways.
 
-Add it to a program with `stet add DIR you/periodic`, where DIR is this folder. That takes a few seconds, because it doesn't run the proofs, and so it mentions guards and loops that only they cover. To run them yourself, use `stet prove deps`, which takes about a minute.
+Add it to a program with `stet add DIR you/periodic`, where DIR is this folder. That takes a few seconds, or 10 to 15 on a machine where Stet has nothing cached yet, because it doesn't run the proofs, and so it mentions guards and loops that only they cover. To run them yourself, use `stet prove deps`, which takes up to about two minutes on four cores.
 
 ```stet
 import you/periodic { Edge, Graph, Site }
@@ -63,11 +63,15 @@ Offsets and cells can be any Int. `copies`, `directions`, an `anchor` and a leg'
 
 A label, site, edge, piece, leg, step or link prints as its name and all of its parts, as in `Label { piece: 0, anchor: [0, 1] }`, alone or inside a list or a map. Numbers print in full. `Log.line` and `Console.line` put the first five in quotes and cut them off at 1,000 bytes, as they do any text, so use `Console.print` for a long one. A graph, a patch and a `TakenCopy` don't print.
 
-Making a graph takes about a second for a million nodes. Its work grows with the cube of the number of axes, as does that of `pieces`, `route` and `take_out`, so a grid of 1,000 axes takes each a few seconds. `is_connected` and `route` don't search, so distance costs them nothing. On a few axes they take microseconds, though a route through a very large cell or dozens of loops can take milliseconds.
+Making a graph takes about a second for a million nodes. On many axes, the time depends on the offsets. Take one node, with as many edges as axes.
+- In a grid, where each offset is 1 on one axis and 0 on the rest, the work grows with about the cube of the number of axes. On 1,000, making the graph, `pieces`, `route` and `take_out` each take about 4 seconds.
+- With dense offsets, of random numbers from -1 to 1, it grows faster than that, since the numbers along the way get longer too. Making the graph takes about 0.7 seconds on 200 axes, 8 seconds on 400, and two or three minutes on 800. `take_out` takes about as long, and `route` about four times as long. Larger offsets take longer still.
+
+`is_connected` and `route` don't search, so distance costs them nothing. On a few axes they take microseconds, though a route through a very large cell or dozens of loops can take milliseconds.
 
 Labels and conversions don't search either, and each costs about as much as `is_connected`. `interlocked_copies` costs about three times what `pieces` spends on that piece, and then about as much as a label for each copy. If there are more than a list's 2^48, it fails with `:too_many_copies` before it makes any. `take_out` only looks at its own piece, and takes microseconds for a small molecule.
 
-`counts_by_distance` and `shortest_path` do search, at one to three million sites a second, and in a framework their work grows with the cube of the distance. Pass `max_sites` to `shortest_path` if the sites might be far apart.
+`counts_by_distance` and `shortest_path` do search, and in a framework their work grows with the cube of the distance. A site costs more the more neighbors it has. Counting on three axes does about 2 million sites a second with 6 neighbors, 0.7 million with 12 and 0.5 million with 26. Pass `max_sites` to `shortest_path` if the sites might be far apart.
 
 ## Saving and loading
 An edge, site, label, piece, leg, step or link can be a part of a record of your own that you save as JSON or as bytes, alone, in a list or as a map's key. This loads a cell.
