@@ -32,7 +32,7 @@ A *site* is one node in one cell. Nodes are numbered from 0, and there can be an
 | `Graph(dimension, node_count, edges)` | The network. It never changes afterward. |
 | `pieces()`, `piece_of(node)` | Each piece's `nodes`, `directions`, `dimension()`, `shape()` and `copies`, and which piece has a node. |
 | `is_connected(from, to)` | Whether any path joins two sites. |
-| `label_of(site)` | The `Label` of the site's copy: its `piece` and an `anchor` cell. Labels can be compared, printed and used as keys. |
+| `label_of(site)` | The `Label` of the site's copy: its `piece` and an `anchor` cell. Labels can be tested for equality, printed and used as keys. They have no order, so `<` and `sorted()` don't work on them. |
 | `interlocked_copies(site)` | The labels of the piece's copies in the same line, plane or space as the site's, sorted by anchor. |
 | `take_out(site)` | The site's copy, as a `TakenCopy`. |
 | `shortest_path(from, to)` | A path with the fewest steps, or none. |
