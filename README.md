@@ -125,7 +125,7 @@ The proofs take the claims of `big` and of Stet's own library as given. `stet pr
 - What follows from a supercell's edges: that it has the same neighbors as the original, and how its pieces and copies compare.
 - What follows from a label's and a copy's definitions: that reordering or reversing edges changes no label, and that a copy that's taken out is one piece with 1 copy, and has the original's counts by distance.
 - How values print, and that two which differ never print alike.
-- Saving and loading: that values load back equal, that they're written as they were in earlier versions, and that a graph, a patch and a `TakenCopy` can't be saved.
+- Saving and loading, which none of the proofs above is about: that values load back equal, that they're written as they were in earlier versions, and that a graph, a patch and a `TakenCopy` can't be saved.
 - That a new program can add the package and use it as this page says. test/install.sh runs the examples above, the tour and everything in tests/ in such a program.
 - Speed. test/large.stet checks and times cells of a million nodes, patches of a million cells, a list of a million copies, a million saved values and a box of 100,000 molecules, and other tests limit the work on hundreds of axes or loops.
 
