@@ -10,6 +10,17 @@ test "a bishop's squares convert to its own color's, and back" {
   expect taken.to_original(site(0, [1, 1])) == site(0, [1, 3])
 }
 
+test "a copy that's taken out of a copy is the same again" {
+  taken = bishop().take_out(site(0, [-3, 0]))
+  expect taken.to_original(site(0, [2, 3])) == site(0, [2, 9])
+
+  again = taken.graph.take_out(site(0, [5, -7]))
+  expect again.graph.edges == [edge(0, 0, [1, 0]), edge(0, 0, [1, -1])]
+  expect again.graph.edges == taken.graph.edges
+  expect again.to_original(site(0, [2, 3])) == site(0, [2, 3])
+  expect again.from_original(site(0, [2, 3])) == site(0, [2, 3])
+}
+
 test "a molecule is put together across the cell's walls" {
   taken = nets.molecule_beside_chain().take_out(site(3, [0, 0, 0]))
   expect [0, 1, 2].map(node => taken.to_original(site(node, [])))

@@ -1,6 +1,6 @@
 import periodic { Graph, Site }
 import ./model
-import ./nets { Sample, Spot, cuprite, edge, honeycomb, site }
+import ./nets { Sample, Spot, cuprite, edge, honeycomb, label, site }
 
 test "moving a node adjusts the edges at both of its ends, but not its edges to itself" {
   graph = Graph(1, 2, [edge(0, 1, [1]), edge(1, 0, [1]), edge(1, 1, [1])])
@@ -16,6 +16,25 @@ test "the node that's named is the one that moves" {
 
 test "cuprite is still two frameworks when an atom is moved far away" {
   expect cuprite().with_node_moved(each(0..6), [1 << 60, -7, 3]).pieces() == cuprite().pieces()
+}
+
+test "a label that's kept across a move may name another copy" {
+  before = Graph(1, 2, [edge(0, 1, [0])])
+  kept = before.label_of(site(1, [0]))
+  expect kept == label(0, [0])
+
+  after = before.with_node_moved(0, [1])
+  expect after.edges == [edge(0, 1, [1])] and after.pieces() == before.pieces()
+  expect after.label_of(site(1, [0])) == label(0, [-1])
+  expect after.label_of(site(1, [1])) == kept
+}
+
+test "a move is refused only if an offset ends up outside an Int's range" {
+  (low, high) = (Int.min_value(), Int.max_value())
+  graph = Graph(1, 2, [edge(0, 1, [high])])
+  expect graph.with_nodes_moved([[high], [high]]).edges == graph.edges
+  expect graph.with_nodes_moved([[low], [-1]]).edges == [edge(0, 1, [0])]
+  expect graph.with_nodes_moved([[1], [0]]) fails :cell_out_of_range
 }
 
 test "a move that makes no sense is refused" {

@@ -1,6 +1,6 @@
 import periodic { Graph, Link, Step }
 import ./model
-import ./nets { Sample, Side, cubic, cuprite, edge, honeycomb, one_node, site, square }
+import ./nets { Sample, Side, bishop, cubic, cuprite, edge, honeycomb, one_node, site, square }
 
 test "a patch cuts the edges that leave it" {
   patch = one_node(1, [[1], [-2], [3]]).patch([3])
@@ -103,6 +103,16 @@ test "a supercell wraps the edges that leave it" {
   high = Int.max_value()
   expect one_node(1, [[high]]).supercell([2]).edges
     == [edge(0, 1, [high / 2]), edge(1, 0, [1 << 62])]
+}
+
+test "a supercell's directions are counted in its own cells" {
+  larger = bishop().supercell([2, 1])
+  expect larger.edges
+    == [edge(0, 1, [0, 1]), edge(0, 1, [0, -1]), edge(1, 0, [1, 1]), edge(1, 0, [1, -1])]
+
+  [piece] = larger.pieces() else panic("an edge joins the two nodes")
+  expect piece.shape() == :sheet and piece.copies.to_int() == 2
+  expect "{piece.directions}" == "[[1, 0], [0, 2]]"
 }
 
 test "an even supercell gives each of cuprite's copies a piece of its own" {

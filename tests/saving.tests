@@ -94,6 +94,19 @@ test "a map that's loaded still finds its labels" {
   expect not loaded.colors.has(board.label_of(site(0, [4, 0])))
 }
 
+// At fa115e7 this case held a Label, whose parts shared an object with the tag.
+type Note = marked(LabelParts) | blank
+data LabelParts { piece: Int, anchor: List<Integer> }
+
+Note is Json { tag = :member("kind") }
+
+test "a label that shared an object with a tag loads as a record with the same parts" {
+  text = `{"kind":"marked","piece":0,"anchor":["0","1"]}`
+  :marked(parts) = json.decode<Note>(text) else panic("its kind is marked")
+  expect Label { piece: parts.piece, anchor: parts.anchor } == bishop().label_of(site(0, [-3, 0]))
+  expect json.encode(Note.marked(parts)) == text
+}
+
 test "an edge doesn't load without an offset of Ints" {
   expect json.decode<Cell>(`{"edges": [{"from": 0, "to": 0}]}`) fails json.Error {
     path: "edges[0].offset",
