@@ -113,7 +113,7 @@ These hold for every graph, with any offsets and any number of axes, as long as 
 - **No panics.** No argument, however large, can make a call overflow or panic. This leaves out running out of stack in the `big` package's recursive multiplication and division.
 - **Ending.** Making a graph, `pieces`, `is_connected`, `route`, `counts_by_distance`, `shortest_path`, labeling, listing or taking out copies, and converting sites can't run forever. That doesn't limit the time or memory that they take, so a search for a far site can still use up your memory.
 
-walks.stet says what those claims mean by a path and a distance, span.stet what they mean by a sum, a standard cell and copies, and numbering.stet how a block is numbered. The reasoning is in proofs/, where products.stet also says what the claims in copies.stet mean by moving along directions.
+walks.stet says what those claims mean by a path and a distance, span.stet what they mean by a sum, moving along directions, a standard cell and copies, and numbering.stet how a block is numbered. The reasoning is in proofs/.
 
 The proofs take the claims of `big` and of Stet's own library as given. `stet prove` also reports that it assumes `by_tree`, `pieces` and `label_of` return, since claims call them. No panics and Ending cover all three, as `by_tree` is a part of making a graph.
 

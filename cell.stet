@@ -1,7 +1,7 @@
 // The contents of the one cell that repeats, and the ways out of each of its nodes.
 import bytes { Bytes }
 import json { Json }
-import ./walks
+import ./walks { Point }
 
 // Joins node `from` in any cell to node `to` in the cell that's `offset` further on. It can be
 // followed in both directions.
@@ -28,6 +28,8 @@ Site is Shown {
     "Site \{ node: {@node}, cell: {@cell} }"
   }
 }
+
+internal spec fn Site.point(self) -> Point { Point { node: @node, cell: @cell } }
 
 // One move along the edge that has this index. A backward step goes from the edge's `to` to its
 // `from`, and subtracts its offset.

@@ -3,8 +3,8 @@ part of periodic
 
 // Returns true if some path joins the two sites. It doesn't search, so distance costs nothing.
 pub fn Graph.is_connected(self, from: Site, to: Site) -> Bool fails Problem {
-  claim succeeds == (@has_site(from) and @has_site(to))
-  claim if succeeds { result == walks.has_path(@edges, from, to) }
+  claim succeeds == (@has_point(from.point()) and @has_point(to.point()))
+  claim if succeeds { result == walks.has_path(@edges, from.point(), to.point()) }
   claim terminates
   claim never panics except ["deep recursion"]
 
@@ -19,7 +19,7 @@ pub fn Graph.is_connected(self, from: Site, to: Site) -> Bool fails Problem {
 // Climbing its tree takes each site to its root in some cell. This is the offset between those two
 // cells, which loops have to make up.
 fn Graph.gap(self, from: Site, to: Site) -> Vector {
-  proved require @has_site(from) and @has_site(to)
+  proved require @has_point(from.point()) and @has_point(to.point())
   claim @is_gap(from, to, vector.values(result))
 
   vector.of(List.filled_by(@dimension, axis => {

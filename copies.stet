@@ -25,7 +25,7 @@ spec fn TakenCopy.place(self, inner: Point) -> Point {
 
   Point {
     node: @original_nodes[inner.node],
-    cell: products.moved(vector.values(@cells[inner.node]), @directions(), inner.cell),
+    cell: span.moved(vector.values(@cells[inner.node]), @directions(), inner.cell),
   }
 }
 
@@ -37,7 +37,8 @@ spec fn TakenCopy.stands_for(self, inner: Point, outer: Point) -> Bool {
 
 // Returns the copy that has this site. The work grows with its piece, and not with the others.
 pub fn Graph.take_out(self, site: Site) -> TakenCopy fails Problem {
-  claim succeeds == (@has_site(site) and @offsets_fit(site, @pieces()[@piece_of(site.node)]))
+  claim succeeds
+    == (@has_point(site.point()) and @offsets_fit(site, @pieces()[@piece_of(site.node)]))
   claim if succeeds { @has_layout(site, @pieces()[@piece_of(site.node)], result) }
   claim if succeeds { @has_sites(site, result) and @has_edges(result) }
   claim terminates
@@ -66,8 +67,8 @@ spec fn Graph.offset_fits(self, site: Site, directions: [List<Int>], edge: Edge)
   every from: span.Counts, to: span.Counts, offset: span.Counts {
     if @is_standard_for(site, directions, Point { node: edge.from, cell: from.all })
         and @is_standard_for(site, directions, Point { node: edge.to, cell: to.all })
-        and products.is_sum(directions, offset.all, overshoot(edge, from.all, to.all)) {
-      every n in offset.all { fits_int(n) }
+        and span.is_sum(directions, offset.all, overshoot(edge, from.all, to.all)) {
+      all_fit_int(offset.all)
     }
   }
 }
@@ -98,7 +99,7 @@ spec fn Graph.has_sites(self, site: Site, taken: TakenCopy) -> Bool {
   opaque
 
   (every outer: Point {
-    (@has_point(outer) and walks.connects(@edges, walks.point_of(site), outer))
+    (@has_point(outer) and walks.has_path(@edges, site.point(), outer))
       == any inner: Point { taken.stands_for(inner, outer) }
   })
     and every a: Point, b: Point {
@@ -136,8 +137,8 @@ spec fn Graph.are_edges_from(self, nodes: [Int], indexes: [Int]) -> Bool {
 
 // Returns the original's site for one of the copy's. It doesn't search the network.
 pub fn TakenCopy.to_original(self, site: Site) -> Site fails Problem {
-  claim succeeds == (@graph.has_site(site) and fits_site(@place(walks.point_of(site))))
-  claim if succeeds { @stands_for(walks.point_of(site), walks.point_of(result)) }
+  claim succeeds == (@graph.has_point(site.point()) and all_fit_int(@place(site.point()).cell))
+  claim if succeeds { @stands_for(site.point(), result.point()) }
   claim terminates
   claim never panics
 
@@ -145,7 +146,7 @@ pub fn TakenCopy.to_original(self, site: Site) -> Site fails Problem {
   var cell = @cells[site.node]
   spec (rows, start) = (@directions(), vector.values(cell))
   for axis, direction in @repeats.rows {
-    invariant products.is_sum(
+    invariant span.is_sum(
       rows[..axis],
       site.cell[..axis],
       span.plus(vector.values(cell), -1, start),
@@ -162,16 +163,16 @@ pub fn TakenCopy.to_original(self, site: Site) -> Site fails Problem {
 // Returns the copy's site for one of the original's, or none if that's in another copy or piece. It
 // doesn't search the network.
 pub fn TakenCopy.from_original(self, site: Site) -> Site? fails Problem {
-  spec outer = walks.point_of(site)
+  spec outer = site.point()
 
   claim succeeds
     == (0 <= site.node < @original_node_count
       and site.cell.size == @repeats.dimension
       and every inner: Point {
-        if @stands_for(inner, outer) { fits_site(inner) }
+        if @stands_for(inner, outer) { all_fit_int(inner.cell) }
       })
 
-  claim if succeeds and result is some(found) { @stands_for(walks.point_of(found), outer) }
+  claim if succeeds and result is some(found) { @stands_for(found.point(), outer) }
   claim if succeeds and result is none {
     every inner: Point { not @stands_for(inner, outer) }
   }
@@ -192,7 +193,7 @@ pub fn TakenCopy.from_original(self, site: Site) -> Site? fails Problem {
 }
 
 fn Graph.copy_through(self, site: Site) -> TakenCopy fails Problem {
-  proved require @has_site(site)
+  proved require @has_point(site.point())
   claim succeeds == every edge in @edges { @offset_fits(site, @basis_at(site.node), edge) }
   claim if succeeds { @has_nodes_of(site, result) and @has_edges_of(site, result) }
 

@@ -20,7 +20,7 @@ Label is Shown {
 
 // Returns the label of the copy that has this site. It doesn't search.
 pub fn Graph.label_of(self, site: Site) -> Label fails Problem {
-  claim succeeds == @has_site(site)
+  claim succeeds == @has_point(site.point())
   claim if succeeds {
     @pieces().get(result.piece) is some(piece)
       and piece.nodes.has(site.node)
@@ -39,8 +39,9 @@ pub fn Graph.label_of(self, site: Site) -> Label fails Problem {
 }
 
 pub proof fn labels_tell_copies_apart(graph: Graph, a: Site, b: Site) {
-  require graph.has_site(a), graph.has_site(b)
-  claim (graph.label_of(a) == graph.label_of(b)) == walks.has_path(graph.edges, a, b)
+  require graph.has_point(a.point()), graph.has_point(b.point())
+  claim (graph.label_of(a) == graph.label_of(b))
+    == walks.has_path(graph.edges, a.point(), b.point())
 
   (first, second) = (graph.label_of(a), graph.label_of(b))
   vector.equals_by_values(first.anchor, second.anchor)
@@ -48,15 +49,14 @@ pub proof fn labels_tell_copies_apart(graph: Graph, a: Site, b: Site) {
     from = Point { node: graph.root_of(a.node), cell: vector.values(first.anchor) }
     standard_cells_decide(graph, a, b, from, Point { ..from, cell: vector.values(second.anchor) })
   } else {
-    walks.sites_are_points(graph.edges, a, b)
-    root_cells_decide(graph, walks.point_of(a), walks.point_of(b))
+    root_cells_decide(graph, a.point(), b.point())
   }
 }
 
 // The point is in the site's copy, and its cell is a standard one.
 spec fn Graph.is_standard_for(self, site: Site, directions: [List<Int>], point: Point) -> Bool {
   @has_point(point)
-    and walks.connects(@edges, walks.point_of(site), point)
+    and walks.has_path(@edges, site.point(), point)
     and span.is_standard(directions, point.cell)
 }
 
@@ -64,7 +64,8 @@ spec fn Graph.is_standard_for(self, site: Site, directions: [List<Int>], point: 
 // space as its own, sorted by anchor. Its own is among them.
 pub fn Graph.interlocked_copies(self, site: Site) -> List<Label> fails Problem {
   claim succeeds
-    == (@has_site(site) and @pieces()[@piece_of(site.node)].copies.value() <= Size.max_items())
+    == (@has_point(site.point())
+      and @pieces()[@piece_of(site.node)].copies.value() <= Size.max_items())
   claim if succeeds {
     are_interlocked(@pieces()[@piece_of(site.node)], @label_of(site), result)
   }
@@ -119,7 +120,7 @@ spec fn anchors_of(labels: [Label]) -> [List<Int>] {
 // The standard cell of a node of the site's piece, in the site's copy. The tree leads from the site
 // to one of the node's cells, and the others differ from that by the lattice.
 fn Graph.standard_cell(self, site: Site, node: Int) -> Vector {
-  proved require @has_site(site), @forest.tree_of.get(node) == @forest.tree_of[site.node]
+  proved require @has_point(site.point()), @forest.tree_of.get(node) == @forest.tree_of[site.node]
   claim @is_standard_for(site, @basis_at(site.node), Point { node, cell: vector.values(result) })
 
   reached = List.filled_by(@dimension, axis => {
@@ -128,7 +129,7 @@ fn Graph.standard_cell(self, site: Site, node: Int) -> Vector {
 
   cell = @repeats[@forest.tree_of[site.node]].lattice.remainder(vector.of(reached))
   proof {
-    (start, end) = (walks.point_of(site), Point { node, cell: vector.values(cell) })
+    (start, end) = (site.point(), Point { node, cell: vector.values(cell) })
     classes.symmetric(@basis_at(node), reached, end.cell)
     classes.shifted(@basis_at(node), end.cell, reached, @root_cell(end), @root_cell(start))
     root_cells_decide(self, start, end)

@@ -78,9 +78,7 @@ pub fn Lattice.has(self, take candidate: Vector) -> Bool {
 pub fn Lattice.coordinates(self, take rest: Vector) -> Vector? {
   proved require rest.size == @dimension
   claim (result is not none) == spans(matrix(@rows), values(old rest))
-  claim if result is some(counts) {
-    products.is_sum(matrix(@rows), values(counts), values(old rest))
-  }
+  claim if result is some(counts) { span.is_sum(matrix(@rows), values(counts), values(old rest)) }
 
   spec (rows, start) = (matrix(@rows), values(rest))
   var counts = List<Integer>(), pivot: Size = 0
@@ -88,7 +86,7 @@ pub fn Lattice.coordinates(self, take rest: Vector) -> Vector? {
     invariant rest.size == @dimension and counts.size == done
     invariant pivot == if done == 0 { 0 } else { lead(rows[done - 1]) }
     invariant every at in 0..done { span.is_remainder(values(rest), rows[at]) }
-    invariant products.is_sum(rows[..done], values(counts), plus(start, -1, values(rest)))
+    invariant span.is_sum(rows[..done], values(counts), plus(start, -1, values(rest)))
 
     prove rows[done] == values(row)
     spec (earlier, taken) = (values(counts), plus(start, -1, values(rest)))
@@ -167,7 +165,7 @@ pub fn Lattice.flat(self) -> Lattice {
   for axis in 0..@dimension {
     // Each column so far is the sum of the square's rows that its counts say.
     invariant divided.size == axis and every at, counts in divided {
-      products.is_sum(square, values(counts), products.column(matrix(@rows), at))
+      span.is_sum(square, values(counts), span.column(matrix(@rows), at))
     }
 
     proof span.same_span_is_mutual(square, products.columns(matrix(@rows), @dimension))
@@ -199,7 +197,7 @@ fn of_columns(rows: [Vector], width: Size) -> Lattice {
 
 fn column(rows: [Vector], axis: Int) -> Vector {
   proved require every row in rows { 0 <= axis < row.size }
-  claim values(result) == products.column(matrix(rows), axis)
+  claim values(result) == span.column(matrix(rows), axis)
 
   rows.map(row => row[axis])
 }

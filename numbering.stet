@@ -16,8 +16,8 @@ pub spec fn has_cell(sizes: [Int], cell: [Int]) -> Bool {
   cell.size == sizes.size and every axis, at in cell { 0 <= at < sizes[axis] }
 }
 
-pub spec fn has_site(sizes: [Int], node_count: Int, site: Point) -> Bool {
-  0 <= site.node < node_count and has_cell(sizes, site.cell)
+pub spec fn has_point(sizes: [Int], node_count: Int, point: Point) -> Bool {
+  0 <= point.node < node_count and has_cell(sizes, point.cell)
 }
 
 // The last axis changes fastest.
@@ -103,7 +103,7 @@ pub proof fn number_comes_back(sizes: [Int], number: Int) {
 }
 
 pub proof fn site_comes_back(sizes: [Int], node_count: Int, site: Point) {
-  require are_sizes(sizes), has_site(sizes, node_count, site)
+  require are_sizes(sizes), has_point(sizes, node_count, site)
   claim 0 <= site_number(sizes, node_count, site) < cell_count(sizes) * node_count
   claim site_at(sizes, node_count, site_number(sizes, node_count, site)) == site
 
@@ -112,7 +112,7 @@ pub proof fn site_comes_back(sizes: [Int], node_count: Int, site: Point) {
 
 pub proof fn site_number_comes_back(sizes: [Int], node_count: Int, number: Int) {
   require are_sizes(sizes), 0 <= number < cell_count(sizes) * node_count
-  claim node_count > 0 and has_site(sizes, node_count, site_at(sizes, node_count, number))
+  claim node_count > 0 and has_point(sizes, node_count, site_at(sizes, node_count, number))
   claim site_number(sizes, node_count, site_at(sizes, node_count, number)) == number
 
   number_comes_back(sizes, number / node_count)

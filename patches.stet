@@ -107,10 +107,10 @@ spec fn Graph.is_link(self, sizes: [Int], link: Link) -> Bool {
 }
 
 spec fn Graph.stays_inside(self, sizes: [Int], start: Point, edge: Int) -> Bool {
-  numbering.has_site(sizes, @node_count, start)
+  numbering.has_point(sizes, @node_count, start)
     and 0 <= edge < @edges.size
     and @edges[edge].from == start.node
-    and numbering.has_site(sizes, @node_count, walks.after(@edges, start, Step { edge }))
+    and numbering.has_point(sizes, @node_count, walks.after(@edges, start, Step { edge }))
 }
 
 // Returns the same network, with a whole block of cells as its one cell. Its nodes are numbered as
@@ -172,7 +172,7 @@ spec fn Graph.is_copy(self, sizes: [Int], number: Int, from: Int, to: Int, offse
 pub fn Patch.site(self, number: Int) -> Site? {
   claim (result is not none) == (0 <= number < @site_count)
   claim if result is some(site) {
-    @in_block(walks.point_of(site)) == numbering.site_at(@block.sizes, @block.node_count, number)
+    @in_block(site.point()) == numbering.site_at(@block.sizes, @block.node_count, number)
   }
 
   // No two numbers name the same site.
@@ -188,7 +188,7 @@ pub fn Patch.site(self, number: Int) -> Site? {
 
 // Returns a site's number, or none if its cell is outside the patch.
 pub fn Patch.number_of(self, site: Site) -> Int? fails Problem {
-  spec point = @in_block(walks.point_of(site))
+  spec point = @in_block(site.point())
 
   claim succeeds == (0 <= site.node < @block.node_count and site.cell.size == @block.sizes.size)
   claim if succeeds {
@@ -229,7 +229,7 @@ pub proof fn patch_sites_come_back(patch: Patch, site: Site, number: Int) {
 
 // A site has a number just when its true cell is in the block, on every axis.
 pub proof fn patch_has_its_cells(graph: Graph, corner: [Int], sizes: [Int], site: Site) {
-  require graph.has_block(sizes), fits_block(corner, sizes), graph.has_site(site)
+  require graph.has_block(sizes), fits_block(corner, sizes), graph.has_point(site.point())
   claim (graph.patch_at(corner, sizes).number_of(site) is not none)
     == every axis, at in site.cell { corner[axis] <= at < corner[axis] + sizes[axis] }
 }
@@ -245,11 +245,11 @@ pub proof fn patch_links_are_edges(graph: Graph, patch: Patch, link: Link) {
     == (patch.site(link.from) is some(from)
       and patch.site(link.to) is some(to)
       and walks.can_take(graph.edges, from.node, step)
-      and walks.after(graph.edges, walks.point_of(from), step) == walks.point_of(to))
+      and walks.after(graph.edges, from.point(), step) == to.point())
 
   link_is_listed(graph, patch.block.sizes, patch.links, link)
   if patch.site(link.from) is some(from) and patch.site(link.to) is some(to) {
-    corner_keeps_steps(graph, patch, walks.point_of(from), step, walks.point_of(to))
+    corner_keeps_steps(graph, patch, from.point(), step, to.point())
   }
 }
 

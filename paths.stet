@@ -22,7 +22,10 @@ pub fn Graph.shortest_path(
   to: Site,
   max_sites: Int = Int.max_value(),
 ) -> List<Step>? fails Problem {
-  claim if @has_site(from) and @has_site(to) and max_sites >= 0 {
+  spec start = from.point()
+  spec end = to.point()
+
+  claim if @has_point(start) and @has_point(end) and max_sites >= 0 {
     succeeds or (fails :too_many_sites(_) and max_sites < Int.max_value())
   }
 
@@ -30,19 +33,18 @@ pub fn Graph.shortest_path(
   claim (fails :too_many_sites(_)) == (Search.grow failed _)
   claim before Search.grow(max_sites: limit) { limit == max_sites }
 
-  claim if succeeds { @has_site(from) and @has_site(to) and max_sites >= 0 }
-  claim if succeeds { (result is not none) == walks.has_path(@edges, from, to) }
-  claim if succeeds and result is some(steps) { walks.is_path(@edges, from, steps, to) }
+  claim if succeeds { @has_point(start) and @has_point(end) and max_sites >= 0 }
+  claim if succeeds { (result is not none) == walks.has_path(@edges, start, end) }
+  claim if succeeds and result is some(steps) { walks.is_path(@edges, start, steps, end) }
 
   // No path has fewer steps.
   claim if succeeds and result is some(steps) {
-    not walks.is_within(@edges, walks.point_of(from), walks.point_of(to), steps.size - 1)
+    not walks.is_within(@edges, start, end, steps.size - 1)
   }
 
   claim terminates
   claim never panics except ["deep recursion"]
 
-  spec (start, end) = (walks.point_of(from), walks.point_of(to))
   if max_sites < 0 { fail :bad_count(max_sites) }
   if not @is_connected(from, to) { return none }
   if from == to { return List<Step>() }
@@ -59,7 +61,7 @@ pub fn Graph.shortest_path(
       and are_apart(outward.points(), inward.points())
     decreases 2 * Size.max_items() - outward.shell_start - inward.shell_start
 
-    proof sides_go_on(@edges, from, to, outward, inward)
+    proof sides_go_on(@edges, start, end, outward, inward)
 
     // Each pass adds 1 to a radius, so there are no more passes than a shortest path has steps.
     prove not walks.is_within(@edges, start, end, outward.radius.value + inward.radius.value)
@@ -95,16 +97,12 @@ fn Search.new(start: Site) -> Search {
   claim result.leads_to(start, [])
     and result.reached.size == 1
     and result.reached.value_at(0) is none
-  claim result.origin == walks.point_of(start) and result.points() == [result.origin]
+  claim result.origin == start.point() and result.points() == [result.origin]
   claim result.shell_start == 0 and result.radius.value == 0
 
   var reached = Map<Place, Step?>()
   reached.put(Place { node: start.node, cell: start.cell.map(n => i128(n)) }, none)
-  Search {
-    reached,
-    origin: proof_only(walks.point_of(start)),
-    radius: proof_only(span.Whole { value: 0 }),
-  }
+  Search { reached, origin: proof_only(start.point()), radius: proof_only(span.Whole { value: 0 }) }
 }
 
 // Adds the next shell, and stops early at a place that the other side has reached. Both sides grow

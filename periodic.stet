@@ -130,10 +130,13 @@ pub fn Graph.new(dimension: Int, node_count: Int, take edges: List<Edge>) -> Gra
 
 // Returns the site that a step leads to.
 pub fn Graph.follow(self, site: Site, step: Step) -> Site fails Problem {
-  spec end = walks.after(@edges, walks.point_of(site), step)
+  spec end = walks.after(@edges, site.point(), step)
 
-  claim succeeds == (@has_site(site) and walks.can_take(@edges, site.node, step) and fits_site(end))
-  claim if succeeds { walks.point_of(result) == end }
+  claim succeeds
+    == (@has_point(site.point())
+      and walks.can_take(@edges, site.node, step)
+      and all_fit_int(end.cell))
+  claim if succeeds { result.point() == end }
   claim never panics
 
   @check_site(site)
@@ -148,18 +151,14 @@ pub fn Graph.follow(self, site: Site, step: Step) -> Site fails Problem {
 // Returns the site at the other end of each edge that meets this one.
 pub fn Graph.neighbors(self, site: Site) -> List<Site> fails Problem {
   spec ends =
-    walks.steps_out(@edges, site.node).map(step => walks.after(@edges, walks.point_of(site), step))
+    walks.steps_out(@edges, site.node).map(step => walks.after(@edges, site.point(), step))
 
-  claim succeeds == (@has_site(site) and every end in ends { fits_site(end) })
-  claim if succeeds { result.map(each => walks.point_of(each)) == ends }
+  claim succeeds == (@has_point(site.point()) and every end in ends { all_fit_int(end.cell) })
+  claim if succeeds { result.map(each => each.point()) == ends }
   claim never panics
 
   @check_site(site)
   @exits[site.node].map(exit => @follow(site, exit.step))
-}
-
-spec fn Graph.has_site(self, site: Site) -> Bool {
-  0 <= site.node < @node_count and site.cell.size == @dimension
 }
 
 spec fn Graph.has_point(self, point: Point) -> Bool {
@@ -187,14 +186,14 @@ fn check_length(found: Int, expected: Int) fails Problem {
 
 spec fn fits_int(n: Int) -> Bool { Int.min_value() <= n <= Int.max_value() }
 
-spec fn fits_site(point: Point) -> Bool {
-  every n in point.cell { fits_int(n) }
+spec fn all_fit_int(numbers: [Int]) -> Bool {
+  every n in numbers { fits_int(n) }
 }
 
 fn to_coordinate(wide: i128) -> Int fails Problem { Int.of(wide) else fail :cell_out_of_range }
 
 fn to_coordinates(numbers: [Integer]) -> List<Int> fails Problem {
-  claim succeeds == every n in vector.values(numbers) { fits_int(n) }
+  claim succeeds == all_fit_int(vector.values(numbers))
   claim if succeeds { result == vector.values(numbers) }
 
   var found = List<Int>()

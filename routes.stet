@@ -29,8 +29,11 @@ spec fn route_offset(edges: [Edge], legs: [Leg], axis: Int) -> Int {
 // Returns a path as a few legs to take in order, or none if the sites aren't connected. It doesn't
 // search, so distance costs nothing, but the path may be much longer than the shortest one.
 pub fn Graph.route(self, from: Site, to: Site) -> List<Leg>? fails Problem {
-  claim succeeds == (@has_site(from) and @has_site(to))
-  claim if succeeds { (result is not none) == walks.has_path(@edges, from, to) }
+  claim succeeds == (@has_point(from.point()) and @has_point(to.point()))
+  claim if succeeds {
+    (result is not none) == walks.has_path(@edges, from.point(), to.point())
+  }
+
   claim if succeeds and result is some(legs) {
     are_joined(@edges, from.node, legs, to.node) and every axis in 0..@dimension {
       route_offset(@edges, legs, axis) == to.cell[axis] - from.cell[axis]

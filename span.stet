@@ -26,6 +26,34 @@ pub spec fn scaled(times: Int, vector: [Int]) -> [Int] {
   vector.map(n => times * n)
 }
 
+pub spec fn dot(a: [Int], b: [Int]) -> Int {
+  if a.size == 0 or b.size == 0 { 0 } else { a[0] * b[0] + dot(a[1..], b[1..]) }
+}
+
+pub spec fn column(rows: [List<Int>], axis: Int) -> [Int] {
+  opaque
+
+  claim result.size == rows.size
+  claim every i in 0..rows.size { result[i] == at(rows[i], axis) }
+
+  rows.map(row => at(row, axis))
+}
+
+// The vector is the sum of the rows, each taken as often as its count says.
+pub spec fn is_sum(rows: [List<Int>], counts: [Int], vector: [Int]) -> Bool {
+  counts.size == rows.size and every axis, n in vector { n == dot(counts, column(rows, axis)) }
+}
+
+// The cell, moved along each row as often as its count says.
+pub spec fn moved(cell: [Int], rows: [List<Int>], counts: [Int]) -> [Int] {
+  opaque
+
+  claim result.size == cell.size
+  claim every axis, n in cell { result[axis] == n + dot(counts, column(rows, axis)) }
+
+  range_list(0, cell.size).map(axis => cell[axis] + dot(counts, column(rows, axis)))
+}
+
 // Adding each generator to the vector, as many times as its count says, leaves 0.
 pub spec fn cancels(generators: [List<Int>], counts: [Int], vector: [Int]) -> Bool {
   if generators.size == 0 {

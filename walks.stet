@@ -1,5 +1,5 @@
 // What it means for steps to form a path. Claims use these words, and the code never does.
-import ./cell { Edge, Site, Step }
+import ./cell { Edge, Step }
 
 pub spec fn edge_of(edges: [Edge], step: Step) -> Edge {
   edges.get(step.edge) else Edge { from: -1, to: -1, offset: [] }
@@ -34,13 +34,25 @@ pub spec fn is_walk(edges: [Edge], from: Int, steps: [Step], to: Int) -> Bool {
   is_walk(edges, from, steps[..steps.size - 1], middle) and is_step(edges, middle, last, to)
 }
 
-// The steps go from one site's node to the other's, and their offsets add up to the displacement.
-pub spec fn is_path(edges: [Edge], from: Site, steps: [Step], to: Site) -> Bool {
+// A walk of any length, even one that no list could hold.
+pub spec data Walk { steps: List<Step> }
+
+// A site as the claims see it. Its cell may be outside any integer type's range.
+pub spec data Point { node: Int, cell: List<Int> }
+
+// The steps go from one point's node to the other's, and their offsets add up to the displacement.
+pub spec fn is_path(edges: [Edge], from: Point, steps: [Step], to: Point) -> Bool {
   is_walk(edges, from.node, steps, to.node)
     and from.cell.size == to.cell.size
     and every axis in 0..from.cell.size {
       net_offset(edges, steps, axis) == to.cell[axis] - from.cell[axis]
     }
+}
+
+// Some path joins the two points.
+pub spec fn has_path(edges: [Edge], from: Point, to: Point) -> Bool {
+  opaque
+  any walk: Walk { is_path(edges, from, walk.steps, to) }
 }
 
 pub spec fn undone(steps: [Step]) -> [Step] {
@@ -83,14 +95,6 @@ pub proof fn walk_reverses(edges: [Edge], from: Int, steps: [Step], to: Int) {
   }
 }
 
-// A walk of any length, even one that no list could hold.
-pub spec data Walk { steps: List<Step> }
-
-// Some path joins the two sites.
-pub spec fn has_path(edges: [Edge], from: Site, to: Site) -> Bool {
-  any walk: Walk { is_path(edges, from, walk.steps, to) }
-}
-
 pub spec fn adds_up_to(edges: [Edge], steps: [Step], offset: [Int]) -> Bool {
   every axis, n in offset { net_offset(edges, steps, axis) == n }
 }
@@ -125,11 +129,6 @@ pub spec fn can_take(edges: [Edge], node: Int, step: Step) -> Bool {
   0 <= step.edge < edges.size and tail(edges, step) == node
 }
 
-// A site whose cell may be outside any integer type's range.
-pub spec data Point { node: Int, cell: List<Int> }
-
-pub spec fn point_of(site: Site) -> Point { Point { node: site.node, cell: site.cell } }
-
 // Where a step leads.
 pub spec fn after(edges: [Edge], start: Point, step: Step) -> Point {
   opaque
@@ -142,25 +141,6 @@ pub spec fn after(edges: [Edge], start: Point, step: Step) -> Point {
   Point { node: head(edges, step), cell }
 }
 
-// Like `is_path`, between points.
-pub spec fn joins(edges: [Edge], from: Point, steps: [Step], to: Point) -> Bool {
-  is_walk(edges, from.node, steps, to.node)
-    and from.cell.size == to.cell.size
-    and every axis in 0..from.cell.size {
-      net_offset(edges, steps, axis) == to.cell[axis] - from.cell[axis]
-    }
-}
-
-// Like `has_path`, between points.
-pub spec fn connects(edges: [Edge], from: Point, to: Point) -> Bool {
-  opaque
-  any walk: Walk { joins(edges, from, walk.steps, to) }
-}
-
-pub proof fn sites_are_points(edges: [Edge], from: Site, to: Site) {
-  claim has_path(edges, from, to) == connects(edges, point_of(from), point_of(to))
-}
-
 // Some path of at most this many steps joins the points.
 pub spec fn is_within(edges: [Edge], from: Point, to: Point, distance: Int) -> Bool {
   opaque
@@ -168,7 +148,7 @@ pub spec fn is_within(edges: [Edge], from: Point, to: Point, distance: Int) -> B
   claim if result { distance >= 0 }
 
   any walk: Walk {
-    walk.steps.size <= distance and joins(edges, from, walk.steps, to)
+    walk.steps.size <= distance and is_path(edges, from, walk.steps, to)
   }
 }
 

@@ -152,9 +152,12 @@ proof fn reaches_by_root(graph: Graph, from: Int, to: Int, gap: [Int]) {
 }
 
 spec fn Graph.is_gap(self, from: Site, to: Site, gap: [Int]) -> Bool {
-  @has_site(from) and @has_site(to) and gap.size == @dimension and every axis, n in gap {
-    n == (to.cell[axis] - @homes[to.node][axis]) - (from.cell[axis] - @homes[from.node][axis])
-  }
+  @has_point(from.point())
+    and @has_point(to.point())
+    and gap.size == @dimension
+    and every axis, n in gap {
+      n == (to.cell[axis] - @homes[to.node][axis]) - (from.cell[axis] - @homes[from.node][axis])
+    }
 }
 
 // Where the root is, after climbing the tree from this point.
@@ -170,12 +173,12 @@ proof fn root_cells_decide(graph: Graph, from: Point, to: Point) {
 
   require graph.has_point(from), graph.has_point(to)
 
-  claim walks.connects(graph.edges, from, to) == is_in_lattice
+  claim walks.has_path(graph.edges, from, to) == is_in_lattice
 
   gap = span.plus(graph.root_cell(to), -1, graph.root_cell(from))
-  unfold walks.connects(graph.edges, from, to)
+  unfold walks.has_path(graph.edges, from, to)
   prove every walk: Walk {
-    if walks.joins(graph.edges, from, walk.steps, to) { is_in_lattice }
+    if walks.is_path(graph.edges, from, walk.steps, to) { is_in_lattice }
   } by {
     walk_is_in_lattice(graph, from.node, walk.steps, to.node)
     prove graph.closed_offset(from.node, walk.steps, to.node) == gap
@@ -195,11 +198,11 @@ proof fn root_cells_decide(graph: Graph, from: Point, to: Point) {
 
 proof fn gap_decides(graph: Graph, from: Site, to: Site, gap: [Int]) {
   require graph.is_gap(from, to, gap)
-  claim walks.has_path(graph.edges, from, to)
+  claim walks.has_path(graph.edges, from.point(), to.point())
     == (graph.forest.tree_of[from.node] == graph.forest.tree_of[to.node]
       and span.spans(graph.basis_at(from.node), gap))
 
-  (start, end) = (walks.point_of(from), walks.point_of(to))
+  (start, end) = (from.point(), to.point())
   root_cells_decide(graph, start, end)
   prove gap == span.plus(graph.root_cell(end), -1, graph.root_cell(start))
 }

@@ -4,7 +4,7 @@ part of periodic
 
 // These are the standard cells of the first few nodes, in the site's copy.
 spec fn Graph.are_standard(self, site: Site, nodes: [Int], cells: [List<Int>]) -> Bool {
-  @has_site(site) and cells.size <= nodes.size and every at, cell in cells {
+  @has_point(site.point()) and cells.size <= nodes.size and every at, cell in cells {
     @is_standard_for(site, @basis_at(site.node), Point { node: nodes[at], cell })
   }
 }
@@ -31,17 +31,17 @@ spec fn Graph.is_taken_edge(
   opaque
 
   claim if result {
-    @has_site(site)
+    @has_point(site.point())
       and 0 <= taken.from < nodes.size
       and 0 <= taken.to < nodes.size
       and taken.offset.size == @basis_at(site.node).size
   }
 
-  @has_site(site)
+  @has_point(site.point())
     and cells.size == nodes.size
     and nodes.get(taken.from) == edge.from
     and nodes.get(taken.to) == edge.to
-    and products.is_sum(
+    and span.is_sum(
       @basis_at(site.node),
       taken.offset,
       overshoot(edge, cells[taken.from], cells[taken.to]),
@@ -84,21 +84,21 @@ proof fn exits_differ(graph: Graph, node: Int) {
 proof fn one_cell_decides(graph: Graph, site: Site, known: Point, cell: [Int]) {
   spec other = Point { node: known.node, cell }
 
-  require graph.has_site(site), graph.has_point(known), cell.size == graph.dimension
-  require walks.connects(graph.edges, walks.point_of(site), known)
+  require graph.has_point(site.point()), graph.has_point(known), cell.size == graph.dimension
+  require walks.has_path(graph.edges, site.point(), known)
 
-  claim walks.connects(graph.edges, walks.point_of(site), other)
+  claim walks.has_path(graph.edges, site.point(), other)
     == span.differ_by(graph.basis_at(site.node), cell, known.cell)
 
-  root_cells_decide(graph, walks.point_of(site), known)
-  connection_is_shared(graph, walks.point_of(site), known, other)
+  root_cells_decide(graph, site.point(), known)
+  connection_is_shared(graph, site.point(), known, other)
   cells_decide(graph, known, other)
 }
 
 proof fn overshoot_is_spanned(graph: Graph, site: Site, index: Int, from: [Int], to: [Int]) {
   spec (edge, rows) = (graph.edges[index], graph.basis_at(site.node))
 
-  require graph.has_site(site), 0 <= index < graph.edges.size
+  require graph.has_point(site.point()), 0 <= index < graph.edges.size
   require graph.is_standard_for(site, rows, Point { node: edge.from, cell: from })
   require graph.is_standard_for(site, rows, Point { node: edge.to, cell: to })
 
@@ -107,15 +107,15 @@ proof fn overshoot_is_spanned(graph: Graph, site: Site, index: Int, from: [Int],
   start = Point { node: edge.from, cell: from }
   end = Point { node: edge.to, cell: span.plus(edge.offset, 1, from) }
   walk = Walk { steps: [Step { edge: index }] }
-  prove walks.joins(graph.edges, start, walk.steps, end)
-  connection_is_shared(graph, walks.point_of(site), start, end)
+  prove walks.is_path(graph.edges, start, walk.steps, end)
+  connection_is_shared(graph, site.point(), start, end)
   one_cell_decides(graph, site, Point { node: edge.to, cell: to }, end.cell)
 }
 
 proof fn standard_is_alone(graph: Graph, site: Site, point: Point) {
   spec rows = graph.basis_at(site.node)
 
-  require graph.has_site(site), graph.is_standard_for(site, rows, point)
+  require graph.has_point(site.point()), graph.is_standard_for(site, rows, point)
 
   claim every other: span.Counts {
     if graph.is_standard_for(site, rows, Point { node: point.node, cell: other.all }) {
@@ -137,18 +137,18 @@ proof fn offset_decides_fit(
 ) {
   spec rows = graph.basis_at(site.node)
 
-  require graph.has_site(site), edge.offset.size == graph.dimension
+  require graph.has_point(site.point()), edge.offset.size == graph.dimension
   require graph.is_standard_for(site, rows, Point { node: edge.from, cell: from })
   require graph.is_standard_for(site, rows, Point { node: edge.to, cell: to })
-  require products.is_sum(rows, offset, overshoot(edge, from, to))
+  require span.is_sum(rows, offset, overshoot(edge, from, to))
 
-  claim graph.offset_fits(site, rows, edge) == every n in offset { fits_int(n) }
+  claim graph.offset_fits(site, rows, edge) == all_fit_int(offset)
 
   if not graph.offset_fits(site, rows, edge) {
     standard_is_alone(graph, site, Point { node: edge.from, cell: from })
     standard_is_alone(graph, site, Point { node: edge.to, cell: to })
     prove every other: span.Counts {
-      if products.is_sum(rows, other.all, overshoot(edge, from, to)) { other.all == offset }
+      if span.is_sum(rows, other.all, overshoot(edge, from, to)) { other.all == offset }
     } by {
       products.sum_is_unique(rows, other.all, offset, overshoot(edge, from, to))
     }
@@ -157,7 +157,7 @@ proof fn offset_decides_fit(
 
 // Another piece's edge has no cell in this copy.
 proof fn other_edge_fits(graph: Graph, site: Site, edge: Edge) {
-  require graph.has_site(site),
+  require graph.has_point(site.point()),
     graph.forest.tree_of.get(edge.from) != graph.forest.tree_of[site.node]
   claim graph.offset_fits(site, graph.basis_at(site.node), edge)
 
@@ -168,7 +168,7 @@ proof fn other_edge_fits(graph: Graph, site: Site, edge: Edge) {
     })
   } by {
     start = Point { node: edge.from, cell: from.all }
-    if graph.has_point(start) { root_cells_decide(graph, walks.point_of(site), start) }
+    if graph.has_point(start) { root_cells_decide(graph, site.point(), start) }
   }
 }
 
@@ -184,7 +184,7 @@ proof fn gap_is_sum(taken: TakenCopy, node: Int, outer: Point) {
   claim every inner: Point {
     if taken.stands_for(inner, outer) {
       inner.node == node
-        and products.is_sum(taken.directions(), inner.cell, taken.gap(node, outer))
+        and span.is_sum(taken.directions(), inner.cell, taken.gap(node, outer))
         and span.spans(taken.directions(), taken.gap(node, outer))
     }
   } by {
@@ -195,7 +195,7 @@ proof fn gap_is_sum(taken: TakenCopy, node: Int, outer: Point) {
 proof fn sum_stands_for(taken: TakenCopy, inner: Point, outer: Point) {
   require taken.original_nodes.get(inner.node) == outer.node,
     outer.cell.size == taken.repeats.dimension
-  require products.is_sum(taken.directions(), inner.cell, taken.gap(inner.node, outer))
+  require span.is_sum(taken.directions(), inner.cell, taken.gap(inner.node, outer))
   claim taken.stands_for(inner, outer)
   claim every other: Point {
     if taken.stands_for(other, outer) { other == inner }
@@ -218,9 +218,9 @@ proof fn layout_matches(graph: Graph, site: Site, piece: Piece, taken: TakenCopy
     taken.place(Point { node, cell: zero }).cell == cell
   } by {
     prove every axis in 0..cell.size {
-      products.dot(zero, products.column(taken.directions(), axis)) == 0
+      span.dot(zero, span.column(taken.directions(), axis)) == 0
     } by {
-      products.dot_on_axis(zero, products.column(taken.directions(), axis), -1)
+      products.dot_on_axis(zero, span.column(taken.directions(), axis), -1)
     }
   }
 }
@@ -230,7 +230,7 @@ proof fn place_is_in_copy(graph: Graph, site: Site, taken: TakenCopy, inner: Poi
 
   require graph.has_nodes_of(site, taken), taken.graph.has_point(inner)
 
-  claim graph.has_point(outer) and walks.connects(graph.edges, walks.point_of(site), outer)
+  claim graph.has_point(outer) and walks.has_path(graph.edges, site.point(), outer)
   claim every other: Point {
     if taken.stands_for(other, outer) { other == inner }
   }
@@ -243,17 +243,17 @@ proof fn place_is_in_copy(graph: Graph, site: Site, taken: TakenCopy, inner: Poi
 
 proof fn copy_is_placed(graph: Graph, site: Site, taken: TakenCopy, outer: Point) {
   require graph.has_nodes_of(site, taken), graph.has_point(outer)
-  require walks.connects(graph.edges, walks.point_of(site), outer)
+  require walks.has_path(graph.edges, site.point(), outer)
   claim any inner: Point { taken.stands_for(inner, outer) }
 
-  root_cells_decide(graph, walks.point_of(site), outer)
+  root_cells_decide(graph, site.point(), outer)
   prove taken.original_nodes.has(outer.node)
   if taken.original_nodes.find(outer.node) is some(node) {
     standard = Point { node: outer.node, cell: lattice.matrix(taken.cells)[node] }
     one_cell_decides(graph, site, standard, outer.cell)
     products.spanned_is_sum(taken.directions(), taken.gap(node, outer))
     prove every counts: span.Counts {
-      if products.is_sum(taken.directions(), counts.all, taken.gap(node, outer)) {
+      if span.is_sum(taken.directions(), counts.all, taken.gap(node, outer)) {
         any inner: Point { taken.stands_for(inner, outer) }
       }
     } by {
@@ -267,7 +267,7 @@ proof fn sites_match(graph: Graph, site: Site, taken: TakenCopy) {
   claim graph.has_sites(site, taken)
 
   prove every outer: Point {
-    if graph.has_point(outer) and walks.connects(graph.edges, walks.point_of(site), outer) {
+    if graph.has_point(outer) and walks.has_path(graph.edges, site.point(), outer) {
       any inner: Point { taken.stands_for(inner, outer) }
     }
   } by {
@@ -276,7 +276,7 @@ proof fn sites_match(graph: Graph, site: Site, taken: TakenCopy) {
 
   prove every inner: Point, outer: Point {
     if taken.stands_for(inner, outer) {
-      graph.has_point(outer) and walks.connects(graph.edges, walks.point_of(site), outer)
+      graph.has_point(outer) and walks.has_path(graph.edges, site.point(), outer)
     }
   } by {
     place_is_in_copy(graph, site, taken, inner)
@@ -317,10 +317,10 @@ proof fn step_matches(graph: Graph, site: Site, taken: TakenCopy, at: Int, start
 
   (edge, original) = (taken.graph.edges[at], graph.edges[taken.original_edges[at]])
   (from, to) = (lattice.matrix(taken.cells)[edge.from], lattice.matrix(taken.cells)[edge.to])
-  prove products.is_sum(taken.directions(), edge.offset, overshoot(original, from, to))
+  prove span.is_sum(taken.directions(), edge.offset, overshoot(original, from, to))
   prove inner.cell == span.plus(start.cell, 1, edge.offset)
   prove every axis in 0..graph.dimension { taken.place(inner).cell[axis] == outer.cell[axis] } by {
-    column = products.column(taken.directions(), axis)
+    column = span.column(taken.directions(), axis)
     products.dot_adds(start.cell, 1, edge.offset, column)
   }
 }

@@ -3,9 +3,10 @@
 // can just as well be named by its products with the square's rows. Those can be any whole numbers,
 // and two points are in the same translate just when they leave the same remainder by the square.
 import ../span {
-  Counts, Vectors, Whole, is_echelon, is_in_flat, lead, plus, scaled, spans, spans_all,
+  Counts, Vectors, Whole, column, dot, is_echelon, is_in_flat, is_sum, lead, plus, scaled, spans,
+  spans_all,
 }
-import ./products { column, columns, dot, is_multiple, is_sum }
+import ./products { columns, is_multiple }
 import ./triangle { digits, solution, volume }
 
 // The square's rows span the same lattice as the columns of `rows`.

@@ -53,13 +53,11 @@ spec fn has_neighbors(
 
 // The point is in this graph, and a step from it can't overflow an i128.
 spec fn Graph.can_leave(self, point: Point) -> Bool {
-  0 <= point.node < @node_count
-    and point.cell.size == @dimension
-    and every at in point.cell { -(1 << 120) <= at <= 1 << 120 }
+  @has_point(point) and every at in point.cell { -(1 << 120) <= at <= 1 << 120 }
 }
 
 spec fn Graph.can_start(self, point: Point) -> Bool {
-  0 <= point.node < @node_count and point.cell.size == @dimension and fits_site(point)
+  @has_point(point) and all_fit_int(point.cell)
 }
 
 proof fn offset_is_bounded(edges: [Edge], steps: [Step], axis: Int) {
@@ -73,7 +71,7 @@ proof fn search_has_room(graph: Graph, start: Point, point: Point, distance: Int
   claim graph.can_leave(point)
 
   prove every walk: Walk {
-    if walk.steps.size <= distance and walks.joins(graph.edges, start, walk.steps, point) {
+    if walk.steps.size <= distance and walks.is_path(graph.edges, start, walk.steps, point) {
       graph.can_leave(point)
     }
   } by {

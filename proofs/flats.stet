@@ -1,9 +1,9 @@
 // Why `Lattice.flat` works. As cover.stet shows, a point of the line, plane or space is named by
 // its products with the square's rows, which can be any whole numbers. Those turn out to be its
 // coordinates in the rows that are left when the square is divided out.
-import ../span { Counts, Vectors, Whole, is_in_flat, scaled, spans }
+import ../span { Counts, Vectors, Whole, column, dot, is_in_flat, is_sum, scaled, spans }
 import ./cover { is_reduction }
-import ./products { column, columns, dot, is_sum }
+import ./products { columns }
 import ./triangle { volume }
 
 // For each axis, `divided` says how many of the square's rows add up to that column.

@@ -1,9 +1,9 @@
 // How one step changes a point's distance.
 import ../cell { Edge, Step }
-import ../walks { Point, Walk, after, can_take, is_within, joins }
+import ../walks { Point, Walk, after, can_take, is_path, is_within }
 
 pub proof fn by_walk(edges: [Edge], from: Point, walk: Walk, to: Point, distance: Int) {
-  require joins(edges, from, walk.steps, to), walk.steps.size <= distance
+  require is_path(edges, from, walk.steps, to), walk.steps.size <= distance
   claim is_within(edges, from, to, distance)
 }
 
@@ -22,7 +22,7 @@ pub proof fn step_on(edges: [Edge], from: Point, to: Point, distance: Int, step:
   claim is_within(edges, from, after(edges, to, step), distance + 1)
 
   prove every walk: Walk {
-    if walk.steps.size <= distance and joins(edges, from, walk.steps, to) {
+    if walk.steps.size <= distance and is_path(edges, from, walk.steps, to) {
       is_within(edges, from, after(edges, to, step), distance + 1)
     }
   } by {
@@ -46,7 +46,7 @@ pub proof fn step_back(edges: [Edge], from: Point, to: Point, distance: Int) {
   }
 
   prove every walk: Walk {
-    if walk.steps.size <= distance and joins(edges, from, walk.steps, to) {
+    if walk.steps.size <= distance and is_path(edges, from, walk.steps, to) {
       any step: Step {
         can_take(edges, to.node, step)
           and is_within(edges, from, after(edges, to, step), distance - 1)
@@ -71,7 +71,7 @@ pub proof fn either_way(edges: [Edge], from: Point, to: Point, distance: Int) {
   claim is_within(edges, to, from, distance)
 
   prove every walk: Walk {
-    if walk.steps.size <= distance and joins(edges, from, walk.steps, to) {
+    if walk.steps.size <= distance and is_path(edges, from, walk.steps, to) {
       is_within(edges, to, from, distance)
     }
   } by {

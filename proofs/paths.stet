@@ -219,12 +219,10 @@ proof fn shell_has_points(edges: [Edge], side: Search, other: Search, distance: 
   nearness.pass_through(edges, side.origin, other.origin, distance, side.radius.value)
 }
 
-proof fn sides_go_on(edges: [Edge], from: Site, to: Site, outward: Search, inward: Search) {
-  spec start = walks.point_of(from)
-  spec end = walks.point_of(to)
+proof fn sides_go_on(edges: [Edge], start: Point, end: Point, outward: Search, inward: Search) {
   spec searched = outward.radius.value + inward.radius.value
 
-  require walks.has_path(edges, from, to), outward.origin == start, inward.origin == end
+  require walks.has_path(edges, start, end), outward.origin == start, inward.origin == end
   require outward.is_whole(edges), inward.is_whole(edges)
   require are_apart(outward.points(), inward.points())
 
@@ -232,7 +230,7 @@ proof fn sides_go_on(edges: [Edge], from: Site, to: Site, outward: Search, inwar
   claim not walks.is_within(edges, start, end, searched)
 
   prove every walk: Walk {
-    if walks.is_path(edges, from, walk.steps, to) {
+    if walks.is_path(edges, start, walk.steps, end) {
       outward.shell_start < outward.reached.size and inward.shell_start < inward.reached.size
     }
   } by {

@@ -1,9 +1,5 @@
 // Dot products, which tie sums of a matrix's rows to its columns.
-import ../span { Counts, Whole, at, is_echelon, lead, plus, scaled, spans, spans_all }
-
-pub spec fn dot(a: [Int], b: [Int]) -> Int {
-  if a.size == 0 or b.size == 0 { 0 } else { a[0] * b[0] + dot(a[1..], b[1..]) }
-}
+import ../span { Counts, Whole, at, column, dot, is_echelon, is_sum, lead, plus, scaled, spans }
 
 pub proof fn dot_adds(a: [Int], times: Int, b: [Int], other: [Int]) {
   require a.size == b.size
@@ -114,15 +110,6 @@ pub proof fn agreement_carries(generators: [List<Int>], vector: [Int], a: [Int],
   dot_adds(a, -1, b, vector)
 }
 
-pub spec fn column(rows: [List<Int>], axis: Int) -> [Int] {
-  opaque
-
-  claim result.size == rows.size
-  claim every i in 0..rows.size { result[i] == at(rows[i], axis) }
-
-  rows.map(row => at(row, axis))
-}
-
 pub spec fn columns(rows: [List<Int>], size: Int) -> [List<Int>] {
   opaque
 
@@ -130,11 +117,6 @@ pub spec fn columns(rows: [List<Int>], size: Int) -> [List<Int>] {
   claim every axis in 0..size { result[axis] == column(rows, axis) }
 
   range_list(0, size).map(axis => column(rows, axis))
-}
-
-// The vector is the sum of the rows, each taken as often as its count says.
-pub spec fn is_sum(rows: [List<Int>], counts: [Int], vector: [Int]) -> Bool {
-  counts.size == rows.size and every axis, n in vector { n == dot(counts, column(rows, axis)) }
 }
 
 proof fn sum_splits(rows: [List<Int>], counts: [Int], vector: [Int]) {
@@ -242,16 +224,6 @@ pub proof fn dot_of_sum(
     dot_of_sum(rows[1..], counts[1..], plus(vector, -counts[0], rows[0]), other, times, shares[1..])
     dot_adds(vector, -counts[0], rows[0], other)
   }
-}
-
-// The cell, moved along each row as often as its count says.
-pub spec fn moved(cell: [Int], rows: [List<Int>], counts: [Int]) -> [Int] {
-  opaque
-
-  claim result.size == cell.size
-  claim every axis, n in cell { result[axis] == n + dot(counts, column(rows, axis)) }
-
-  range_list(0, cell.size).map(axis => cell[axis] + dot(counts, column(rows, axis)))
 }
 
 // Rows in echelon form make each sum in just one way.

@@ -1,6 +1,6 @@
 // Solving and dividing by a matrix in echelon form, one row at a time from the last.
-import ../span { at, is_echelon, lead, scaled }
-import ./products { dot, nudged }
+import ../span { at, dot, is_echelon, lead, scaled }
+import ./products { nudged }
 
 // Each row is `size` long, and starts with a positive number further right than the one above.
 pub spec fn is_stepped(rows: [List<Int>], size: Int) -> Bool {
