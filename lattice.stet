@@ -102,7 +102,7 @@ pub fn Lattice.coordinates(self, take rest: Vector) -> Vector? {
 
   proof {
     taken = plus(start, -1, values(rest))
-    products.sum_is_spanned(rows, values(counts), taken)
+    span.sum_is_spanned(rows, values(counts), taken)
     if spans(rows, start) {
       span.spans_sum(rows, start, -1, taken)
       prove plus(start, -1, taken) == values(rest)

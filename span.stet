@@ -54,19 +54,10 @@ pub spec fn moved(cell: [Int], rows: [List<Int>], counts: [Int]) -> [Int] {
   range_list(0, cell.size).map(axis => cell[axis] + dot(counts, column(rows, axis)))
 }
 
-// Adding each generator to the vector, as many times as its count says, leaves 0.
-pub spec fn cancels(generators: [List<Int>], counts: [Int], vector: [Int]) -> Bool {
-  if generators.size == 0 {
-    return every n in vector { n == 0 }
-  }
-
-  counts.size > 0 and cancels(generators[1..], counts[1..], plus(vector, counts[0], generators[0]))
-}
-
 // The vector is a sum of whole multiples of the generators.
 pub spec fn spans(generators: [List<Int>], vector: [Int]) -> Bool {
   opaque
-  any counts: Counts { cancels(generators, counts.all, vector) }
+  any counts: Counts { is_sum(generators, counts.all, vector) }
 }
 
 pub spec fn spans_all(generators: [List<Int>], vectors: [List<Int>]) -> Bool {
@@ -84,7 +75,7 @@ pub spec fn zero(size: Int) -> [Int] {
 // The only way to make 0 from the generators is to take none of them.
 pub spec fn is_independent(generators: [List<Int>], size: Int) -> Bool {
   every counts: Counts {
-    if counts.all.size == generators.size and cancels(generators, counts.all, zero(size)) {
+    if is_sum(generators, counts.all, zero(size)) {
       every count in counts.all { count == 0 }
     }
   }
@@ -133,9 +124,23 @@ pub spec fn is_congruent(a: [Int], b: [Int], rows: [List<Int>]) -> Bool {
   }
 }
 
-pub proof fn spans_with(generators: [List<Int>], counts: Counts, vector: [Int]) {
-  require cancels(generators, counts.all, vector)
-  claim spans(generators, vector)
+pub proof fn sum_is_spanned(rows: [List<Int>], counts: [Int], vector: [Int]) {
+  require is_sum(rows, counts, vector)
+  claim spans(rows, vector)
+
+  prove is_sum(rows, Counts { all: counts }.all, vector)
+}
+
+// A sum is some of the first row, and a sum of the others.
+pub proof fn sum_splits(rows: [List<Int>], counts: [Int], vector: [Int]) {
+  require rows.size > 0, counts.size == rows.size
+  claim is_sum(rows, counts, vector)
+    == is_sum(rows[1..], counts[1..], plus(vector, -counts[0], rows[0]))
+
+  prove every axis in 0..vector.size {
+    dot(counts, column(rows, axis))
+      == counts[0] * at(rows[0], axis) + dot(counts[1..], column(rows[1..], axis))
+  }
 }
 
 pub proof fn spans_by(generators: [List<Int>], vector: [Int], times: Whole) {
@@ -144,12 +149,13 @@ pub proof fn spans_by(generators: [List<Int>], vector: [Int], times: Whole) {
 
   unfold spans(generators[1..], plus(vector, times.value, generators[0]))
   prove every counts: Counts {
-    if cancels(generators[1..], counts.all, plus(vector, times.value, generators[0])) {
+    if is_sum(generators[1..], counts.all, plus(vector, times.value, generators[0])) {
       spans(generators, vector)
     }
   } by {
-    prove ([times.value] + counts.all)[1..] == counts.all
-    spans_with(generators, Counts { all: [times.value] + counts.all }, vector)
+    prove ([-times.value] + counts.all)[1..] == counts.all
+    sum_splits(generators, [-times.value] + counts.all, vector)
+    sum_is_spanned(generators, [-times.value] + counts.all, vector)
   }
 }
 
@@ -162,6 +168,19 @@ pub proof fn peel(generators: [List<Int>], vector: [Int]) {
     any times: Whole {
       spans(generators[1..], plus(vector, times.value, generators[0]))
     }
+  }
+
+  unfold spans(generators, vector)
+  prove every counts: Counts {
+    if generators.size > 0 and is_sum(generators, counts.all, vector) {
+      any times: Whole {
+        spans(generators[1..], plus(vector, times.value, generators[0]))
+      }
+    }
+  } by {
+    first = Whole { value: -counts.all[0] }
+    sum_splits(generators, counts.all, vector)
+    sum_is_spanned(generators[1..], counts.all[1..], plus(vector, first.value, generators[0]))
   }
 }
 
@@ -183,6 +202,8 @@ pub proof fn spans_sum(generators: [List<Int>], a: [Int], times: Int, b: [Int]) 
   if generators.size > 0 {
     first = generators[0]
     rest = generators[1..]
+    peel(generators, a)
+    peel(generators, b)
     prove every j: Whole, k: Whole {
       if spans(rest, plus(a, j.value, first)) and spans(rest, plus(b, k.value, first)) {
         spans(generators, plus(a, times, b))
@@ -238,6 +259,7 @@ pub proof fn spans_through(outer: [List<Int>], inner: [List<Int>], vector: [Int]
   claim spans(outer, vector)
   decreases inner.size
 
+  peel(inner, vector)
   if inner.size == 0 {
     spans_zero(outer, vector)
   } else {

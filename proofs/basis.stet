@@ -2,31 +2,18 @@
 import ../span {
   Counts, Whole, at, is_echelon, is_hermite, is_in_flat, lead, plus, scaled, spans, spans_all,
 }
-
-proof fn counts_are_zero(rows: [List<Int>], counts: [Int], zero: [Int]) {
-  require is_echelon(rows, zero.size), every n in zero { n == 0 }
-  require counts.size == rows.size, span.cancels(rows, counts, zero)
-  claim every count in counts { count == 0 }
-  decreases rows.size
-
-  if rows.size > 0 {
-    rest = plus(zero, counts[0], rows[0])
-    span.unused_axis(rows[1..], rest, lead(rows[0]))
-    prove counts[0] == 0
-    counts_are_zero(rows[1..], counts[1..], rest)
-  }
-}
+import ./products
 
 pub proof fn echelon_is_independent(rows: [List<Int>], size: Int) {
   require size >= 0, is_echelon(rows, size)
   claim span.is_independent(rows, size)
 
   prove every counts: Counts {
-    if counts.all.size == rows.size and span.cancels(rows, counts.all, span.zero(size)) {
+    if span.is_sum(rows, counts.all, span.zero(size)) {
       every count in counts.all { count == 0 }
     }
   } by {
-    counts_are_zero(rows, counts.all, span.zero(size))
+    products.zero_sum_is_empty(rows, counts.all, span.zero(size))
   }
 }
 
@@ -44,6 +31,7 @@ proof fn first_count(rows: [List<Int>], vector: [Int]) {
       and vector[lead(rows[0])] + times.value * rows[0][lead(rows[0])] == 0
   }
 
+  span.peel(rows, vector)
   prove every times: Whole {
     if spans(rows[1..], plus(vector, times.value, rows[0])) {
       vector[lead(rows[0])] + times.value * rows[0][lead(rows[0])] == 0

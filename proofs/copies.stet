@@ -188,7 +188,7 @@ proof fn gap_is_sum(taken: TakenCopy, node: Int, outer: Point) {
         and span.spans(taken.directions(), taken.gap(node, outer))
     }
   } by {
-    products.sum_is_spanned(taken.directions(), inner.cell, taken.gap(node, outer))
+    span.sum_is_spanned(taken.directions(), inner.cell, taken.gap(node, outer))
   }
 }
 
@@ -251,7 +251,7 @@ proof fn copy_is_placed(graph: Graph, site: Site, taken: TakenCopy, outer: Point
   if taken.original_nodes.find(outer.node) is some(node) {
     standard = Point { node: outer.node, cell: lattice.matrix(taken.cells)[node] }
     one_cell_decides(graph, site, standard, outer.cell)
-    products.spanned_is_sum(taken.directions(), taken.gap(node, outer))
+    unfold span.spans(taken.directions(), taken.gap(node, outer))
     prove every counts: span.Counts {
       if span.is_sum(taken.directions(), counts.all, taken.gap(node, outer)) {
         any inner: Point { taken.stands_for(inner, outer) }

@@ -99,7 +99,7 @@ proof fn point_is_whole(rows: [List<Int>], size: Int, square: [List<Int>], numbe
     products.divides_exactly(dot(counts, column(rows, axis)), volume(square))
   }
 
-  products.sum_is_spanned(rows, counts, scaled(volume(square), found))
+  span.sum_is_spanned(rows, counts, scaled(volume(square), found))
 }
 
 proof fn cancel(factor: Int, a: Int, b: Int) {
@@ -222,7 +222,7 @@ proof fn remainder_names_point(
     cancel(volume(square), n, nearest[axis] + dot(found.quotient, each))
   }
 
-  products.sum_is_spanned(rows, found.quotient, plus(vector, -1, nearest))
+  span.sum_is_spanned(rows, found.quotient, plus(vector, -1, nearest))
 }
 
 spec fn points(rows: [List<Int>], size: Int, square: [List<Int>]) -> [List<Int>] {
@@ -254,7 +254,7 @@ proof fn some_point_is_near(rows: [List<Int>], square: [List<Int>], vector: [Int
       any each in all { spans(rows, plus(vector, -1, each)) }
     }
   } by {
-    products.spanned_is_sum(rows, scaled(times.value, vector))
+    unfold spans(rows, scaled(times.value, vector))
   }
 }
 
@@ -270,7 +270,7 @@ proof fn points_cover(rows: [List<Int>], size: Int, square: [List<Int>]) {
   prove every j in 0..all.size {
     every i in 0..j { not spans(rows, plus(all[i], -1, all[j])) }
   } by {
-    products.spanned_is_sum(rows, plus(all[i], -1, all[j]))
+    unfold spans(rows, plus(all[i], -1, all[j]))
     prove every counts: Counts { not is_sum(rows, counts.all, plus(all[i], -1, all[j])) } by {
       points_differ(rows, size, square, i, j, counts.all)
     }

@@ -44,14 +44,14 @@ proof fn spanned_is_in_flat(
 
   claim is_in_flat(rows, point)
 
-  products.spanned_is_sum(quotient, point)
+  unfold spans(quotient, point)
   prove every name: Counts {
     if is_sum(quotient, name.all, point) { is_in_flat(rows, point) }
   } by {
     counts = triangle.solution(square, rows.size, name.all)
     triangle.solution_solves(square, rows.size, name.all)
     name_is_coordinates(rows, square, divided, counts, volume(square), name.all)
-    products.sum_is_spanned(rows, counts, scaled(volume(square), point))
+    span.sum_is_spanned(rows, counts, scaled(volume(square), point))
   }
 }
 
@@ -76,13 +76,13 @@ proof fn flat_is_spanned(
     cover.name_is_whole(rows, square, point, counts.all, times.value)
     name_is_coordinates(rows, square, divided, counts.all, times.value, name)
 
-    products.sum_is_spanned(quotient, name, point)
+    span.sum_is_spanned(quotient, name, point)
   }
 
   prove every times: Whole {
     if times.value > 0 and spans(rows, scaled(times.value, point)) { spans(quotient, point) }
   } by {
-    products.spanned_is_sum(rows, scaled(times.value, point))
+    unfold spans(rows, scaled(times.value, point))
   }
 }
 

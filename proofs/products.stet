@@ -119,52 +119,6 @@ pub spec fn columns(rows: [List<Int>], size: Int) -> [List<Int>] {
   range_list(0, size).map(axis => column(rows, axis))
 }
 
-proof fn sum_splits(rows: [List<Int>], counts: [Int], vector: [Int]) {
-  require rows.size > 0, counts.size == rows.size
-  claim is_sum(rows, counts, vector)
-    == is_sum(rows[1..], counts[1..], plus(vector, -counts[0], rows[0]))
-
-  prove every axis in 0..vector.size {
-    dot(counts, column(rows, axis))
-      == counts[0] * at(rows[0], axis) + dot(counts[1..], column(rows[1..], axis))
-  }
-}
-
-pub proof fn sum_is_spanned(rows: [List<Int>], counts: [Int], vector: [Int]) {
-  require is_sum(rows, counts, vector)
-  claim spans(rows, vector)
-  decreases rows.size
-
-  if rows.size > 0 {
-    sum_splits(rows, counts, vector)
-    sum_is_spanned(rows[1..], counts[1..], plus(vector, -counts[0], rows[0]))
-    span.spans_by(rows, vector, Whole { value: -counts[0] })
-  }
-}
-
-proof fn cancelling_is_sum(rows: [List<Int>], counts: [Int], vector: [Int]) {
-  require span.cancels(rows, counts, vector)
-  claim counts.size >= rows.size and is_sum(rows, scaled(-1, counts[..rows.size]), vector)
-  decreases rows.size
-
-  if rows.size > 0 {
-    cancelling_is_sum(rows[1..], counts[1..], plus(vector, counts[0], rows[0]))
-  }
-}
-
-pub proof fn spanned_is_sum(rows: [List<Int>], vector: [Int]) {
-  require spans(rows, vector)
-  claim any counts: Counts { is_sum(rows, counts.all, vector) }
-
-  prove every taken: Counts {
-    if span.cancels(rows, taken.all, vector) {
-      any counts: Counts { is_sum(rows, counts.all, vector) }
-    }
-  } by {
-    cancelling_is_sum(rows, taken.all, vector)
-  }
-}
-
 // Rows in echelon form only add up to 0 if none is taken.
 pub proof fn zero_sum_is_empty(rows: [List<Int>], counts: [Int], vector: [Int]) {
   require is_echelon(rows, vector.size), is_sum(rows, counts, vector), every n in vector { n == 0 }
@@ -220,7 +174,7 @@ pub proof fn dot_of_sum(
   decreases rows.size
 
   if rows.size > 0 {
-    sum_splits(rows, counts, vector)
+    span.sum_splits(rows, counts, vector)
     dot_of_sum(rows[1..], counts[1..], plus(vector, -counts[0], rows[0]), other, times, shares[1..])
     dot_adds(vector, -counts[0], rows[0], other)
   }

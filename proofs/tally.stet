@@ -38,6 +38,7 @@ pub proof fn sum_is_true(generators: [List<Int>], size: Int, rows: [List<Int>], 
   claim is_true(generators, size, vector)
   decreases rows.size
 
+  span.peel(rows, vector)
   if rows.size > 0 {
     prove every times: Whole {
       if spans(rows[1..], plus(vector, times.value, rows[0])) { is_true(generators, size, vector) }
