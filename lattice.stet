@@ -208,9 +208,7 @@ pub fn combination(generators: [Vector], target: [Integer]) -> List<Integer>? {
   proved require every generator in generators { generator.size == target.size }
   claim if spans(matrix(generators), values(target)) { result is not none }
   claim if result is some(counts) {
-    counts.size == generators.size and every axis, n in values(target) {
-      tally.total(matrix(generators), values(counts), axis, generators.size) == n
-    }
+    span.is_sum(matrix(generators), values(counts), values(target))
   }
 
   spec var added = Vectors { all: [] }

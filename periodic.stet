@@ -28,7 +28,6 @@ import ./proofs/counting
 import ./proofs/nearness
 import ./proofs/products
 import ./proofs/reach
-import ./proofs/tally
 import ./span
 import ./translates
 import ./vector { Vector }

@@ -61,17 +61,21 @@ pub fn Graph.route(self, from: Site, to: Site) -> List<Leg>? fails Problem {
   climb = @steps_up(from.node)
   add_leg(edit legs, climb, once)
   proof leg_joins(@edges, from.node, [], from.node, climb, once, root, legs)
+  spec (rows, times) = (lattice.matrix(offsets), vector.values(counts))
+  spec var lapped = span.zero(@dimension)
   for at, edge in generators {
+    invariant lapped.size == @dimension, span.is_sum(rows[..at], times[..at], lapped)
     invariant every axis, home in @homes[from.node] {
-      route_offset(@edges, legs, axis)
-        == tally.total(lattice.matrix(offsets), vector.values(counts), axis, at) - home
+      route_offset(@edges, legs, axis) == lapped[axis] - home
     }
 
     spec before = legs
     lap = @loop_through(edge)
     add_leg(edit legs, lap, counts[at])
     proof leg_joins(@edges, from.node, before, root, lap, counts[at], root, legs)
-    prove lattice.matrix(offsets)[at] == @loops[edge].offset
+    prove rows[at] == @loops[edge].offset
+    proof products.sum_grows(rows, times[..at], lapped, times[at])
+    spec lapped = span.plus(lapped, times[at], rows[at])
   }
 
   spec before = legs

@@ -1,26 +1,13 @@
 // Why `lattice.combination` works. Each of its vectors has some axes and then a count for each
 // generator, and adding such vectors keeps the counts true.
-import ../span { Whole, at, plus, spans }
+import ../span { Whole, column, dot, is_sum, plus, spans }
+import ./products
 
-// The total on one axis of the first `n` generators, each taken as often as its count says.
-pub spec fn total(generators: [List<Int>], counts: [Int], axis: Int, n: Int) -> Int {
-  if n <= 0 or n > generators.size { return 0 }
-  total(generators, counts, axis, n - 1) + at(counts, n - 1) * at(generators[n - 1], axis)
-}
-
+// The vector's first `size` axes are the sum of the generators that its counts say.
 pub spec fn is_true(generators: [List<Int>], size: Int, vector: [Int]) -> Bool {
-  size >= 0 and vector.size == size + generators.size and every axis in 0..size {
-    vector[axis] == total(generators, vector[size..], axis, generators.size)
-  }
-}
-
-proof fn totals_add(generators: [List<Int>], a: [Int], times: Int, b: [Int], axis: Int, n: Int) {
-  require a.size == b.size, n <= a.size
-  claim total(generators, plus(a, times, b), axis, n)
-    == total(generators, a, axis, n) + times * total(generators, b, axis, n)
-  decreases max(n, 0)
-
-  if n > 0 { totals_add(generators, a, times, b, axis, n - 1) }
+  size >= 0
+    and vector.size == size + generators.size
+    and is_sum(generators, vector[size..], vector[..size])
 }
 
 pub proof fn generator_is_true(generators: [List<Int>], one: Int, counts: [Int]) {
@@ -30,6 +17,10 @@ pub proof fn generator_is_true(generators: [List<Int>], one: Int, counts: [Int])
   }
 
   claim is_true(generators, generators[one].size, generators[one] + counts)
+
+  prove every axis, n in generators[one] { n == dot(counts, column(generators, axis)) } by {
+    products.dot_on_axis(counts, column(generators, axis), one)
+  }
 }
 
 pub proof fn sum_is_true(generators: [List<Int>], size: Int, rows: [List<Int>], vector: [Int]) {
@@ -47,9 +38,9 @@ pub proof fn sum_is_true(generators: [List<Int>], size: Int, rows: [List<Int>], 
       sum_is_true(generators, size, rows[1..], rest)
       prove rest[size..] == plus(vector[size..], times.value, rows[0][size..])
       prove every axis in 0..size {
-        vector[axis] == total(generators, vector[size..], axis, generators.size)
+        vector[axis] == dot(vector[size..], column(generators, axis))
       } by {
-        totals_add(generators, vector[size..], times.value, rows[0][size..], axis, generators.size)
+        products.dot_adds(vector[size..], times.value, rows[0][size..], column(generators, axis))
       }
     }
   }
