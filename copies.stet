@@ -64,7 +64,7 @@ spec fn Graph.offsets_fit(self, site: Site, piece: Piece) -> Bool {
 // from its start's, can each be counted in an Int.
 spec fn Graph.offset_fits(self, site: Site, directions: [List<Int>], edge: Edge) -> Bool {
   opaque
-  every from: span.Counts, to: span.Counts, offset: span.Counts {
+  every from: span.Numbers, to: span.Numbers, offset: span.Numbers {
     if @is_standard_for(site, directions, Point { node: edge.from, cell: from.all })
         and @is_standard_for(site, directions, Point { node: edge.to, cell: to.all })
         and span.is_sum(directions, offset.all, overshoot(edge, from.all, to.all)) {

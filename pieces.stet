@@ -82,7 +82,7 @@ spec fn Graph.has_linked_nodes(self, node: Int, nodes: [Int]) -> Bool {
 
 // The node can reach itself at each sum of whole multiples of the directions, and nowhere else.
 spec fn Graph.repeats_by(self, node: Int, directions: [List<Int>]) -> Bool {
-  every shift: span.Counts {
+  every shift: span.Numbers {
     if shift.all.size == @dimension {
       walks.reaches(@edges, node, node, shift.all) == span.spans(directions, shift.all)
     }

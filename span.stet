@@ -1,9 +1,9 @@
 // What it means for a vector to be a sum of whole multiples of others. Claims use these words, and
 // the code never does.
 
-// These let a claim range over numbers and lists of any size.
+// These let a claim range over a number, a list of numbers or a list of vectors, of any size.
 pub spec data Whole { value: Int }
-pub spec data Counts { all: List<Int> }
+pub spec data Numbers { all: List<Int> }
 pub spec data Vectors { all: List<List<Int>> }
 
 pub spec fn at(vector: [Int], axis: Int) -> Int { vector.get(axis) else 0 }
@@ -57,7 +57,7 @@ pub spec fn moved(cell: [Int], rows: [List<Int>], counts: [Int]) -> [Int] {
 // The vector is a sum of whole multiples of the generators.
 pub spec fn spans(generators: [List<Int>], vector: [Int]) -> Bool {
   opaque
-  any counts: Counts { is_sum(generators, counts.all, vector) }
+  any counts: Numbers { is_sum(generators, counts.all, vector) }
 }
 
 pub spec fn spans_all(generators: [List<Int>], vectors: [List<Int>]) -> Bool {
@@ -74,7 +74,7 @@ pub spec fn zero(size: Int) -> [Int] {
 
 // The only way to make 0 from the generators is to take none of them.
 pub spec fn is_independent(generators: [List<Int>], size: Int) -> Bool {
-  every counts: Counts {
+  every counts: Numbers {
     if is_sum(generators, counts.all, zero(size)) {
       every count in counts.all { count == 0 }
     }
@@ -95,7 +95,7 @@ pub spec fn is_cover(generators: [List<Int>], size: Int, points: [List<Int>]) ->
     and (every j in 0..points.size {
       every i in 0..j { not spans(generators, plus(points[i], -1, points[j])) }
     })
-    and every other: Counts {
+    and every other: Numbers {
       if other.all.size == size and is_in_flat(generators, other.all) {
         any point in points { spans(generators, plus(other.all, -1, point)) }
       }
@@ -128,7 +128,7 @@ pub proof fn sum_is_spanned(rows: [List<Int>], counts: [Int], vector: [Int]) {
   require is_sum(rows, counts, vector)
   claim spans(rows, vector)
 
-  prove is_sum(rows, Counts { all: counts }.all, vector)
+  prove is_sum(rows, Numbers { all: counts }.all, vector)
 }
 
 // A sum is some of the first row, and a sum of the others.
@@ -148,7 +148,7 @@ pub proof fn spans_by(generators: [List<Int>], vector: [Int], times: Whole) {
   claim spans(generators, vector)
 
   unfold spans(generators[1..], plus(vector, times.value, generators[0]))
-  prove every counts: Counts {
+  prove every counts: Numbers {
     if is_sum(generators[1..], counts.all, plus(vector, times.value, generators[0])) {
       spans(generators, vector)
     }
@@ -171,7 +171,7 @@ pub proof fn peel(generators: [List<Int>], vector: [Int]) {
   }
 
   unfold spans(generators, vector)
-  prove every counts: Counts {
+  prove every counts: Numbers {
     if generators.size > 0 and is_sum(generators, counts.all, vector) {
       any times: Whole {
         spans(generators[1..], plus(vector, times.value, generators[0]))
@@ -371,7 +371,7 @@ pub spec fn is_standard(rows: [List<Int>], cell: [Int]) -> Bool {
 
 // The rows of `flat` span just the whole points of the other rows' line, plane or space.
 pub spec fn is_flat_of(flat: [List<Int>], rows: [List<Int>], size: Int) -> Bool {
-  every point: Counts {
+  every point: Numbers {
     if point.all.size == size { spans(flat, point.all) == is_in_flat(rows, point.all) }
   }
 }
@@ -392,7 +392,7 @@ pub spec fn is_standard_near(rows: [List<Int>], start: [Int], cell: [Int]) -> Bo
 // These are all such cells and no others, in strictly rising order.
 pub spec fn are_standard_near(rows: [List<Int>], start: [Int], cells: [List<Int>]) -> Bool {
   (every cell in cells { is_standard_near(rows, start, cell) })
-    and (every cell: Counts {
+    and (every cell: Numbers {
       if is_standard_near(rows, start, cell.all) { cells.has(cell.all) }
     })
     and every j in 0..cells.size {

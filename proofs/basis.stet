@@ -1,6 +1,6 @@
 // Why a lattice's rows are a basis, and why it has only one in Hermite normal form.
 import ../span {
-  Counts, Whole, at, is_echelon, is_hermite, is_in_flat, lead, plus, scaled, spans, spans_all,
+  Numbers, Whole, at, is_echelon, is_hermite, is_in_flat, lead, plus, scaled, spans, spans_all,
 }
 import ./products
 
@@ -8,7 +8,7 @@ pub proof fn echelon_is_independent(rows: [List<Int>], size: Int) {
   require size >= 0, is_echelon(rows, size)
   claim span.is_independent(rows, size)
 
-  prove every counts: Counts {
+  prove every counts: Numbers {
     if span.is_sum(rows, counts.all, span.zero(size)) {
       every count in counts.all { count == 0 }
     }

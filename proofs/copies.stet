@@ -117,7 +117,7 @@ proof fn standard_is_alone(graph: Graph, site: Site, point: Point) {
 
   require graph.has_point(site.point()), graph.is_standard_for(site, rows, point)
 
-  claim every other: span.Counts {
+  claim every other: span.Numbers {
     if graph.is_standard_for(site, rows, Point { node: point.node, cell: other.all }) {
       other.all == point.cell
     }
@@ -147,7 +147,7 @@ proof fn offset_decides_fit(
   if not graph.offset_fits(site, rows, edge) {
     standard_is_alone(graph, site, Point { node: edge.from, cell: from })
     standard_is_alone(graph, site, Point { node: edge.to, cell: to })
-    prove every other: span.Counts {
+    prove every other: span.Numbers {
       if span.is_sum(rows, other.all, overshoot(edge, from, to)) { other.all == offset }
     } by {
       products.sum_is_unique(rows, other.all, offset, overshoot(edge, from, to))
@@ -161,7 +161,7 @@ proof fn other_edge_fits(graph: Graph, site: Site, edge: Edge) {
     graph.forest.tree_of.get(edge.from) != graph.forest.tree_of[site.node]
   claim graph.offset_fits(site, graph.basis_at(site.node), edge)
 
-  prove every from: span.Counts {
+  prove every from: span.Numbers {
     not graph.is_standard_for(site, graph.basis_at(site.node), Point {
       node: edge.from,
       cell: from.all,
@@ -252,7 +252,7 @@ proof fn copy_is_placed(graph: Graph, site: Site, taken: TakenCopy, outer: Point
     standard = Point { node: outer.node, cell: lattice.matrix(taken.cells)[node] }
     one_cell_decides(graph, site, standard, outer.cell)
     unfold span.spans(taken.directions(), taken.gap(node, outer))
-    prove every counts: span.Counts {
+    prove every counts: span.Numbers {
       if span.is_sum(taken.directions(), counts.all, taken.gap(node, outer)) {
         any inner: Point { taken.stands_for(inner, outer) }
       }

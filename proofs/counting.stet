@@ -1,6 +1,6 @@
 // Why a list of standard cells is as long as the lattice's index. It's a cover, and all covers are
 // the same size.
-import ../span { Counts, Vectors, Whole, differ_by, is_cover, is_in_flat, plus, scaled, spans }
+import ../span { Numbers, Vectors, Whole, differ_by, is_cover, is_in_flat, plus, scaled, spans }
 import ./classes
 
 // Where a cover has a point of this one's class.
@@ -82,7 +82,7 @@ proof fn some_cell_is_near(rows: [List<Int>], start: [Int], cells: [List<Int>], 
   claim any each in offsets_from(start, cells) { spans(rows, plus(offset, -1, each)) }
 
   goal = plus(start, 1, offset)
-  found = Counts { all: classes.standard(rows, goal) }
+  found = Numbers { all: classes.standard(rows, goal) }
   classes.standard_exists(rows, goal)
   classes.shifted(rows, found.all, goal, plus(found.all, -1, start), offset)
   flat_has_class(rows, plus(found.all, -1, start), offset)
@@ -102,7 +102,7 @@ pub proof fn cells_are_counted(rows: [List<Int>], start: [Int], cells: [List<Int
     if differ_by(rows, cells[i], cells[j]) { classes.standard_is_unique(rows, cells[i], cells[j]) }
   }
 
-  prove every other: Counts {
+  prove every other: Numbers {
     if other.all.size == start.size and is_in_flat(rows, other.all) {
       any each in offsets { spans(rows, plus(other.all, -1, each)) }
     }

@@ -3,7 +3,7 @@
 // can just as well be named by its products with the square's rows. Those can be any whole numbers,
 // and two points are in the same translate just when they leave the same remainder by the square.
 import ../span {
-  Counts, Vectors, Whole, column, dot, is_echelon, is_in_flat, is_sum, lead, plus, scaled, spans,
+  Numbers, Vectors, Whole, column, dot, is_echelon, is_in_flat, is_sum, lead, plus, scaled, spans,
   spans_all,
 }
 import ./products { columns, is_multiple }
@@ -241,7 +241,7 @@ proof fn some_point_is_near(rows: [List<Int>], square: [List<Int>], vector: [Int
 
   claim any each in all { spans(rows, plus(vector, -1, each)) }
 
-  prove every times: Whole, counts: Counts {
+  prove every times: Whole, counts: Numbers {
     if times.value > 0 and is_sum(rows, counts.all, scaled(times.value, vector)) {
       any each in all { spans(rows, plus(vector, -1, each)) }
     }
@@ -271,12 +271,12 @@ proof fn points_cover(rows: [List<Int>], size: Int, square: [List<Int>]) {
     every i in 0..j { not spans(rows, plus(all[i], -1, all[j])) }
   } by {
     unfold spans(rows, plus(all[i], -1, all[j]))
-    prove every counts: Counts { not is_sum(rows, counts.all, plus(all[i], -1, all[j])) } by {
+    prove every counts: Numbers { not is_sum(rows, counts.all, plus(all[i], -1, all[j])) } by {
       points_differ(rows, size, square, i, j, counts.all)
     }
   }
 
-  prove every other: Counts {
+  prove every other: Numbers {
     if other.all.size == size and is_in_flat(rows, other.all) {
       any each in all { spans(rows, plus(other.all, -1, each)) }
     }

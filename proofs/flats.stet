@@ -1,7 +1,7 @@
 // Why `Lattice.flat` works. As cover.stet shows, a point of the line, plane or space is named by
 // its products with the square's rows, which can be any whole numbers. Those turn out to be its
 // coordinates in the rows that are left when the square is divided out.
-import ../span { Counts, Vectors, Whole, column, dot, is_in_flat, is_sum, scaled, spans }
+import ../span { Numbers, Vectors, Whole, column, dot, is_in_flat, is_sum, scaled, spans }
 import ./cover { is_reduction }
 import ./products { columns }
 import ./triangle { volume }
@@ -45,7 +45,7 @@ proof fn spanned_is_in_flat(
   claim is_in_flat(rows, point)
 
   unfold spans(quotient, point)
-  prove every name: Counts {
+  prove every name: Numbers {
     if is_sum(quotient, name.all, point) { is_in_flat(rows, point) }
   } by {
     counts = triangle.solution(square, rows.size, name.all)
@@ -67,7 +67,7 @@ proof fn flat_is_spanned(
 
   claim spans(quotient, point)
 
-  prove every times: Whole, counts: Counts {
+  prove every times: Whole, counts: Numbers {
     if times.value > 0 and is_sum(rows, counts.all, scaled(times.value, point)) {
       spans(quotient, point)
     }
@@ -103,7 +103,7 @@ pub proof fn quotient_is_flat(
   claim span.is_flat_of(flat, rows, size)
 
   span.same_span_is_mutual(flat, quotient)
-  prove every point: Counts {
+  prove every point: Numbers {
     if point.all.size == size { spans(flat, point.all) == is_in_flat(rows, point.all) }
   } by {
     if spans(flat, point.all) {

@@ -65,7 +65,7 @@ proof fn index_is_copies(graph: Graph, tree: Int, index: Int) {
 }
 
 proof fn own_is_listed(rows: [List<Int>], own: Label, labels: [Label]) {
-  spec start = span.Counts { all: vector.values(own.anchor) }
+  spec start = span.Numbers { all: vector.values(own.anchor) }
 
   require span.is_standard(rows, start.all),
     span.are_standard_near(rows, start.all, anchors_of(labels))

@@ -70,7 +70,7 @@ proof fn tree_is_piece(graph: Graph, tree: Int, piece: Piece) {
   }
 
   prove every node in piece.nodes { graph.repeats_by(node, directions) } by {
-    prove every shift: span.Counts {
+    prove every shift: span.Numbers {
       if shift.all.size == graph.dimension {
         walks.reaches(graph.edges, node, node, shift.all) == span.spans(directions, shift.all)
       }

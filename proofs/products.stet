@@ -1,5 +1,5 @@
 // Dot products, which tie sums of a matrix's rows to its columns.
-import ../span { Counts, Whole, at, column, dot, is_echelon, is_sum, lead, plus, scaled, spans }
+import ../span { Numbers, Whole, at, column, dot, is_echelon, is_sum, lead, plus, scaled, spans }
 
 pub proof fn dot_adds(a: [Int], times: Int, b: [Int], other: [Int]) {
   require a.size == b.size

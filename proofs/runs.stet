@@ -1,6 +1,6 @@
 // Why `translates.through` works. Each row of the flat turns each point into a run of points, which
 // differ on that row's leading axis and on no earlier one.
-import ../span { Counts, Whole, at, differ_by, is_before, is_echelon, is_standard, lead, plus }
+import ../span { Numbers, Whole, at, differ_by, is_before, is_echelon, is_standard, lead, plus }
 import ./basis
 import ./classes
 
@@ -53,7 +53,7 @@ pub spec fn Task.is_stage(self, level: Int, done: [List<Int>], waiting: [List<In
     and (every a in done {
       every b in waiting { is_before(a, b, @settled(level)) }
     })
-    and every goal: Counts {
+    and every goal: Numbers {
       if @allows(@rows.size, goal.all) {
         @can_reach(level + 1, done, goal.all) or @can_reach(level, waiting, goal.all)
       }
@@ -190,7 +190,7 @@ pub proof fn advance(
     order_stays(point, b, a, b, limit, limit)
   }
 
-  prove every goal: Counts {
+  prove every goal: Numbers {
     if task.allows(task.rows.size, goal.all) {
       task.can_reach(level + 1, done + run, goal.all)
         or task.can_reach(level, waiting[1..], goal.all)
@@ -213,7 +213,7 @@ pub proof fn finish(task: Task, points: [List<Int>]) {
   claim span.are_standard_near(task.rows, task.start, points)
 
   // No rows are left, so the only goal that a point can reach is itself.
-  prove every cell: Counts {
+  prove every cell: Numbers {
     if task.allows(task.rows.size, cell.all) { points.has(cell.all) }
   }
 }
@@ -231,11 +231,11 @@ pub proof fn task_is_sound(task: Task) {
   span.spans_itself(task.flat)
   prove every row in task.rows { span.spans(task.flat, row) } by {
     prove span.scaled(1, row) == row
-    span.flat_by(task.rows, Counts { all: row }.all, Whole { value: 1 })
+    span.flat_by(task.rows, Numbers { all: row }.all, Whole { value: 1 })
   }
 
   prove every row in task.flat { span.is_in_flat(task.rows, row) } by {
-    prove span.spans(task.flat, Counts { all: row }.all)
+    prove span.spans(task.flat, Numbers { all: row }.all)
   }
 
   basis.flat_is_finer(task.flat, task.rows, size)
