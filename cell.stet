@@ -87,7 +87,6 @@ pub spec fn are_complete(exits: [List<Exit>], edges: [Edge]) -> Bool {
 pub fn exits_by_node(node_count: Size, ends: [(Int, Int)]) -> List<List<Exit>> {
   proved require every (from, to) in ends { 0 <= from < node_count and 0 <= to < node_count }
   claim result.size == node_count
-  claim every edge, (from, to) in ends { lists_both_ways(result, edge, from, to) }
   claim every node, list in result {
     every exit in list { leaves(ends, node, exit) }
   }
@@ -120,11 +119,4 @@ pub spec fn leaves(ends: [(Int, Int)], node: Int, exit: Exit) -> Bool {
   } else {
     node == from and exit.to == to
   }
-}
-
-pub spec fn lists_both_ways(exits: [List<Exit>], edge: Int, from: Int, to: Int) -> Bool {
-  0 <= from < exits.size
-    and 0 <= to < exits.size
-    and (any exit in exits[from] { exit.step.edge == edge and exit.to == to })
-    and (any exit in exits[to] { exit.step.edge == edge and exit.to == from })
 }

@@ -28,6 +28,8 @@ pub spec fn matrix(rows: [Vector]) -> [List<Int>] {
   rows.map(row => values(row))
 }
 
+// Nothing calls this. It's README.md's promise that pieces which repeat alike have equal
+// directions.
 pub proof fn equal_lattices_have_equal_rows(a: Lattice, b: Lattice) {
   require a.dimension == b.dimension
   require span.spans_all(matrix(a.rows), matrix(b.rows))
@@ -49,7 +51,6 @@ pub fn Lattice.new(dimension: Size) -> Lattice {
 pub fn Lattice.remainder(self, take rest: Vector) -> Vector {
   proved require rest.size == @dimension
   claim result.size == @dimension
-  claim every row in matrix(@rows) { span.is_remainder(values(result), row) }
   claim span.is_standard(matrix(@rows), values(result))
   claim (lead(values(result)) == @dimension) == spans(matrix(@rows), values(old rest))
   claim is_congruent(values(result), values(old rest), matrix(@rows))

@@ -63,11 +63,6 @@ pub proof fn digit_splits(high: Int, high_limit: Int, low: Int, base: Int) {
   claim (high * base + low) / base == high, (high * base + low) % base == low
 }
 
-pub proof fn digits_join(number: Int, high_limit: Int, base: Int) {
-  require 0 <= number < high_limit * base, base > 0
-  claim 0 <= number / base < high_limit, number / base * base + number % base == number
-}
-
 pub proof fn cell_comes_back(sizes: [Int], cell: [Int]) {
   require are_sizes(sizes), has_cell(sizes, cell)
   claim 0 <= cell_number(sizes, cell) < cell_count(sizes)

@@ -7,16 +7,6 @@ pub proof fn by_walk(edges: [Edge], from: Point, walk: Walk, to: Point, distance
   claim is_within(edges, from, to, distance)
 }
 
-pub proof fn at_start(edges: [Edge], from: Point, to: Point, distance: Int) {
-  require distance <= 0
-  claim is_within(edges, from, to, distance) == (distance == 0 and from == to)
-}
-
-pub proof fn widen(edges: [Edge], from: Point, to: Point, near: Int, far: Int) {
-  require is_within(edges, from, to, near), near <= far
-  claim is_within(edges, from, to, far)
-}
-
 pub proof fn step_on(edges: [Edge], from: Point, to: Point, distance: Int, step: Step) {
   require is_within(edges, from, to, distance), can_take(edges, to.node, step)
   claim is_within(edges, from, after(edges, to, step), distance + 1)
@@ -59,11 +49,6 @@ pub proof fn step_back(edges: [Edge], from: Point, to: Point, distance: Int) {
       by_walk(edges, from, earlier, after(edges, to, back(last)), distance - 1)
     }
   }
-}
-
-pub proof fn narrow(edges: [Edge], from: Point, to: Point, near: Int, far: Int) {
-  require not is_within(edges, from, to, far), near <= far
-  claim not is_within(edges, from, to, near)
 }
 
 pub proof fn either_way(edges: [Edge], from: Point, to: Point, distance: Int) {
