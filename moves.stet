@@ -1,8 +1,8 @@
 // Describing the same network with its nodes in other cells.
 part of periodic
 
-// Returns the same network, in which cell 0 holds the copy of this node that was in cell `shift`.
-// So what was the node's cell c is now c - shift, and its edges' offsets are adjusted to suit.
+// Returns the same network, in which this node's site that was in cell `shift` is in cell 0. So
+// what was the node's cell c is now c - shift, and its edges' offsets are adjusted to suit.
 pub fn Graph.with_node_moved(self, node: Int, shift: [Int]) -> Graph fails Problem {
   spec shifts_by_node = range_list(0, @node_count).map(each => {
     if each == node { shift } else { shift.map(_ => 0) }

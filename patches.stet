@@ -1,7 +1,7 @@
 // Blocks of several cells.
 part of periodic
 
-// Joins two sites of a patch, by their numbers. It's a copy of the graph's edge with this index.
+// Joins two sites of a patch, by their numbers. It follows the graph's edge with this index.
 pub data Link { from: Int, to: Int, edge: Int }
 
 // A finite part of a network. Its sites are numbered from 0 at its corner, cell by cell with the
@@ -59,7 +59,8 @@ fn Graph.links_in(self, block: Block) -> List<Link> {
   var links = List<Link>()
   spec var done = 0
   @each_edge_in(block, (link, offset) => {
-    prove @is_copy(sizes, done, link.from, link.to, offset) and link.edge == done % @edges.size
+    prove @is_block_edge(sizes, done, link.from, link.to, offset)
+      and link.edge == done % @edges.size
     proof links_advance(self, sizes, links, done, link, offset)
     spec done += 1
     if offset.all(n => n == 0) { links.push(link) }
@@ -122,7 +123,7 @@ pub fn Graph.supercell(self, sizes: [Int]) -> Graph fails Problem {
       and result.node_count == numbering.cell_count(sizes) * @node_count
       and result.edges.size == numbering.cell_count(sizes) * @edges.size
       and every number, edge in result.edges {
-        @is_copy(sizes, number, edge.from, edge.to, edge.offset)
+        @is_block_edge(sizes, number, edge.from, edge.to, edge.offset)
       }
   }
 
@@ -132,7 +133,7 @@ pub fn Graph.supercell(self, sizes: [Int]) -> Graph fails Problem {
   var edges = List<Edge>()
   @each_edge_in(block, (link, offset) => {
     invariant every number, edge in edges {
-      @is_copy(sizes, number, edge.from, edge.to, edge.offset)
+      @is_block_edge(sizes, number, edge.from, edge.to, edge.offset)
     }
 
     edges.push(Edge { from: link.from, to: link.to, offset })
@@ -141,10 +142,17 @@ pub fn Graph.supercell(self, sizes: [Int]) -> Graph fails Problem {
   Graph(@dimension, block.site_count, edges)
 }
 
-// A block has a copy of each edge for each cell, numbered by cell and then by edge. This is the
-// copy with that number. It starts at site `from`, and ends at site `to` of the block that's
-// `offset` whole blocks away.
-spec fn Graph.is_copy(self, sizes: [Int], number: Int, from: Int, to: Int, offset: [Int]) -> Bool {
+// A block repeats each of the graph's edges in each of its cells. These block edges are numbered by
+// cell and then by edge. The one that has this number starts at site `from`, and ends at site `to`
+// of the block that's `offset` whole blocks away.
+spec fn Graph.is_block_edge(
+  self,
+  sizes: [Int],
+  number: Int,
+  from: Int,
+  to: Int,
+  offset: [Int],
+) -> Bool {
   opaque
 
   claim if result {
@@ -276,7 +284,7 @@ fn Graph.each_edge_in(self, block: Block, visit: fn(Link, [Int])) {
     edge = @edges[index]
     to_cell = block.wrap(cell, edge.offset, edit offset)
     (from, to) = (from_cell * @node_count + edge.from, to_cell * @node_count + edge.to)
-    proof copy_by(self, block.sizes, number, to_cell, offset)
+    proof wrapping_gives_block_edge(self, block.sizes, number, to_cell, offset)
     visit(Link { from, to, edge: index }, offset)
   }
 }

@@ -64,7 +64,7 @@ spec fn Graph.has_piece(self, piece: Piece) -> Bool {
   // Its nodes are all those that can be reached from any one of them, and none is listed twice.
   piece.nodes.size > 0
     and is_rising(piece.nodes)
-    and (every node in piece.nodes { @has_linked_nodes(node, piece.nodes) })
+    and (every node in piece.nodes { @reaches_just(node, piece.nodes) })
     // Its directions are a basis of the shifts that take a copy onto itself.
     and (every node in piece.nodes { @repeats_by(node, directions) })
     and span.is_independent(directions, @dimension)
@@ -75,9 +75,10 @@ spec fn Graph.has_piece(self, piece: Piece) -> Bool {
     and span.has_index(directions, @dimension, piece.copies.value())
 }
 
-spec fn Graph.has_linked_nodes(self, node: Int, nodes: [Int]) -> Bool {
+// Walks from this node get to these nodes, and to no others.
+spec fn Graph.reaches_just(self, node: Int, nodes: [Int]) -> Bool {
   0 <= node < @node_count
-    and every other in 0..@node_count { nodes.has(other) == walks.are_linked(@edges, node, other) }
+    and every other in 0..@node_count { nodes.has(other) == walks.has_walk(@edges, node, other) }
 }
 
 // The node can reach itself at each sum of whole multiples of the directions, and nowhere else.

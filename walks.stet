@@ -108,7 +108,7 @@ pub spec fn reaches(edges: [Edge], from: Int, to: Int, offset: [Int]) -> Bool {
 }
 
 // Some walk goes from one node to the other, in whichever cell.
-pub spec fn are_linked(edges: [Edge], from: Int, to: Int) -> Bool {
+pub spec fn has_walk(edges: [Edge], from: Int, to: Int) -> Bool {
   opaque
   any walk: Walk { is_walk(edges, from, walk.steps, to) }
 }

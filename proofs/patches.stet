@@ -1,4 +1,4 @@
-// Why the copies of the edges that stay in their block are a patch's links.
+// Why the block edges that stay in their block are a patch's links.
 part of periodic
 
 spec fn is_wrapped(sizes: [Int], cell: [Int], shift: [Int], number: Int, offset: [Int]) -> Bool {
@@ -10,7 +10,13 @@ spec fn is_wrapped(sizes: [Int], cell: [Int], shift: [Int], number: Int, offset:
     }
 }
 
-proof fn copy_by(graph: Graph, sizes: [Int], number: Int, to_cell: Int, offset: [Int]) {
+proof fn wrapping_gives_block_edge(
+  graph: Graph,
+  sizes: [Int],
+  number: Int,
+  to_cell: Int,
+  offset: [Int],
+) {
   spec from_cell = number / graph.edges.size
   spec edge = graph.edges[number % graph.edges.size]
 
@@ -18,7 +24,7 @@ proof fn copy_by(graph: Graph, sizes: [Int], number: Int, to_cell: Int, offset: 
   require graph.edges.size > 0, 0 <= number < numbering.cell_count(sizes) * graph.edges.size
   require is_wrapped(sizes, numbering.cell_at(sizes, from_cell), edge.offset, to_cell, offset)
 
-  claim graph.is_copy(
+  claim graph.is_block_edge(
     sizes,
     number,
     from_cell * graph.node_count + edge.from,
@@ -30,13 +36,13 @@ proof fn copy_by(graph: Graph, sizes: [Int], number: Int, to_cell: Int, offset: 
   numbering.digit_splits(from_cell, cells, edge.from, graph.node_count)
 }
 
-// Which copy of an edge a link is.
-spec fn Graph.copy_number(self, link: Link) -> Int {
+// Which block edge a link is.
+spec fn Graph.block_edge_number(self, link: Link) -> Int {
   link.from / max(@node_count, 1) * @edges.size + link.edge
 }
 
-// Where the copy that has this number starts.
-spec fn Graph.copy_start(self, sizes: [Int], number: Int) -> Point {
+// Where the block edge that has this number starts.
+spec fn Graph.block_edge_start(self, sizes: [Int], number: Int) -> Point {
   require numbering.are_sizes(sizes), @edges.size > 0, number >= 0
 
   Point {
@@ -50,34 +56,34 @@ spec fn Graph.is_kept(self, sizes: [Int], number: Int) -> Bool {
   numbering.are_sizes(sizes)
     and @edges.size > 0
     and number >= 0
-    and @stays_inside(sizes, @copy_start(sizes, number), number % @edges.size)
+    and @stays_inside(sizes, @block_edge_start(sizes, number), number % @edges.size)
 }
 
-// The links are the copies before number `done` that stay inside, in order.
+// The links are the block edges before number `done` that stay inside, in order.
 spec fn Graph.are_links_before(self, sizes: [Int], links: [Link], done: Int) -> Bool {
-  (every link in links { @is_link(sizes, link) and @copy_number(link) < done })
+  (every link in links { @is_link(sizes, link) and @block_edge_number(link) < done })
     and (every j in 0..links.size {
-      every i in 0..j { @copy_number(links[i]) < @copy_number(links[j]) }
+      every i in 0..j { @block_edge_number(links[i]) < @block_edge_number(links[j]) }
     })
     and every number in 0..done {
       if @is_kept(sizes, number) {
-        any link in links { @copy_number(link) == number }
+        any link in links { @block_edge_number(link) == number }
       }
     }
 }
 
-// A copy stays inside just when it moves no whole blocks.
+// A block edge stays inside just when it moves no whole blocks.
 proof fn offset_decides(graph: Graph, sizes: [Int], number: Int, link: Link, offset: [Int]) {
   require graph.has_block(sizes), graph.edges.size > 0
   require 0 <= number < numbering.cell_count(sizes) * graph.edges.size
-  require graph.is_copy(sizes, number, link.from, link.to, offset)
+  require graph.is_block_edge(sizes, number, link.from, link.to, offset)
   require link.edge == number % graph.edges.size
-  claim graph.copy_number(link) == number
+  claim graph.block_edge_number(link) == number
   claim graph.is_kept(sizes, number) == offset.all(n => n == 0)
   claim if graph.is_kept(sizes, number) { graph.is_link(sizes, link) }
 
-  unfold graph.is_copy(sizes, number, link.from, link.to, offset)
-  start = graph.copy_start(sizes, number)
+  unfold graph.is_block_edge(sizes, number, link.from, link.to, offset)
+  start = graph.block_edge_start(sizes, number)
   end = walks.after(graph.edges, start, Step { edge: link.edge })
   wrapped = numbering.site_at(sizes, graph.node_count, link.to)
   prove every axis, size in sizes { (0 <= end.cell[axis] < size) == (offset[axis] == 0) }
@@ -97,7 +103,7 @@ proof fn links_advance(
 ) {
   require graph.has_block(sizes), graph.edges.size > 0, graph.are_links_before(sizes, links, done)
   require 0 <= done < numbering.cell_count(sizes) * graph.edges.size
-  require graph.is_copy(sizes, done, link.from, link.to, offset),
+  require graph.is_block_edge(sizes, done, link.from, link.to, offset),
     link.edge == done % graph.edges.size
   claim graph.are_links_before(
     sizes,
@@ -122,9 +128,9 @@ proof fn edge_has_link(graph: Graph, sizes: [Int], links: [Link], start: Point, 
   number = cell * graph.edges.size + edge
   numbering.cell_comes_back(sizes, start.cell)
   numbering.digit_splits(cell, cells, edge, graph.edges.size)
-  prove graph.copy_start(sizes, number) == start and graph.is_kept(sizes, number)
+  prove graph.block_edge_start(sizes, number) == start and graph.is_kept(sizes, number)
   prove every link in links {
-    if graph.copy_number(link) == number {
+    if graph.block_edge_number(link) == number {
       link.from == numbering.site_number(sizes, graph.node_count, start) and link.edge == edge
     }
   } by {

@@ -13,12 +13,12 @@ spec fn describes(piece: Piece, tree: Int, tree_of: [Int], repeats: Repeats) -> 
     )
 }
 
-proof fn tree_decides_links(graph: Graph, from: Int, to: Int) {
+proof fn tree_decides_walks(graph: Graph, from: Int, to: Int) {
   spec is_same_tree = graph.forest.tree_of[from] == graph.forest.tree_of[to]
 
   require 0 <= from < graph.node_count, 0 <= to < graph.node_count
 
-  claim walks.are_linked(graph.edges, from, to) == is_same_tree
+  claim walks.has_walk(graph.edges, from, to) == is_same_tree
 
   prove every walk: Walk {
     if walks.is_walk(graph.edges, from, walk.steps, to) { is_same_tree }
@@ -61,11 +61,11 @@ proof fn tree_is_piece(graph: Graph, tree: Int, piece: Piece) {
   directions = lattice.matrix(piece.directions)
   prove piece.nodes.has(graph.forest.roots[tree])
   basis.echelon_is_independent(directions, graph.dimension)
-  prove every node in piece.nodes { graph.has_linked_nodes(node, piece.nodes) } by {
+  prove every node in piece.nodes { graph.reaches_just(node, piece.nodes) } by {
     prove every other in 0..graph.node_count {
-      piece.nodes.has(other) == walks.are_linked(graph.edges, node, other)
+      piece.nodes.has(other) == walks.has_walk(graph.edges, node, other)
     } by {
-      tree_decides_links(graph, node, other)
+      tree_decides_walks(graph, node, other)
     }
   }
 

@@ -10,7 +10,7 @@ pub fn label(piece: Int, anchor: [Int]) -> Label {
   Label { piece, anchor: anchor.map(n => Integer.from_int(n)) }
 }
 
-// One node, joined to its own copy at each of these offsets.
+// One node, joined to itself at each of these offsets.
 pub fn one_node(dimension: Int, offsets: [List<Int>]) -> Graph {
   Graph(dimension, 1, offsets.map(offset => edge(0, 0, offset)))
 }

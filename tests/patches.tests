@@ -86,7 +86,7 @@ fn expect_right_links(graph: Graph, sizes: [Int]) {
   expect patch.links.map(link => (link.from, link.edge, link.to)).sorted() == expected
 }
 
-test "a link names the edge that it's a copy of" (sample: Sample, sides: [Side; 6]) {
+test "a link names the edge that it follows" (sample: Sample, sides: [Side; 6]) {
   graph = sample.graph()
   expect_right_links(graph, sides[..graph.dimension].map(side => Int(side)))
 }
