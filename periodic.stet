@@ -2,16 +2,19 @@
 
 pub module
 
-part pieces, connections, moves, distances, paths, routes, patches, labels, copies, saving
+part pieces, connections, labels, interlocked, take_out, moves, saving
+part distances, paths, routes
+part patches
 part proofs/connections
-part proofs/copies
 part proofs/distances
+part proofs/interlocked
 part proofs/labels
 part proofs/moves
 part proofs/patches
 part proofs/paths
 part proofs/pieces
 part proofs/routes
+part proofs/take_out
 
 import big { Integer }
 import bytes { Bytes }
