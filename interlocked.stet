@@ -20,7 +20,7 @@ pub fn Graph.interlocked_copies(self, site: Site) -> List<Label> fails Problem {
   repeats = @repeats[tree].lattice
   count = repeats.index()
   spec (rows, start) = (lattice.matrix(repeats.rows), vector.values(own))
-  proof piece_is_tree(self, tree)
+  proof pieces_are_listed_by_tree(self, tree)
   proof index_is_copies(self, tree, count.value())
   if count.compare(Integer.from_int(Size.max_items())) > 0 { fail :too_many_copies }
 

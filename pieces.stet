@@ -51,7 +51,7 @@ pub fn Graph.pieces(self) -> List<Piece> {
   prove every tree, piece in found {
     @has_piece(piece) and piece.nodes[0] == @forest.roots[tree]
   } by {
-    tree_is_piece(self, tree, piece)
+    described_piece_is_real(self, tree, piece)
   }
 
   found

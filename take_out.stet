@@ -40,13 +40,16 @@ pub fn Graph.take_out(self, site: Site) -> TakenCopy fails Problem {
   claim succeeds
     == (@has_point(site.point()) and @offsets_fit(site, @pieces()[@piece_of(site.node)]))
   claim if succeeds { @has_layout(site, @pieces()[@piece_of(site.node)], result) }
-  claim if succeeds { @has_sites(site, result) and @has_edges(result) }
+  claim if succeeds {
+    @has_matching_sites(site, result) and @has_matching_edges(result)
+  }
+
   claim terminates
   claim never panics except ["deep recursion"]
 
   @check_site(site)
   tree = @forest.tree_of[site.node]
-  proof piece_is_tree(self, tree)
+  proof pieces_are_listed_by_tree(self, tree)
   spec piece = @pieces()[tree]
 
   taken = @copy_through(site)
@@ -95,7 +98,7 @@ spec fn Graph.has_layout(self, site: Site, piece: Piece, taken: TakenCopy) -> Bo
 }
 
 // The copy's points stand for just those that a path joins to the site, and no two for the same.
-spec fn Graph.has_sites(self, site: Site, taken: TakenCopy) -> Bool {
+spec fn Graph.has_matching_sites(self, site: Site, taken: TakenCopy) -> Bool {
   opaque
 
   (every outer: Point {
@@ -109,7 +112,7 @@ spec fn Graph.has_sites(self, site: Site, taken: TakenCopy) -> Bool {
 
 // The copy has each edge that starts at one of its nodes, once and in order. Following one in the
 // copy, from any cell, comes to the same as following it in the original.
-spec fn Graph.has_edges(self, taken: TakenCopy) -> Bool {
+spec fn Graph.has_matching_edges(self, taken: TakenCopy) -> Bool {
   opaque
 
   @are_edges_from(taken.original_nodes, taken.original_edges)
@@ -195,7 +198,7 @@ pub fn TakenCopy.from_original(self, site: Site) -> Site? fails Problem {
 fn Graph.copy_through(self, site: Site) -> TakenCopy fails Problem {
   proved require @has_point(site.point())
   claim succeeds == every edge in @edges { @offset_fits(site, @basis_at(site.node), edge) }
-  claim if succeeds { @has_nodes_of(site, result) and @has_edges_of(site, result) }
+  claim if succeeds { @took_nodes(site, result) and @took_edges(site, result) }
 
   tree = @forest.tree_of[site.node]
   repeats = @repeats[tree].lattice

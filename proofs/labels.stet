@@ -45,7 +45,7 @@ proof fn standard_cells_decide(graph: Graph, a: Site, b: Site, from: Point, to: 
   }
 }
 
-proof fn piece_is_tree(graph: Graph, tree: Int) {
+proof fn pieces_are_listed_by_tree(graph: Graph, tree: Int) {
   require 0 <= tree < graph.repeats.size
   claim graph.pieces().size == graph.repeats.size
   claim describes(graph.pieces()[tree], tree, graph.forest.tree_of, graph.repeats[tree])

@@ -1,6 +1,7 @@
 // Why each tree, with its lattice, is a piece of the endless network.
 part of periodic
 
+// The piece has the tree's nodes, and its lattice's rows and index.
 spec fn describes(piece: Piece, tree: Int, tree_of: [Int], repeats: Repeats) -> Bool {
   is_rising(piece.nodes)
     and (every node in piece.nodes { tree_of.get(node) == tree })
@@ -53,7 +54,7 @@ proof fn lattice_decides_shifts(graph: Graph, node: Int, shift: [Int]) {
   }
 }
 
-proof fn tree_is_piece(graph: Graph, tree: Int, piece: Piece) {
+proof fn described_piece_is_real(graph: Graph, tree: Int, piece: Piece) {
   require 0 <= tree < graph.repeats.size
   require describes(piece, tree, graph.forest.tree_of, graph.repeats[tree])
   claim graph.has_piece(piece) and piece.nodes[0] == graph.forest.roots[tree]

@@ -20,6 +20,7 @@ spec fn Graph.is_spread(self, site: Site, nodes: [Int], cells: [List<Int>]) -> B
     }
 }
 
+// `taken` is the original's `edge`, in the copy's own nodes and axes.
 spec fn Graph.is_taken_edge(
   self,
   site: Site,
@@ -48,11 +49,27 @@ spec fn Graph.is_taken_edge(
     )
 }
 
-spec fn Graph.has_nodes_of(self, site: Site, taken: TakenCopy) -> Bool {
+// What `copy_through` has done with the nodes: it took the piece's, with their standard cells.
+spec fn Graph.took_nodes(self, site: Site, taken: TakenCopy) -> Bool {
   @is_spread(site, taken.original_nodes, lattice.matrix(taken.cells))
     and taken.repeats.dimension == @dimension
     and taken.repeats.rows == @repeats[@forest.tree_of[site.node]].lattice.rows
     and taken.original_node_count == @node_count
+}
+
+// What `copy_through` has done with the edges: it took each of the piece's, in order.
+spec fn Graph.took_edges(self, site: Site, taken: TakenCopy) -> Bool {
+  @are_edges_from(taken.original_nodes, taken.original_edges)
+    and taken.graph.edges.size == taken.original_edges.size
+    and every at, edge in taken.graph.edges {
+      @is_taken_edge(
+        site,
+        taken.original_nodes,
+        lattice.matrix(taken.cells),
+        @edges[taken.original_edges[at]],
+        edge,
+      )
+    }
 }
 
 // The list has each edge from these nodes, or forward along these exits, once.
@@ -207,7 +224,7 @@ proof fn sum_stands_for(taken: TakenCopy, inner: Point, outer: Point) {
 proof fn layout_matches(graph: Graph, site: Site, piece: Piece, taken: TakenCopy) {
   spec tree = graph.forest.tree_of[site.node]
 
-  require graph.has_nodes_of(site, taken)
+  require graph.took_nodes(site, taken)
   require describes(piece, tree, graph.forest.tree_of, graph.repeats[tree])
 
   claim graph.has_layout(site, piece, taken)
@@ -228,7 +245,7 @@ proof fn layout_matches(graph: Graph, site: Site, piece: Piece, taken: TakenCopy
 proof fn place_is_in_copy(graph: Graph, site: Site, taken: TakenCopy, inner: Point) {
   spec outer = taken.place(inner)
 
-  require graph.has_nodes_of(site, taken), taken.graph.has_point(inner)
+  require graph.took_nodes(site, taken), taken.graph.has_point(inner)
 
   claim graph.has_point(outer) and walks.has_path(graph.edges, site.point(), outer)
   claim every other: Point {
@@ -242,7 +259,7 @@ proof fn place_is_in_copy(graph: Graph, site: Site, taken: TakenCopy, inner: Poi
 }
 
 proof fn copy_is_placed(graph: Graph, site: Site, taken: TakenCopy, outer: Point) {
-  require graph.has_nodes_of(site, taken), graph.has_point(outer)
+  require graph.took_nodes(site, taken), graph.has_point(outer)
   require walks.has_path(graph.edges, site.point(), outer)
   claim any inner: Point { taken.stands_for(inner, outer) }
 
@@ -263,8 +280,8 @@ proof fn copy_is_placed(graph: Graph, site: Site, taken: TakenCopy, outer: Point
 }
 
 proof fn sites_match(graph: Graph, site: Site, taken: TakenCopy) {
-  require graph.has_nodes_of(site, taken)
-  claim graph.has_sites(site, taken)
+  require graph.took_nodes(site, taken)
+  claim graph.has_matching_sites(site, taken)
 
   prove every outer: Point {
     if graph.has_point(outer) and walks.has_path(graph.edges, site.point(), outer) {
@@ -287,30 +304,12 @@ proof fn sites_match(graph: Graph, site: Site, taken: TakenCopy) {
   }
 }
 
-spec fn Graph.has_edge_of(self, site: Site, taken: TakenCopy, at: Int) -> Bool {
-  0 <= at < taken.graph.edges.size
-    and taken.original_edges.get(at) is some(index)
-    and 0 <= index < @edges.size
-    and @is_taken_edge(
-      site,
-      taken.original_nodes,
-      lattice.matrix(taken.cells),
-      @edges[index],
-      taken.graph.edges[at],
-    )
-}
-
-spec fn Graph.has_edges_of(self, site: Site, taken: TakenCopy) -> Bool {
-  @are_edges_from(taken.original_nodes, taken.original_edges)
-    and taken.graph.edges.size == taken.original_edges.size
-    and every at in 0..taken.graph.edges.size { @has_edge_of(site, taken, at) }
-}
-
 proof fn step_matches(graph: Graph, site: Site, taken: TakenCopy, at: Int, start: Point) {
   spec inner = walks.after(taken.graph.edges, start, Step { edge: at })
   spec outer = walks.after(graph.edges, taken.place(start), Step { edge: taken.original_edges[at] })
 
-  require graph.has_nodes_of(site, taken), graph.has_edge_of(site, taken, at)
+  require graph.took_nodes(site, taken), graph.took_edges(site, taken)
+  require 0 <= at < taken.graph.edges.size
   require taken.graph.has_point(start), start.node == taken.graph.edges[at].from
 
   claim taken.stands_for(inner, outer)
@@ -326,8 +325,8 @@ proof fn step_matches(graph: Graph, site: Site, taken: TakenCopy, at: Int, start
 }
 
 proof fn edges_match(graph: Graph, site: Site, taken: TakenCopy) {
-  require graph.has_nodes_of(site, taken), graph.has_edges_of(site, taken)
-  claim graph.has_edges(taken)
+  require graph.took_nodes(site, taken), graph.took_edges(site, taken)
+  claim graph.has_matching_edges(taken)
 
   prove every at, edge in taken.graph.edges {
     every start: Point {
