@@ -20,6 +20,9 @@ import big { Integer }
 import bytes { Bytes }
 import format { Levels, Reader }
 import json { Json }
+
+// This is the unit cell, and `cell` is what so many variables here are called. Keep the name: a
+// user's record of saved types includes it, so a new one would have them run `stet accept` again.
 import ./cell as unit { Exit }
 import ./forest { Forest, is_rising }
 import ./lattice { Lattice }
