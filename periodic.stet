@@ -4,7 +4,8 @@ pub module
 
 part pieces, connections, labels, interlocked, take_out, moves, saving
 part distances, paths, routes
-part patches
+part blocks, patches, supercells
+part proofs/blocks
 part proofs/connections
 part proofs/distances
 part proofs/interlocked
