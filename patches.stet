@@ -103,8 +103,19 @@ pub fn Graph.patch_at(self, corner: [Int], sizes: [Int]) -> Patch fails Problem 
 
   check_length(corner.size, @dimension)
   block = Block(self, sizes)
-  for axis, size in sizes { _ = to_coordinate(i128(corner[axis]) + size - 1) }
+  check_last_cell(corner, sizes)
   Patch { corner, block, site_count: block.site_count, links: @links_in(block) }
+}
+
+// `Patch.site` adds the corner to a cell of the block, and can't fail. So a patch is refused whole
+// unless all of its cells fit in an Int, which they do if the last one does.
+fn check_last_cell(corner: [Int], sizes: [Int]) fails Problem {
+  proved require corner.size == sizes.size, numbering.are_sizes(sizes)
+  claim succeeds == fits_block(corner, sizes)
+
+  for axis, size in sizes {
+    if corner[axis] > Int.max_value() - (size - 1) { fail :cell_out_of_range }
+  }
 }
 
 fn Graph.links_in(self, block: Block) -> List<Link> {
