@@ -128,9 +128,10 @@ spec fn Graph.is_block_edge(
     }
 }
 
-// Visits each edge that starts in the block. One that leaves it is wrapped around to the far side,
-// and comes with the offset, in whole blocks, of where it really ends.
-fn Graph.each_edge_in(self, block: Block, visit: fn(Link, [Int])) {
+// Calls `visit(from, to, edge, offset)` for each block edge in order, with the numbers of its sites
+// and of the graph's edge. One that leaves the block is wrapped around to the far side, and its
+// offset says how many whole blocks away it really ends.
+fn Graph.each_edge_in(self, block: Block, visit: fn(Int, Int, Int, [Int])) {
   proved require @has_block(block.sizes), block.is_for(self)
 
   var cell = List<Int>(), offset = List.filled(@dimension, 0)
@@ -144,6 +145,6 @@ fn Graph.each_edge_in(self, block: Block, visit: fn(Link, [Int])) {
     to_cell = block.wrap(cell, edge.offset, edit offset)
     (from, to) = (from_cell * @node_count + edge.from, to_cell * @node_count + edge.to)
     proof wrapping_gives_block_edge(self, block.sizes, number, to_cell, offset)
-    visit(Link { from, to, edge: index }, offset)
+    visit(from, to, index, offset)
   }
 }

@@ -126,9 +126,9 @@ fn Graph.links_in(self, block: Block) -> List<Link> {
 
   var links = List<Link>()
   spec var done = 0
-  @each_edge_in(block, (link, offset) => {
-    prove @is_block_edge(sizes, done, link.from, link.to, offset)
-      and link.edge == done % @edges.size
+  @each_edge_in(block, (from, to, edge, offset) => {
+    link = Link { from, to, edge }
+    prove @is_block_edge(sizes, done, from, to, offset) and edge == done % @edges.size
     proof links_advance(self, sizes, links, done, link, offset)
     spec done += 1
     if offset.all(n => n == 0) { links.push(link) }

@@ -18,12 +18,12 @@ pub fn Graph.supercell(self, sizes: [Int]) -> Graph fails Problem {
 
   block = Block(self, sizes)
   var edges = List<Edge>()
-  @each_edge_in(block, (link, offset) => {
+  @each_edge_in(block, (from, to, _edge, offset) => {
     invariant every number, edge in edges {
       @is_block_edge(sizes, number, edge.from, edge.to, edge.offset)
     }
 
-    edges.push(Edge { from: link.from, to: link.to, offset })
+    edges.push(Edge { from, to, offset })
   })
 
   Graph(@dimension, block.site_count, edges)
