@@ -1,10 +1,5 @@
-// Breadth-first searches of the endless network.
+// Counting the sites at each distance, by a breadth-first search.
 part of periodic
-
-// A site that a search has reached. It may be outside an Int's range on the way to one that isn't.
-data Place { node: Int, cell: List<i128> }
-
-spec fn Place.point(self) -> Point { Point { node: @node, cell: @cell } }
 
 // Returns how many sites are exactly 0, 1, … and `max_distance` steps from this node, which is the
 // same in every cell. Crystallographers call it the node's coordination sequence.
@@ -79,15 +74,4 @@ fn Graph.next_shell(self, inner: Set<Place>, shell: Set<Place>) -> Set<Place> {
   }
 
   outer
-}
-
-// Visits each neighbor of a place, with the step that leads there. Most have been seen before, so
-// they all borrow one Place, and only those that are kept get copied.
-fn Graph.each_neighbor(self, place: Place, visit: fn(Place, Step)) {
-  var next = copy place
-  for exit in @exits[place.node] {
-    next.node = exit.to
-    for axis, at in place.cell { next.cell[axis] = at + exit.step.shift(@edges, axis) }
-    visit(next, exit.step)
-  }
 }

@@ -195,7 +195,9 @@ fn Search.add_neighbors(edit self, graph: Graph, other: Search, at: Size) -> Pla
 fn Search.steps_from(self, take place: Place, graph: Graph) -> List<Step> {
   spec edges = graph.edges
 
-  proved require graph.can_start(@origin), @radius.value <= 1 << 56, @points().has(place.point())
+  proved require graph.can_start(@origin),
+    @radius.value <= max_search_steps,
+    @points().has(place.point())
   proved require @descends(edges), walks.is_within(edges, @origin, place.point(), @radius.value)
   claim result.size <= @radius.value
   claim every start: Site {

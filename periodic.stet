@@ -3,7 +3,7 @@
 pub module
 
 part pieces, connections, labels, interlocked, take_out, moves, saving
-part distances, paths, routes
+part places, distances, paths, routes
 part blocks, patches, supercells
 part proofs/blocks
 part proofs/connections
@@ -14,6 +14,7 @@ part proofs/moves
 part proofs/patches
 part proofs/paths
 part proofs/pieces
+part proofs/places
 part proofs/routes
 part proofs/take_out
 

@@ -51,38 +51,10 @@ spec fn has_neighbors(
   }
 }
 
-// The point is in this graph, and a step from it can't overflow an i128.
-spec fn Graph.can_leave(self, point: Point) -> Bool {
-  @has_point(point) and every at in point.cell { -(1 << 120) <= at <= 1 << 120 }
-}
-
-spec fn Graph.can_start(self, point: Point) -> Bool {
-  @has_point(point) and all_fit_int(point.cell)
-}
-
-proof fn offset_is_bounded(edges: [Edge], steps: [Step], axis: Int) {
-  claim -steps.size * (1 << 63) <= walks.net_offset(edges, steps, axis) <= steps.size * (1 << 63)
-}
-
-// No search that a list could hold gets near the end of an i128.
-proof fn search_has_room(graph: Graph, start: Point, point: Point, distance: Int) {
-  require graph.can_start(start), distance <= 1 << 56
-  require walks.is_within(graph.edges, start, point, distance)
-  claim graph.can_leave(point)
-
-  prove every walk: Walk {
-    if walk.steps.size <= distance and walks.is_path(graph.edges, start, walk.steps, point) {
-      graph.can_leave(point)
-    }
-  } by {
-    prove every axis, at in point.cell { -(1 << 120) <= at <= 1 << 120 } by {
-      offset_is_bounded(graph.edges, walk.steps, axis)
-    }
-  }
-}
-
 proof fn shell_has_room(graph: Graph, start: Point, shell: Set<Place>, distance: Int) {
-  require graph.can_start(start), distance <= 1 << 56, is_shell(graph.edges, start, shell, distance)
+  require graph.can_start(start),
+    distance <= max_search_steps,
+    is_shell(graph.edges, start, shell, distance)
   claim every place in shell { graph.can_leave(place.point()) } by {
     search_has_room(graph, start, place.point(), distance)
   }
