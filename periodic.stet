@@ -8,6 +8,7 @@ part blocks, patches, supercells
 part proofs/blocks
 part proofs/connections
 part proofs/distances
+part proofs/exits
 part proofs/interlocked
 part proofs/labels
 part proofs/moves

@@ -206,3 +206,44 @@ proof fn gap_decides(graph: Graph, from: Site, to: Site, gap: [Int]) {
   root_cells_decide(graph, start, end)
   prove gap == span.plus(graph.root_cell(end), -1, graph.root_cell(start))
 }
+
+// Connection goes both ways, and passes along.
+proof fn connection_is_shared(graph: Graph, a: Point, b: Point, c: Point) {
+  require graph.has_point(a), graph.has_point(b), graph.has_point(c)
+  require walks.has_path(graph.edges, a, b)
+  claim walks.has_path(graph.edges, b, a)
+  claim walks.has_path(graph.edges, a, c) == walks.has_path(graph.edges, b, c)
+
+  rows = graph.basis_at(a.node)
+  (x, y, z) = (graph.root_cell(a), graph.root_cell(b), graph.root_cell(c))
+  root_cells_decide(graph, a, b)
+  root_cells_decide(graph, b, a)
+  root_cells_decide(graph, a, c)
+  root_cells_decide(graph, b, c)
+  classes.symmetric(rows, y, x)
+  if span.differ_by(rows, z, x) { classes.transitive(rows, z, x, y) }
+  if span.differ_by(rows, z, y) { classes.transitive(rows, z, y, x) }
+}
+
+// Two cells of one node are in the same copy just when they differ by the lattice.
+proof fn cells_decide(graph: Graph, a: Point, b: Point) {
+  require graph.has_point(a), graph.has_point(b), a.node == b.node
+  claim walks.has_path(graph.edges, a, b) == span.differ_by(graph.basis_at(a.node), b.cell, a.cell)
+
+  root_cells_decide(graph, a, b)
+}
+
+// Once one cell of a node is known to be in the site's copy, the lattice says which others are.
+proof fn one_cell_decides(graph: Graph, site: Site, known: Point, cell: [Int]) {
+  spec other = Point { node: known.node, cell }
+
+  require graph.has_point(site.point()), graph.has_point(known), cell.size == graph.dimension
+  require walks.has_path(graph.edges, site.point(), known)
+
+  claim walks.has_path(graph.edges, site.point(), other)
+    == span.differ_by(graph.basis_at(site.node), cell, known.cell)
+
+  root_cells_decide(graph, site.point(), known)
+  connection_is_shared(graph, site.point(), known, other)
+  cells_decide(graph, known, other)
+}

@@ -60,15 +60,6 @@ proof fn shell_has_room(graph: Graph, start: Point, shell: Set<Place>, distance:
   }
 }
 
-proof fn exits_are_steps(graph: Graph, node: Int) {
-  require 0 <= node < graph.node_count
-  claim every step: Step {
-    if walks.can_take(graph.edges, node, step) {
-      any exit in graph.exits[node] { exit.step == step }
-    }
-  }
-}
-
 proof fn neighbors_stay(
   edges: [Edge],
   inner: Set<Place>,
@@ -87,20 +78,6 @@ proof fn neighbors_stay(
 proof fn first_shells(edges: [Edge], start: Point, inner: Set<Place>, shell: Set<Place>) {
   require inner.size == 0, holds(shell, start), every place in shell { place.point() == start }
   claim is_shell(edges, start, inner, -1), is_shell(edges, start, shell, 0)
-}
-
-// A neighbor of a point is at most one step nearer or further.
-proof fn neighbor_is_near(edges: [Edge], start: Point, point: Point, distance: Int, step: Step) {
-  spec next = walks.after(edges, point, step)
-
-  require walks.is_at(edges, start, point, distance), walks.can_take(edges, point.node, step)
-
-  claim walks.is_within(edges, start, next, distance + 1)
-  claim not walks.is_within(edges, start, next, distance - 2)
-
-  if walks.is_within(edges, start, next, distance - 2) {
-    nearness.step_on(edges, start, next, distance - 2, nearness.back(step))
-  }
 }
 
 proof fn new_neighbor_is_further(
@@ -123,25 +100,7 @@ proof fn new_neighbor_is_further(
       }
     }
   } by {
-    neighbor_is_near(edges, start, place.point(), distance, step)
-  }
-}
-
-// A point is one step on from some point at the distance before.
-proof fn has_nearer_neighbor(edges: [Edge], start: Point, point: Point, distance: Int) {
-  require distance >= 0, walks.is_at(edges, start, point, distance + 1)
-  claim any step: Step {
-    walks.can_take(edges, point.node, step)
-      and walks.is_at(edges, start, walks.after(edges, point, step), distance)
-  }
-
-  nearness.step_back(edges, start, point, distance + 1)
-  prove every step: Step {
-    if walks.can_take(edges, point.node, step) {
-      not walks.is_within(edges, start, walks.after(edges, point, step), distance - 1)
-    }
-  } by {
-    neighbor_is_near(edges, start, point, distance + 1, step)
+    nearness.neighbor_is_near(edges, start, place.point(), distance, step)
   }
 }
 
@@ -166,7 +125,7 @@ proof fn shell_follows(
   prove every point: Point {
     if walks.is_at(edges, start, point, distance + 1) { holds(outer, point) }
   } by {
-    has_nearer_neighbor(edges, start, point, distance)
+    nearness.has_nearer_neighbor(edges, start, point, distance)
     prove every step: Step {
       if walks.can_take(edges, point.node, step)
           and walks.is_at(edges, start, walks.after(edges, point, step), distance) {

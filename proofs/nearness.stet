@@ -1,6 +1,6 @@
 // How one step changes a point's distance.
 import ../cell { Edge, Step }
-import ../walks { Point, Walk, after, can_take, is_path, is_within }
+import ../walks { Point, Walk, after, can_take, is_at, is_path, is_within }
 
 pub proof fn by_walk(edges: [Edge], from: Point, walk: Walk, to: Point, distance: Int) {
   require is_path(edges, from, walk.steps, to), walk.steps.size <= distance
@@ -48,6 +48,43 @@ pub proof fn step_back(edges: [Edge], from: Point, to: Point, distance: Int) {
       prove walk.steps == earlier.steps + [last] and can_take(edges, to.node, back(last))
       by_walk(edges, from, earlier, after(edges, to, back(last)), distance - 1)
     }
+  }
+}
+
+// A neighbor of a point is at most one step nearer or further.
+pub proof fn neighbor_is_near(
+  edges: [Edge],
+  start: Point,
+  point: Point,
+  distance: Int,
+  step: Step,
+) {
+  spec next = after(edges, point, step)
+
+  require is_at(edges, start, point, distance), can_take(edges, point.node, step)
+
+  claim is_within(edges, start, next, distance + 1)
+  claim not is_within(edges, start, next, distance - 2)
+
+  if is_within(edges, start, next, distance - 2) {
+    step_on(edges, start, next, distance - 2, back(step))
+  }
+}
+
+// A point is one step on from some point at the distance before.
+pub proof fn has_nearer_neighbor(edges: [Edge], start: Point, point: Point, distance: Int) {
+  require distance >= 0, is_at(edges, start, point, distance + 1)
+  claim any step: Step {
+    can_take(edges, point.node, step) and is_at(edges, start, after(edges, point, step), distance)
+  }
+
+  step_back(edges, start, point, distance + 1)
+  prove every step: Step {
+    if can_take(edges, point.node, step) {
+      not is_within(edges, start, after(edges, point, step), distance - 1)
+    }
+  } by {
+    neighbor_is_near(edges, start, point, distance + 1, step)
   }
 }
 
@@ -102,7 +139,7 @@ pub proof fn meet_between(
 // On the way to a point, there's one at each distance.
 pub proof fn pass_through(edges: [Edge], from: Point, to: Point, far: Int, near: Int) {
   require near >= 0, is_within(edges, from, to, far), not is_within(edges, from, to, near - 1)
-  claim any point: Point { walks.is_at(edges, from, point, near) }
+  claim any point: Point { is_at(edges, from, point, near) }
   decreases far
 
   if not is_within(edges, from, to, near) {
@@ -110,7 +147,7 @@ pub proof fn pass_through(edges: [Edge], from: Point, to: Point, far: Int, near:
     prove every step: Step {
       if can_take(edges, to.node, step)
           and is_within(edges, from, after(edges, to, step), far - 1) {
-        any point: Point { walks.is_at(edges, from, point, near) }
+        any point: Point { is_at(edges, from, point, near) }
       }
     } by {
       next = after(edges, to, step)

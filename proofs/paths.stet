@@ -198,7 +198,7 @@ proof fn ball_grows(
   prove every point: Point {
     if walks.is_at(edges, origin, point, radius + 1) { points.has(point) }
   } by {
-    has_nearer_neighbor(edges, origin, point, radius)
+    nearness.has_nearer_neighbor(edges, origin, point, radius)
     prove every step: Step {
       if walks.can_take(edges, point.node, step)
           and walks.is_at(edges, origin, walks.after(edges, point, step), radius) {

@@ -80,3 +80,10 @@ proof fn described_piece_is_real(graph: Graph, tree: Int, piece: Piece) {
     }
   }
 }
+
+proof fn pieces_are_listed_by_tree(graph: Graph, tree: Int) {
+  require 0 <= tree < graph.repeats.size
+  claim graph.pieces().size == graph.repeats.size
+  claim describes(graph.pieces()[tree], tree, graph.forest.tree_of, graph.repeats[tree])
+  claim graph.pieces()[tree].nodes[0] == graph.forest.roots[tree]
+}

@@ -82,36 +82,6 @@ spec fn Graph.has_found(self, found: [Int], nodes: [Int], exits: [Exit]) -> Bool
     }
 }
 
-proof fn steps_differ(edges: [Edge], node: Int) {
-  require edges.size <= Size.max_items()
-  claim walks.steps_out(edges, node).all_distinct(step => step)
-  decreases edges.size
-
-  if edges.size > 0 { steps_differ(edges[..edges.size - 1], node) }
-}
-
-proof fn exits_differ(graph: Graph, node: Int) {
-  require 0 <= node < graph.node_count
-  claim graph.exits[node].all_distinct(exit => exit.step)
-
-  steps_differ(graph.edges, node)
-}
-
-// Once one cell of a node is known to be in the site's copy, the lattice says which others are.
-proof fn one_cell_decides(graph: Graph, site: Site, known: Point, cell: [Int]) {
-  spec other = Point { node: known.node, cell }
-
-  require graph.has_point(site.point()), graph.has_point(known), cell.size == graph.dimension
-  require walks.has_path(graph.edges, site.point(), known)
-
-  claim walks.has_path(graph.edges, site.point(), other)
-    == span.differ_by(graph.basis_at(site.node), cell, known.cell)
-
-  root_cells_decide(graph, site.point(), known)
-  connection_is_shared(graph, site.point(), known, other)
-  cells_decide(graph, known, other)
-}
-
 proof fn overshoot_is_spanned(graph: Graph, site: Site, index: Int, from: [Int], to: [Int]) {
   spec (edge, rows) = (graph.edges[index], graph.basis_at(site.node))
 
