@@ -38,6 +38,7 @@ pub fn Graph.label_of(self, site: Site) -> Label fails Problem {
   Label { piece: tree, anchor: @standard_cell(site, @forest.roots[tree]) }
 }
 
+// Nothing calls this. It's README.md's promise about labels.
 pub proof fn labels_tell_copies_apart(graph: Graph, a: Site, b: Site) {
   require graph.has_point(a.point()), graph.has_point(b.point())
   claim (graph.label_of(a) == graph.label_of(b))
@@ -51,32 +52,4 @@ pub proof fn labels_tell_copies_apart(graph: Graph, a: Site, b: Site) {
   } else {
     root_cells_decide(graph, a.point(), b.point())
   }
-}
-
-// The point is in the site's copy, and its cell is a standard one.
-spec fn Graph.is_standard_for(self, site: Site, directions: [List<Int>], point: Point) -> Bool {
-  @has_point(point)
-    and walks.has_path(@edges, site.point(), point)
-    and span.is_standard(directions, point.cell)
-}
-
-// The standard cell of a node of the site's piece, in the site's copy. The tree leads from the site
-// to one of the node's cells, and the others differ from that by the lattice.
-fn Graph.standard_cell(self, site: Site, node: Int) -> Vector {
-  proved require @has_point(site.point()), @forest.tree_of.get(node) == @forest.tree_of[site.node]
-  claim @is_standard_for(site, @basis_at(site.node), Point { node, cell: vector.values(result) })
-
-  reached = List.filled_by(@dimension, axis => {
-    site.cell[axis] - @homes[site.node][axis] + @homes[node][axis]
-  })
-
-  cell = @repeats[@forest.tree_of[site.node]].lattice.remainder(vector.of(reached))
-  proof {
-    (start, end) = (site.point(), Point { node, cell: vector.values(cell) })
-    classes.symmetric(@basis_at(node), reached, end.cell)
-    classes.shifted(@basis_at(node), end.cell, reached, @root_cell(end), @root_cell(start))
-    root_cells_decide(self, start, end)
-  }
-
-  cell
 }

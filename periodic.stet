@@ -2,7 +2,8 @@
 
 pub module
 
-part pieces, connections, labels, interlocked, take_out, moves, saving
+part pieces, connections, moves, saving
+part standard_cells, labels, interlocked, take_out
 part places, distances, paths, routes
 part blocks, patches, supercells
 part proofs/blocks
@@ -10,13 +11,13 @@ part proofs/connections
 part proofs/distances
 part proofs/exits
 part proofs/interlocked
-part proofs/labels
 part proofs/moves
 part proofs/patches
 part proofs/paths
 part proofs/pieces
 part proofs/places
 part proofs/routes
+part proofs/standard_cells
 part proofs/take_out
 
 import big { Integer }

@@ -99,21 +99,6 @@ proof fn overshoot_is_spanned(graph: Graph, site: Site, index: Int, from: [Int],
   one_cell_decides(graph, site, Point { node: edge.to, cell: to }, end.cell)
 }
 
-proof fn standard_is_alone(graph: Graph, site: Site, point: Point) {
-  spec rows = graph.basis_at(site.node)
-
-  require graph.has_point(site.point()), graph.is_standard_for(site, rows, point)
-
-  claim every other: span.Numbers {
-    if graph.is_standard_for(site, rows, Point { node: point.node, cell: other.all }) {
-      other.all == point.cell
-    }
-  } by {
-    one_cell_decides(graph, site, point, other.all)
-    classes.standard_is_unique(rows, other.all, point.cell)
-  }
-}
-
 proof fn offset_decides_fit(
   graph: Graph,
   site: Site,

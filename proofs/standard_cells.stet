@@ -1,4 +1,4 @@
-// Why a label names one copy. Its anchor is in that copy, and no copy has two standard cells.
+// Why a standard cell names one copy. It's in that copy, where its node has no other.
 part of periodic
 
 proof fn standard_cells_decide(graph: Graph, a: Site, b: Site, from: Point, to: Point) {
@@ -16,5 +16,20 @@ proof fn standard_cells_decide(graph: Graph, a: Site, b: Site, from: Point, to: 
   if walks.has_path(graph.edges, from, end) { connection_is_shared(graph, from, end, to) }
   if walks.has_path(graph.edges, end, from) {
     classes.standard_is_unique(graph.basis_at(a.node), from.cell, to.cell)
+  }
+}
+
+proof fn standard_is_alone(graph: Graph, site: Site, point: Point) {
+  spec rows = graph.basis_at(site.node)
+
+  require graph.has_point(site.point()), graph.is_standard_for(site, rows, point)
+
+  claim every other: span.Numbers {
+    if graph.is_standard_for(site, rows, Point { node: point.node, cell: other.all }) {
+      other.all == point.cell
+    }
+  } by {
+    one_cell_decides(graph, site, point, other.all)
+    classes.standard_is_unique(rows, other.all, point.cell)
   }
 }
