@@ -21,6 +21,11 @@ pub fn honeycomb() -> Graph {
   Graph(2, 2, [edge(0, 1, [0, 0]), edge(0, 1, [-1, 0]), edge(0, 1, [0, -1])])
 }
 
+// The same network, with its last two edges written from their other ends.
+pub fn honeycomb_with_reversed_edges() -> Graph {
+  Graph(2, 2, [edge(0, 1, [0, 0]), edge(1, 0, [1, 0]), edge(1, 0, [0, 1])])
+}
+
 pub fn cubic() -> Graph { one_node(3, [[1, 0, 0], [0, 1, 0], [0, 0, 1]]) }
 
 // The cubic network's like, on any number of axes.
@@ -79,6 +84,10 @@ pub type NarrowSample = Sample where it.dimension <= 3
 
 pub fn Sample.site(self, spot: Spot) -> Site {
   site(spot.node % (@last_node + 1), spot.cell[..@dimension].map(n => Int(n)))
+}
+
+pub fn Sample.sizes(self, sides: [Side; 6]) -> List<Int> {
+  sides[..@dimension].map(side => Int(side))
 }
 
 pub fn Sample.graph(self) -> Graph {
