@@ -62,6 +62,13 @@ fn Planted.any_site(self, reach: Int, edit rng: random.Rng) -> Site {
   site(node, cell)
 }
 
+// The sites that are one vector of the basis on from this one, and whether each is in its copy.
+fn Planted.sites_beside(self, start: Site) -> List<(Site, Bool)> {
+  List.filled_by(@basis.size, at => {
+    (site(start.node, plus(start.cell, @basis[at])), @periods.get(at) == 1)
+  })
+}
+
 test "a piece has the dimension and copies that were planted" (seed: u64) {
   var rng = random.new(seed), copies = 1
   planted = any_planted(edit rng)
@@ -88,9 +95,7 @@ test "a route joins far sites of one copy, and none leaves it" (seed: u64) {
   expect graph.is_connected(from, to)
   expect graph.route(from, to) is some(legs) and model.arrives(graph, from, to, legs)
 
-  for at, direction in planted.basis {
-    beside = site(to.node, plus(to.cell, direction))
-    is_same_copy = planted.periods.get(at) == 1
+  for (beside, is_same_copy) in planted.sites_beside(to) {
     expect graph.is_connected(from, beside) == is_same_copy
     expect (graph.route(from, beside) is not none) == is_same_copy
   }
@@ -103,9 +108,8 @@ test "far sites of one copy share a label, and no site beside it does" (seed: u6
   (from, to) = (planted.any_site(1_000_000, edit rng), planted.any_site(1_000_000, edit rng))
   expect graph.label_of(from) == graph.label_of(to)
 
-  for at, direction in planted.basis {
-    beside = site(to.node, plus(to.cell, direction))
-    expect (graph.label_of(from) == graph.label_of(beside)) == (planted.periods.get(at) == 1)
+  for (beside, is_same_copy) in planted.sites_beside(to) {
+    expect (graph.label_of(from) == graph.label_of(beside)) == is_same_copy
   }
 }
 
@@ -137,9 +141,8 @@ test "far sites convert to their own copy and back, and none beside it does" (se
   expect model.neighbors(taken.graph, inner).map(each => taken.to_original(each))
     == model.neighbors(graph, far)
 
-  for at, direction in planted.basis {
-    beside = site(far.node, plus(far.cell, direction))
-    expect (taken.from_original(beside) is not none) == (planted.periods.get(at) == 1)
+  for (beside, is_same_copy) in planted.sites_beside(far) {
+    expect (taken.from_original(beside) is not none) == is_same_copy
   }
 }
 
