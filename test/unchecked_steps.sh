@@ -2,14 +2,11 @@
 # Step's helpers trust their arguments, so a program that imports the package mustn't reach them.
 # It has `Graph.follow`, which refuses a step that isn't in the graph.
 set -eu
+. test/helpers/programs.sh
 
-folder=tmp/unchecked_steps
-mkdir -p "$folder"
-trap 'rm -rf "$folder"' EXIT
-
-# Checks a program that prints this expression.
-check() {
-  cat > "$folder/main.stet" <<END
+# Writes a program that prints this expression.
+printing() {
+  cat <<END
 import periodic { Graph, Step }
 
 fn main() {
@@ -17,16 +14,11 @@ fn main() {
   Console.print("{$1}")
 }
 END
-  stet check "$folder/main.stet" > "$folder/report" 2>&1
 }
 
-check 'graph.follow(periodic.Site { node: 0, cell: [0] }, step)' || { cat "$folder/report"; exit 1; }
+printing 'graph.follow(periodic.Site { node: 0, cell: [0] }, step)' | expect_accepted
 
 for call in 'start(graph.edges)' 'end(graph.edges)' 'shift(graph.edges, 0)'; do
-  if check "step.$call"; then
-    echo "A user can call step.$call, which panics for a step that isn't in the graph."
-    exit 1
-  fi
-
-  grep -q not-public "$folder/report" || { cat "$folder/report"; exit 1; }
+  printing "step.$call" | expect_refused not-public \
+    "A user can call step.$call, which panics for a step that isn't in the graph."
 done

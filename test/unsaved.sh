@@ -2,14 +2,11 @@
 # A graph, a patch and a copy that's taken out can't be saved. Their private parts have to agree with
 # each other, so a program mustn't be able to load one from a file.
 set -eu
+. test/helpers/programs.sh
 
-folder=tmp/unsaved
-mkdir -p "$folder"
-trap 'rm -rf "$folder"' EXIT
-
-# Checks a program that has a record for this format, with a part of this type.
-check() {
-  cat > "$folder/main.stet" <<END
+# Writes a program that has a record for this format, with a part of this type.
+keeping() {
+  cat <<END
 import ${1%.*}
 import periodic
 
@@ -17,18 +14,13 @@ data Kept is $1 { part: periodic.$2 }
 
 fn main() {}
 END
-  stet check "$folder/main.stet" > "$folder/report" 2>&1
 }
 
 for format in json.Json bytes.Bytes; do
-  check $format Link || { cat "$folder/report"; exit 1; }
+  keeping $format Link | expect_accepted
 
   for type in Graph Patch TakenCopy; do
-    if check $format $type; then
-      echo "A user's record can hold a $type and have a line for $format."
-      exit 1
-    fi
-
-    grep -q "unmet-trait.*$type" "$folder/report" || { cat "$folder/report"; exit 1; }
+    keeping $format $type | expect_refused "unmet-trait.*$type" \
+      "A user's record can hold a $type and have a line for $format."
   done
 done
