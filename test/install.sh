@@ -43,14 +43,15 @@ check_example() {
   diff - ../printed
 }
 
-check_example 1 <<END
-sheet, 2 copies
+awk '/^```/ { is_output = ($0 == "```text"); next } is_output' "$readme" | check_example 1
+
+check_example 2 <<END
 [1, 4, 8, 12]
 false
 4 steps
 END
 
-echo 2 | check_example 2
+echo 2 | check_example 3
 
 # Stet lets a package do more with its own types than its users can, even where it imports itself by
 # name. So a test only shows what a user can do once it has passed here.
