@@ -126,7 +126,31 @@ Each value is written as its parts, by their names, and loads back equal however
 
 A graph, a patch and a `TakenCopy` can't be saved. Save what you made them from, such as a graph's `dimension`, `node_count` and `edges`.
 
-A label, a piece and a leg have a JSON reader of their own, since Stet's stops at 5,000 digits. So they can't go in a `format.Flat`, or directly in a case of a variant whose line has a `tag`. Put a record around them there. If your program recorded its JSON (`is_saved = true`) with an earlier version of the package, Stet asks you once to confirm with `stet accept` that they're read the same, and they are.
+A label, a piece and a leg have a JSON reader of their own, since Stet's stops at 5,000 digits. So they can't go in a `format.Flat`, or directly in a case of a variant whose line has a `tag`. In a new file, you can put a record around them there. But that writes different JSON, so it won't load a file in which an earlier version wrote their parts beside your own members. To load such a file, declare a record of your own with the same parts, and make the value from those.
+
+```stet
+import big { Integer }
+import json { Json }
+import you/periodic { Label }
+
+// The case `marked` used to hold a Label.
+type Note = marked(LabelParts) | blank
+data LabelParts { piece: Int, anchor: List<Integer> }
+
+Note is Json { tag = :member("kind") }
+
+fn main() {
+  note = json.decode<Note>(`{"kind":"marked","piece":0,"anchor":["0","1"]}`)
+  if note is :marked(parts) {
+    label = Label { piece: parts.piece, anchor: parts.anchor }
+    Console.print("{label}")  // Label { piece: 0, anchor: [0, 1] }
+  }
+}
+```
+
+A piece's parts are `nodes: List<Int>`, `directions: List<List<Integer>>` and `copies: Integer`, and a leg's are `steps: List<Step>` and `times: Integer`. A record of your own uses Stet's reader, so its numbers can't have more than 5,000 digits.
+
+If your program recorded its JSON (`is_saved = true`) with a version of the package from before that reader, Stet asks you once to confirm with `stet accept` that labels, pieces and legs are read the same, and they are.
 
 ## How long it takes
 Making a graph takes about a second for a million nodes. On many axes, the time depends on the offsets. Take one node, with as many edges as axes.

@@ -52,6 +52,7 @@ false
 END
 
 echo 2 | check_example 3
+echo 'Label { piece: 0, anchor: [0, 1] }' | check_example 4
 
 # Stet lets a package do more with its own types than its users can, even where it imports itself by
 # name. So a test only shows what a user can do once it has passed here.

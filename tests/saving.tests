@@ -2,6 +2,7 @@
 import big { Integer }
 import bytes { Bytes }
 import codec
+import format
 import json { Json }
 import periodic { Edge, Graph, Label, Leg, Link, Piece, Site, Step }
 import ./nets { bishop, one_node, site }
@@ -105,6 +106,14 @@ test "a label that shared an object with a tag loads as a record with the same p
   :marked(parts) = json.decode<Note>(text) else panic("its kind is marked")
   expect Label { piece: parts.piece, anchor: parts.anchor } == bishop().label_of(site(0, [-3, 0]))
   expect json.encode(Note.marked(parts)) == text
+}
+
+// At fa115e7 this was a format.Flat<Label>.
+data Named is Json { name: Text, label: format.Flat<LabelParts> }
+
+test "a label that was flat in a record loads as a record with the same parts" {
+  text = `{"name":"white","piece":0,"anchor":["0","1"]}`
+  expect json.encode(json.decode<Named>(text)) == text
 }
 
 test "an edge doesn't load without an offset of Ints" {
