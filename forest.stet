@@ -175,6 +175,5 @@ pub fn Forest.nodes_in(self, tree: Int) -> List<Int> {
   claim is_rising(result), every node: Int { result.has(node) == (@tree_of.get(node) == tree) }
 
   end = @starts.get(tree + 1) else @order.size
-  prove @starts[tree] <= @rank[@roots[tree]] < end
   @order[@starts[tree]..end].sorted()
 }

@@ -103,10 +103,8 @@ pub fn Lattice.coordinates(self, take rest: Vector) -> Vector? {
 
   proof {
     taken = plus(start, -1, values(rest))
-    span.sum_is_spanned(rows, values(counts), taken)
     if spans(rows, start) {
       span.spans_sum(rows, start, -1, taken)
-      prove plus(start, -1, taken) == values(rest)
       span.spanned_remainder_is_zero(rows, values(rest), @dimension)
     }
   }

@@ -171,6 +171,7 @@ fn Search.add_neighbors(edit self, graph: Graph, other: Search, at: Size) -> Pla
   prove place.point() == center
   spec var done = 0
   graph.each_neighbor(place, (next, step) => {
+    // Only this place's neighbors are added, and any meeting among them is noticed.
     invariant @adds_around(old self, edges, center), @has_met(other, meeting)
     invariant every exit in graph.exits[place.node][..done] {
       @points().has(walks.after(edges, center, exit.step))

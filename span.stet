@@ -127,8 +127,6 @@ pub spec fn is_congruent(a: [Int], b: [Int], rows: [List<Int>]) -> Bool {
 pub proof fn sum_is_spanned(rows: [List<Int>], counts: [Int], vector: [Int]) {
   require is_sum(rows, counts, vector)
   claim spans(rows, vector)
-
-  prove is_sum(rows, Numbers { all: counts }.all, vector)
 }
 
 // A sum is some of the first row, and a sum of the others.
@@ -147,15 +145,12 @@ pub proof fn spans_by(generators: [List<Int>], vector: [Int], times: Whole) {
   require generators.size > 0, spans(generators[1..], plus(vector, times.value, generators[0]))
   claim spans(generators, vector)
 
-  unfold spans(generators[1..], plus(vector, times.value, generators[0]))
   prove every counts: Numbers {
     if is_sum(generators[1..], counts.all, plus(vector, times.value, generators[0])) {
       spans(generators, vector)
     }
   } by {
-    prove ([-times.value] + counts.all)[1..] == counts.all
     sum_splits(generators, [-times.value] + counts.all, vector)
-    sum_is_spanned(generators, [-times.value] + counts.all, vector)
   }
 }
 
@@ -170,7 +165,6 @@ pub proof fn peel(generators: [List<Int>], vector: [Int]) {
     }
   }
 
-  unfold spans(generators, vector)
   prove every counts: Numbers {
     if generators.size > 0 and is_sum(generators, counts.all, vector) {
       any times: Whole {
@@ -178,9 +172,7 @@ pub proof fn peel(generators: [List<Int>], vector: [Int]) {
       }
     }
   } by {
-    first = Whole { value: -counts.all[0] }
     sum_splits(generators, counts.all, vector)
-    sum_is_spanned(generators[1..], counts.all[1..], plus(vector, first.value, generators[0]))
   }
 }
 

@@ -219,7 +219,6 @@ proof fn remainder_names_point(
     products.dot_scales(volume(square), counts, each)
     products.dot_adds(start, volume(square), found.quotient, each)
     cancel(times, dot(moved, each), volume(square) * n)
-    cancel(volume(square), n, nearest[axis] + dot(found.quotient, each))
   }
 
   span.sum_is_spanned(rows, found.quotient, plus(vector, -1, nearest))
@@ -248,14 +247,6 @@ proof fn some_point_is_near(rows: [List<Int>], square: [List<Int>], vector: [Int
   } by {
     remainder_names_point(rows, square, vector, counts.all, times.value)
   }
-
-  prove every times: Whole {
-    if times.value > 0 and spans(rows, scaled(times.value, vector)) {
-      any each in all { spans(rows, plus(vector, -1, each)) }
-    }
-  } by {
-    unfold spans(rows, scaled(times.value, vector))
-  }
 }
 
 proof fn points_cover(rows: [List<Int>], size: Int, square: [List<Int>]) {
@@ -270,7 +261,6 @@ proof fn points_cover(rows: [List<Int>], size: Int, square: [List<Int>]) {
   prove every j in 0..all.size {
     every i in 0..j { not spans(rows, plus(all[i], -1, all[j])) }
   } by {
-    unfold spans(rows, plus(all[i], -1, all[j]))
     prove every counts: Numbers { not is_sum(rows, counts.all, plus(all[i], -1, all[j])) } by {
       points_differ(rows, size, square, i, j, counts.all)
     }
@@ -285,11 +275,6 @@ proof fn points_cover(rows: [List<Int>], size: Int, square: [List<Int>]) {
   }
 }
 
-proof fn index_by(rows: [List<Int>], size: Int, found: Vectors) {
-  require span.is_cover(rows, size, found.all)
-  claim span.has_index(rows, size, found.all.size)
-}
-
 pub proof fn volume_is_index(rows: [List<Int>], size: Int, square: [List<Int>]) {
   require size >= 0, is_echelon(rows, size), triangle.is_stepped(square, rows.size)
   require span.same_span(square, columns(rows, size))
@@ -300,5 +285,4 @@ pub proof fn volume_is_index(rows: [List<Int>], size: Int, square: [List<Int>]) 
   span.spans_itself(own.all)
   square_is_full(rows, size, square)
   points_cover(rows, size, square)
-  index_by(rows, size, Vectors { all: points(rows, size, square) })
 }

@@ -78,12 +78,6 @@ proof fn flat_is_spanned(
 
     span.sum_is_spanned(quotient, name, point)
   }
-
-  prove every times: Whole {
-    if times.value > 0 and spans(rows, scaled(times.value, point)) { spans(quotient, point) }
-  } by {
-    unfold spans(rows, scaled(times.value, point))
-  }
 }
 
 pub proof fn quotient_is_flat(

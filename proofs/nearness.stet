@@ -151,7 +151,6 @@ pub proof fn pass_through(edges: [Edge], from: Point, to: Point, far: Int, near:
       }
     } by {
       next = after(edges, to, step)
-      step_is_undone(edges, to, step)
       if is_within(edges, from, next, near - 1) { step_on(edges, from, next, near - 1, back(step)) }
       pass_through(edges, from, next, far - 1, near)
     }

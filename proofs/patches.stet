@@ -98,8 +98,6 @@ proof fn edge_has_link(graph: Graph, sizes: [Int], links: [Link], start: Point, 
     if graph.block_edge_number(link) == number {
       link.from == numbering.site_number(sizes, graph.node_count, start) and link.edge == edge
     }
-  } by {
-    numbering.digit_splits(link.from / graph.node_count, cells, link.edge, graph.edges.size)
   }
 }
 

@@ -154,7 +154,6 @@ proof fn neighbors_are_further(
   }
 
   entries = after.reached.entry_list()
-  prove before.points().is_prefix_of(after.points())
   prove every i in before.reached.size..entries.size {
     walks.is_within(edges, before.origin, after.points()[i], radius + 1)
       and entries[i].value is some(back)

@@ -159,8 +159,6 @@ proof fn gap_is_sum(taken: TakenCopy, node: Int, outer: Point) {
         and span.is_sum(taken.directions(), inner.cell, taken.gap(node, outer))
         and span.spans(taken.directions(), taken.gap(node, outer))
     }
-  } by {
-    span.sum_is_spanned(taken.directions(), inner.cell, taken.gap(node, outer))
   }
 }
 
@@ -208,7 +206,6 @@ proof fn place_is_in_copy(graph: Graph, site: Site, taken: TakenCopy, inner: Poi
   }
 
   standard = Point { node: outer.node, cell: lattice.matrix(taken.cells)[inner.node] }
-  gap_is_sum(taken, inner.node, outer)
   sum_stands_for(taken, inner, outer)
   one_cell_decides(graph, site, standard, outer.cell)
 }
@@ -223,7 +220,6 @@ proof fn copy_is_placed(graph: Graph, site: Site, taken: TakenCopy, outer: Point
   if taken.original_nodes.find(outer.node) is some(node) {
     standard = Point { node: outer.node, cell: lattice.matrix(taken.cells)[node] }
     one_cell_decides(graph, site, standard, outer.cell)
-    unfold span.spans(taken.directions(), taken.gap(node, outer))
     prove every counts: span.Numbers {
       if span.is_sum(taken.directions(), counts.all, taken.gap(node, outer)) {
         any inner: Point { taken.stands_for(inner, outer) }

@@ -17,10 +17,6 @@ pub proof fn generator_is_true(generators: [List<Int>], one: Int, counts: [Int])
   }
 
   claim is_true(generators, generators[one].size, generators[one] + counts)
-
-  prove every axis, n in generators[one] { n == dot(counts, column(generators, axis)) } by {
-    products.dot_on_axis(counts, column(generators, axis), one)
-  }
 }
 
 pub proof fn sum_is_true(generators: [List<Int>], size: Int, rows: [List<Int>], vector: [Int]) {
