@@ -110,11 +110,11 @@ pub fn Graph.patch_at(self, corner: [Int], sizes: [Int]) -> Patch fails Problem 
 // `Patch.site` adds the corner to a cell of the block, and can't fail. So a patch is refused whole
 // unless all of its cells fit in an Int, which they do if the last one does.
 fn check_last_cell(corner: [Int], sizes: [Int]) fails Problem {
-  proved require corner.size == sizes.size, numbering.are_sizes(sizes)
+  require corner.size == sizes.size
   claim succeeds == fits_block(corner, sizes)
 
   for axis, size in sizes {
-    if corner[axis] > Int.max_value() - (size - 1) { fail :cell_out_of_range }
+    if Int.of(i128(corner[axis]) + size - 1) is none { fail :cell_out_of_range }
   }
 }
 
