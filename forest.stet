@@ -86,7 +86,7 @@ spec fn are_exits(branches: [Branch?], exits: [List<Exit>]) -> Bool {
 }
 
 // No exit leads to a later tree. Edges have exits both ways, so none joins two trees.
-spec fn stay_behind(exits: [Exit], tree: Int, tree_of: [Int]) -> Bool {
+pub spec fn stay_behind(exits: [Exit], tree: Int, tree_of: [Int]) -> Bool {
   every exit in exits {
     0 <= exit.to < tree_of.size and 0 <= tree_of[exit.to] <= tree
   }

@@ -131,6 +131,7 @@ pub fn Graph.new(dimension: Int, node_count: Int, take edges: List<Edge>) -> Gra
 
   exits = unit.exits_by_node(node_count, ends_of(edges))
   trees = Forest(exits)
+  proof edges_stay_in_trees(exits, edges, trees.tree_of)
   homes = loops.homes(dimension, edges, trees)
   closed = loops.closed_by(edges, trees, homes)
   repeats = loops.by_tree(dimension, trees.roots.size, closed)

@@ -24,3 +24,14 @@ proof fn exits_differ(graph: Graph, node: Int) {
 
   steps_differ(graph.edges, node)
 }
+
+// Each edge is an exit from both of its ends, so if none leads to a later tree, none joins two.
+proof fn edges_stay_in_trees(exits: [List<Exit>], edges: [Edge], tree_of: [Int]) {
+  require unit.are_real(exits, edges), unit.are_complete(exits, edges), tree_of.size == exits.size
+  require every edge in edges { 0 <= edge.from < exits.size and 0 <= edge.to < exits.size }
+  require every node, list in exits { forest.stay_behind(list, tree_of[node], tree_of) }
+  claim every index, edge in edges { tree_of[edge.from] == tree_of[edge.to] } by {
+    prove walks.steps_out(edges, edge.from).has(Step { edge: index })
+    prove walks.steps_out(edges, edge.to).has(Step { edge: index, is_backward: true })
+  }
+}
