@@ -108,8 +108,9 @@ proof fn flat_leads_later(rows: [List<Int>], vector: [Int]) {
         and (lead(rows[0]) == lead(vector) or is_in_flat(rows[1..], vector))
     }
   } by {
-    // The multiple is a sum of the rows, and it leads where the vector does.
     multiple = scaled(times.value, vector)
+
+    // The multiple is a sum of the rows, and it leads where the vector does.
     leads_later(rows, multiple)
     if lead(rows[0]) < lead(vector) { rest_spans(rows, multiple) }
   }
